@@ -1,0 +1,64 @@
+// A trip is a truck's timetable: each stretch that it has yet to cross, when, and with what aboard.
+import ./crates { Crates }
+import ./ice
+import ./roads { Place, depot, is_village }
+import ./weather { Tick }
+
+pub const empty_truck_kilograms = 5000
+
+// One crossing of one stretch. The truck stands at `from` until `leaves`.
+pub data Leg { stretch: Size, from: Place, to: Place, leaves: Tick, arrives: Tick, load: Crates }
+
+pub fn Leg.kilograms(self) -> Int { empty_truck_kilograms + @load.kilograms() }
+
+pub fn Leg.wear_on(self, stretch: Int) -> Size {
+  if @stretch == stretch { ice.wear(@kilograms()) } else { 0 }
+}
+
+// A leg begins where the last one ended. Nothing is taken aboard on the way, and a truck only
+// stops or unloads in a village.
+fn Leg.leads_to(self, next: Leg) -> Bool {
+  drives_on = next.load == @load and next.leaves == @arrives
+  unloads = is_village(@to) and @load.includes(next.load) and next.leaves >= @arrives
+  next.from == @to and next.arrives > next.leaves and (drives_on or unloads)
+}
+
+// Whether these legs are an unbroken way to the depot, on which everything is unloaded.
+pub fn leads_home(legs: [Leg]) -> Bool {
+  last = legs.last() else return true
+  last.to == depot
+    and last.load == Crates {}
+    and every k in 1..legs.size { legs[k - 1].leads_to(legs[k]) }
+}
+
+// A truck that has no legs left is parked at the depot.
+pub type Trip { pub readonly legs: List<Leg> }
+  claim leads_home(@legs)
+
+pub fn Trip.parked() -> Trip { Trip { legs: [] } }
+
+// It's none unless the legs lead home.
+pub fn Trip.of(legs: List<Leg>) -> Trip? {
+  claim (result is not none) == leads_home(legs)
+  claim if result is some(trip) { trip.legs == legs }
+
+  if leads_home(legs) { Trip { legs } } else { none }
+}
+
+pub fn Trip.is_parked(self) -> Bool { @legs.is_empty() }
+
+// The place where the truck is, or that it passed last.
+pub fn Trip.place(self) -> Place { @legs.first()?.from else depot }
+
+pub fn Trip.aboard(self) -> Crates { @legs.first()?.load else Crates {} }
+
+pub fn Trip.wear_on(self, stretch: Int) -> Int { @legs.sum(leg => leg.wear_on(stretch)) }
+
+// What's left of the trip when its first leg is done.
+pub fn Trip.rest(self) -> Trip {
+  require not @is_parked()
+  claim result.legs == @legs[1..]
+  claim result.place() == @legs[0].to
+
+  Trip { legs: @legs[1..] }
+}
