@@ -2,6 +2,7 @@
 import ./crates { Crates }
 import ./ice
 import ./roads { Place, depot, is_village }
+import ./safety
 import ./weather { Tick }
 
 pub const empty_truck_kilograms = 5000
@@ -12,6 +13,8 @@ pub data Leg { stretch: Size, from: Place, to: Place, leaves: Tick, arrives: Tic
 pub fn Leg.kilograms(self) -> Int { empty_truck_kilograms + @load.kilograms() }
 
 pub fn Leg.wear_on(self, stretch: Int) -> Size {
+  claim result == (if @stretch == stretch { safety.leg_wear(self) } else { 0 })
+
   if @stretch == stretch { ice.wear(@kilograms()) } else { 0 }
 }
 
@@ -52,13 +55,18 @@ pub fn Trip.place(self) -> Place { @legs.first()?.from else depot }
 
 pub fn Trip.aboard(self) -> Crates { @legs.first()?.load else Crates {} }
 
-pub fn Trip.wear_on(self, stretch: Int) -> Int { @legs.sum(leg => leg.wear_on(stretch)) }
+pub fn Trip.wear_on(self, stretch: Int) -> Int {
+  claim result == safety.trip_wear(self, stretch)
+
+  @legs.sum(leg => leg.wear_on(stretch))
+}
 
 // What's left of the trip when its first leg is done.
 pub fn Trip.rest(self) -> Trip {
   require not @is_parked()
   claim result.legs == @legs[1..]
   claim result.place() == @legs[0].to
+  claim every leg in result.legs { leg.arrives > @legs[0].arrives }
 
   Trip { legs: @legs[1..] }
 }

@@ -1,0 +1,220 @@
+// The roads, the trucks and the crates through one winter. Other modules can only change them
+// through these methods, so the rules here hold whatever the player or the dispatcher does.
+import ./crates { Crates, Good }
+import ./ice
+import ./roads { Stretch, Village, depot, village_count }
+import ./safety
+import ./trips { Leg, Trip }
+import ./weather { Tick, Weather, last_tick }
+
+// `trips` has an entry for each truck, and `delivered` has one for each village.
+pub type Haulage {
+  pub readonly weather: Weather,
+  pub readonly now: Tick,
+  pub readonly stretches: List<Stretch>,
+  pub readonly trips: List<Trip>,
+  pub readonly supply: Crates,
+  pub readonly at_depot: Crates,
+  delivered: List<Crates>,
+} where delivered.size == village_count
+  // Every crate is at the depot, aboard or delivered.
+  claim every good: Good {
+    @at_depot.count_of(good)
+        + @trips.sum(trip => trip.aboard().count_of(good))
+        + @delivered.sum(pile => pile.count_of(good))
+      == @supply.count_of(good)
+  }
+  // A Trip always leads home. With this, the ice will bear each truck all the way there.
+  claim safety.are_safe(@trips, @stretches, @weather, @now)
+
+pub fn booked_wear(trips: [Trip], stretch: Int) -> Int {
+  claim result == safety.booked_wear(trips, stretch)
+
+  trips.sum(trip => trip.wear_on(stretch))
+}
+
+pub fn Haulage.new(weather: Weather, trucks: Size, supply: Crates) -> Haulage {
+  Haulage {
+    weather,
+    now: 0,
+    stretches: [],
+    trips: List.filled(trucks, Trip.parked()),
+    supply,
+    at_depot: supply,
+    delivered: List.filled(village_count, Crates {}),
+  }
+}
+
+pub fn Haulage.delivered_to(self, village: Village) -> Crates { @delivered[village - 1] }
+
+pub fn Haulage.all_delivered(self) -> Crates { Crates.total(@delivered) }
+
+pub fn Haulage.all_aboard(self) -> Crates { Crates.total(@trips.map(trip => trip.aboard())) }
+
+pub fn Haulage.is_over(self) -> Bool { @now == last_tick }
+
+// ## Roads
+
+pub fn Haulage.lay(edit self, stretch: Stretch) {
+  claim identical(self, Haulage { ..old self, stretches: old @stretches + [stretch] })
+
+  @stretches.push(stretch)
+}
+
+// ## Booking
+
+fn Haulage.is_safe(self, leg: Leg, trips: [Trip]) -> Bool {
+  claim result == safety.is_safe(leg, trips, @stretches, @weather, @now)
+
+  stretch = @stretches.get(leg.stretch) else return false
+  thaw = @weather.thaw_between(@now, leg.arrives)
+  stretch.joins(leg.from, leg.to)
+    and leg.arrives > @now
+    and stretch.bears(leg.kilograms(), booked_wear(trips, leg.stretch), thaw)
+}
+
+fn Haulage.are_safe(self, trips: [Trip]) -> Bool {
+  claim result == safety.are_safe(trips, @stretches, @weather, @now)
+
+  trips.all(trip => trip.legs.all(leg => @is_safe(leg, trips)))
+}
+
+// A truck may go if it's parked, and the trip leaves the depot now, with crates that are there, on
+// roads that take bookings. It has to be safe, and leave every other trip safe too.
+spec fn Haulage.may_go(self, truck: Size, trip: Trip) -> Bool {
+  @trips[truck].is_parked()
+    and trip.place() == depot
+    and trip.legs.first()?.leaves == @now
+    and @at_depot.includes(trip.aboard())
+    and safety.are_safe(@trips.with_item_at(truck, trip), @stretches, @weather, @now)
+    and every leg in trip.legs { @stretches[leg.stretch].takes_bookings(@now) }
+}
+
+pub fn Haulage.can_book(self, truck: Size, trip: Trip) -> Bool {
+  require truck < @trips.size
+  claim result == @may_go(truck, trip)
+
+  var trips = copy @trips
+  trips[truck] = trip
+  @trips[truck].is_parked()
+    and trip.place() == depot
+    and trip.legs.first()?.leaves == @now
+    and @at_depot.includes(trip.aboard())
+    and @are_safe(trips)
+    and trip.legs.all(leg => @stretches[leg.stretch].takes_bookings(@now))
+}
+
+// Loads the truck and sends it off. Returns false, and changes nothing, if it may not go.
+pub fn Haulage.book(edit self, truck: Size, trip: Trip) -> Bool {
+  require truck < @trips.size
+  claim result == (old self).may_go(truck, trip)
+  claim if result {
+    @trips == (old @trips).with_item_at(truck, trip)
+  } else {
+    identical(self, old self)
+  }
+
+  if not @can_book(truck, trip) { return false }
+  @at_depot = @at_depot.less(trip.aboard())
+  @trips[truck] = trip
+  true
+}
+
+// ## Time
+
+// Moves on by one tick, and returns the legs that were finished.
+pub fn Haulage.tick(edit self) -> List<Leg> {
+  require not @is_over()
+  claim @now == old @now + 1 and @supply == old @supply and @at_depot == old @at_depot
+  claim @trips.size == old @trips.size
+
+  // Each truck keeps to its timetable.
+  claim every truck, trip in @trips { trip.legs == legs_after((old @trips)[truck], @now) }
+
+  var finished = List<Leg>()
+  for truck in 0..@trips.size {
+    invariant @now == old @now and @trips.size == old @trips.size
+    invariant @supply == old @supply and @at_depot == old @at_depot
+    invariant every k, trip in @trips {
+      if k < truck {
+        trip.legs == legs_after((old @trips)[k], @now + 1)
+      } else {
+        trip == (old @trips)[k]
+      }
+    }
+
+    invariant every done in 0..truck {
+      every leg in @trips[done].legs { leg.arrives > @now + 1 }
+    }
+
+    if @trips[truck].legs.first()?.arrives == @now + 1 {
+      finished.push(@trips[truck].legs[0])
+      @finish_leg(truck)
+    }
+  }
+
+  @weather_the_ice()
+  finished
+}
+
+spec fn legs_after(trip: Trip, tick: Int) -> [Leg] {
+  if trip.legs.first()?.arrives == tick { trip.legs[1..] } else { trip.legs }
+}
+
+fn Haulage.finish_leg(edit self, truck: Size) {
+  require truck < @trips.size and not @trips[truck].is_parked()
+  claim @now == old @now and @trips == (old @trips).with_item_at(truck, (old @trips)[truck].rest())
+
+  leg = copy @trips[truck].legs[0]
+  rest = @trips[truck].rest()
+  @stretches[leg.stretch] = @stretches[leg.stretch].worn(ice.wear(leg.kilograms()))
+  if Village.of(leg.to) is some(village) {
+    @delivered[village - 1] = @delivered[village - 1].with_more(leg.load.less(rest.aboard()))
+  }
+
+  @trips[truck] = rest
+  prove every stretch: Int {
+    safety.booked_wear(@trips, stretch)
+      == safety.booked_wear(old @trips, stretch)
+        - (if stretch == leg.stretch { safety.leg_wear(leg) } else { 0 })
+  }
+
+  prove every trip in @trips {
+    every other in trip.legs {
+      safety.is_safe(other, old @trips, old @stretches, @weather, @now)
+    }
+  }
+}
+
+fn Haulage.weather_the_ice(edit self) {
+  require not @is_over()
+  proved require every trip in @trips {
+    every leg in trip.legs { leg.arrives > @now + 1 }
+  }
+
+  (frost, thaw) = (@weather.frost_at(@now + 1), @weather.thaw_between(@now, @now + 1))
+  @stretches = @stretches.map(stretch => stretch.weathered(frost, thaw))
+  @now += 1
+}
+
+// ## What must never happen
+
+// No truck is ever on ice that's weaker than the truck is heavy, or has such ice ahead of it.
+pub proof fn no_truck_breaks_through(haulage: Haulage) {
+  claim every trip in haulage.trips {
+    every leg in trip.legs {
+      if haulage.stretches[leg.stretch].strength() is some(strength) {
+        strength >= safety.weight(leg)
+      }
+    }
+  }
+}
+
+// When the winter is over, every truck is back at the depot, and no crate is left aboard.
+pub proof fn no_truck_is_stranded(haulage: Haulage) {
+  claim if haulage.is_over() {
+    every trip in haulage.trips {
+      trip.is_parked() and trip.place() == depot and trip.aboard() == Crates {}
+    }
+  }
+}

@@ -1,0 +1,75 @@
+import ./ice { Ice }
+import ./weather { ticks_per_day }
+
+const supply = Crates { fuel: 20, flour: 5, lumber: 5 }
+
+// One stretch of ice, which takes ten ticks to cross, runs from the depot to the first village.
+fn one_lake(strength: Size, degrees: Int = 0) -> Haulage {
+  var haulage = Haulage(Weather.of(List.filled(last_tick + 1, degrees)), 3, supply)
+  haulage.lay(Stretch { from: 0, to: 1, surface: :ice(Ice { strength, current: 0 }), ticks: 10 })
+  haulage
+}
+
+// Five crates of fuel make a truck of 10 t, which wears away 250 kg. Coming back it takes 62 more.
+fn round_trip(load: Crates = Crates { fuel: 5 }, stay: Size = 0) -> Trip {
+  Trip.of([
+    Leg { stretch: 0, from: 0, to: 1, leaves: 0, arrives: 10, load },
+    Leg { stretch: 0, from: 1, to: 0, leaves: 10 + stay, arrives: 20 + stay, load: Crates {} },
+  ]) else panic("it leads home")
+}
+
+fn run(edit haulage: Haulage, ticks: Int) {
+  for _ in 0..ticks { _ = haulage.tick() }
+}
+
+test "a trip takes its crates from the depot to the village, and wears the ice both ways" {
+  var haulage = one_lake(12_000)
+  expect haulage.book(0, round_trip())
+  expect haulage.at_depot.fuel == 15 and haulage.all_aboard() == Crates { fuel: 5 }
+  run(edit haulage, 9)
+  expect haulage.all_delivered() == Crates {}
+  expect haulage.tick().map(leg => leg.to) == [1]
+  expect haulage.delivered_to(1) == Crates { fuel: 5 } and haulage.all_aboard() == Crates {}
+  expect haulage.stretches[0].strength() == 11_750
+  run(edit haulage, 10)
+  expect haulage.trips[0].is_parked() and haulage.stretches[0].strength() == 11_688
+}
+
+test "the ice has to bear the truck and the wear of the whole trip, to the kilogram" {
+  expect one_lake(10_312).can_book(0, round_trip())
+  expect not one_lake(10_311).can_book(0, round_trip())
+}
+
+test "the wear of a trip that's already booked counts against the next" {
+  var haulage = one_lake(10_624)
+  expect haulage.book(0, round_trip()) and haulage.book(1, round_trip())
+  expect not haulage.book(2, round_trip())
+}
+
+test "a light truck can't use up the strength that a heavy one was promised" {
+  var haulage = one_lake(10_400)
+  light = round_trip(load: Crates { flour: 1 })
+  expect haulage.can_book(1, light)
+  expect haulage.book(0, round_trip())
+  expect not haulage.book(1, light)
+}
+
+test "a truck isn't sent if the thaw would take its way home" {
+  haulage = one_lake(12_000, degrees: 10)
+  expect haulage.can_book(0, round_trip())
+  expect not haulage.can_book(0, round_trip(stay: ticks_per_day + 10))
+}
+
+test "a trip needs a parked truck, crates at the depot and a road that's there" {
+  var haulage = one_lake(30_000)
+  expect not haulage.book(0, round_trip(load: Crates { flour: 6 }))
+  expect not haulage.book(0, round_trip().rest())
+  expect haulage.book(0, round_trip()) and not haulage.book(0, round_trip())
+  expect not Haulage(Weather(1), 1, supply).can_book(0, round_trip())
+}
+
+test "a cold night strengthens the road" {
+  var haulage = one_lake(10_000, degrees: -30)
+  run(edit haulage, 1)
+  expect haulage.stretches[0].strength() == 10_030
+}

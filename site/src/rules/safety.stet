@@ -1,0 +1,65 @@
+// What it means for a booking to be safe. None of this runs: haulage.stet is proved against it.
+// It repeats the weights and the formulas on purpose, so that a slip in the code can't change it.
+import ./roads { Stretch }
+import ./trips { Leg, Trip }
+import ./weather { Tick, Weather }
+
+// The truck and its load, in kilograms.
+pub spec fn weight(leg: Leg) -> Int {
+  5000 + 1000 * leg.load.fuel + 600 * leg.load.flour + 1400 * leg.load.lumber
+}
+
+pub spec fn leg_wear(leg: Leg) -> Int {
+  opaque
+
+  claim result >= 0
+
+  weight(leg) * weight(leg) / 400_000
+}
+
+pub spec fn trip_wear(trip: Trip, stretch: Int) -> Int {
+  claim result >= 0
+
+  trip.legs.sum(leg => if leg.stretch == stretch { leg_wear(leg) } else { 0 })
+}
+
+// The wear that a stretch is in for, from the crossings that are booked and not yet made.
+pub spec fn booked_wear(trips: [Trip], stretch: Int) -> Int {
+  claim result >= 0
+
+  trips.sum(trip => trip_wear(trip, stretch))
+}
+
+// Land bears anything. Ice has to bear the truck after so much wear and so many degrees of thaw.
+pub spec fn bears(stretch: Stretch, leg: Leg, wear: Int, thaw: Int) -> Bool {
+  match stretch.surface {
+    :land => true
+    :ice(sheet) => weight(leg) + wear + thaw * (4 + sheet.current) <= sheet.strength
+  }
+}
+
+// The leg is on a real stretch, and isn't overdue. That stretch will bear it even if every booked
+// crossing comes first, and after all of the thaw until it's across.
+pub spec fn is_safe(
+  leg: Leg,
+  trips: [Trip],
+  stretches: [Stretch],
+  weather: Weather,
+  now: Tick,
+) -> Bool {
+  leg.stretch < stretches.size
+    and stretches[leg.stretch].joins(leg.from, leg.to)
+    and leg.arrives > now
+    and bears(
+      stretches[leg.stretch],
+      leg,
+      booked_wear(trips, leg.stretch),
+      weather.thaw_between(now, leg.arrives),
+    )
+}
+
+pub spec fn are_safe(trips: [Trip], stretches: [Stretch], weather: Weather, now: Tick) -> Bool {
+  every trip in trips {
+    every leg in trip.legs { is_safe(leg, trips, stretches, weather, now) }
+  }
+}
