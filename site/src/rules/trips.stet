@@ -70,3 +70,12 @@ pub fn Trip.rest(self) -> Trip {
 
   Trip { legs: @legs[1..] }
 }
+
+// The village where the last of the load comes off, or none if the truck is empty.
+pub fn Trip.destination(self) -> Place? { @legs.last_where(leg => leg.load.count() > 0)?.to }
+
+pub fn Trip.home_at(self) -> Tick {
+  require not @is_parked()
+
+  @legs[@legs.size - 1].arrives
+}

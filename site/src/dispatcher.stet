@@ -1,0 +1,132 @@
+// The dispatcher chooses a village, a route and a load for the next truck. It only proposes a trip:
+// Haulage.book decides whether the truck may go.
+import ./routes { Routes }
+import ./rules/crates { Crates, Good }
+import ./rules/haulage { Haulage, booked_wear }
+import ./rules/ice { wear }
+import ./rules/roads { Village, depot, village_count }
+import ./rules/trips { Leg, Trip, empty_truck_kilograms }
+import ./rules/weather { Tick, last_tick, ticks_per_day }
+
+pub const crates_per_truck = 12
+const unloading_ticks = 10
+
+// The fastest route is often the weakest, so routes are sought for trucks of several weights.
+const trial_kilograms: [Int; _] = [6000, 9000, 12_000, 15_000, 18_000]
+
+// `wanted` has each village's order for the whole winter. A truck waits until it can take
+// `least_load` crates, or all that a village still lacks.
+pub data Orders { wanted: List<Crates>, favorite: Village? = none, least_load: Int = 3 }
+
+pub data Plan { village: Village, trip: Trip }
+
+// What the village will still lack when the trucks that are on their way have unloaded.
+pub fn Orders.lacking(self, haulage: Haulage, village: Village) -> Crates {
+  coming = haulage.trips.filter(trip => trip.destination() == village).map(trip => trip.aboard())
+  @wanted[village - 1].less(haulage.delivered_to(village).with_more(Crates.total(coming)))
+}
+
+// The favorite comes first, and then whichever village lacks the greatest share of its order.
+fn Orders.queue(self, haulage: Haulage) -> List<Village> {
+  List.filled_by(village_count, k => Village(k + 1)).sorted_by(village => {
+    share = 1000 * @lacking(haulage, village).count() / max(@wanted[village - 1].count(), 1)
+    (@favorite != village, -share)
+  })
+}
+
+// The next trip to make, or none if no village can be sent a load that's worth the wear.
+pub fn propose(haulage: Haulage, orders: Orders) -> Plan? {
+  outlook = Outlook(haulage)
+  networks = trial_kilograms.map(kilograms => outlook.routes_for(kilograms))
+  for village in orders.queue(haulage) {
+    lacking = orders.lacking(haulage, village)
+    least = max(min(orders.least_load, lacking.count()), 1)
+    best = networks
+      .filter_map(network => network.to(village, haulage.stretches))
+      .filter_map(route => outlook.fullest_trip(route, lacking))
+      .filter(trip => trip.aboard().count() >= least)
+      .max_by(trip => 10_000 * trip.aboard().count() / (trip.home_at() - haulage.now))
+    if best is some(trip) { return Plan { village, trip } }
+  }
+
+  none
+}
+
+// For each stretch, `booked` is the wear that it's in for, and `slack` is how much more it could
+// take without letting down a truck that's already on its way.
+type Outlook { haulage: read Haulage, booked: List<Int>, slack: List<Int> }
+
+fn Outlook.new(haulage: Haulage) -> Outlook {
+  booked = List.filled_by(haulage.stretches.size, id => booked_wear(haulage.trips, id))
+  var slack = List.filled(haulage.stretches.size, Int.max_value())
+  for trip in haulage.trips {
+    for leg in trip.legs {
+      :ice(sheet) = haulage.stretches[leg.stretch].surface else continue
+      melt = sheet.melt(haulage.weather.thaw_between(haulage.now, leg.arrives))
+      spare = sheet.strength - booked[leg.stretch] - melt - leg.kilograms()
+      slack[leg.stretch] = min(slack[leg.stretch], spare)
+    }
+  }
+
+  Outlook { haulage, booked, slack }
+}
+
+// Whether a stretch will bear a truck until then, on a trip that wears it by `trip_wear` in all.
+fn Outlook.bears(self, id: Size, kilograms: Int, trip_wear: Int, until: Tick) -> Bool {
+  thaw = @haulage.weather.thaw_between(@haulage.now, until)
+  trip_wear <= @slack[id] and @haulage.stretches[id].bears(kilograms, @booked[id] + trip_wear, thaw)
+}
+
+fn round_trip_wear(kilograms: Int) -> Int { wear(kilograms) + wear(empty_truck_kilograms) }
+
+// The routes that look strong enough for this weight over the next few hours.
+fn Outlook.routes_for(self, kilograms: Int) -> Routes {
+  soon = min(@haulage.now + ticks_per_day / 4, last_tick)
+  Routes(@haulage.stretches, id => {
+    @haulage.stretches[id].takes_bookings(@haulage.now)
+      and @bears(id, kilograms, round_trip_wear(kilograms), soon)
+  })
+}
+
+// Loads the truck a crate at a time, with whatever is most lacking, while the route will take it.
+fn Outlook.fullest_trip(self, route: [Size], lacking: Crates) -> Trip? {
+  var legs = try @timetable(route), load = Crates {}
+  while load.count() < crates_per_truck {
+    left = lacking.less(load)
+    good = Good.all
+        .filter(good => left.count_of(good) > 0)
+        .sorted_by(good => -left.count_of(good))
+        .first_where(good => @can_carry(legs, load.with_more(Crates.one(good))))
+      else break
+    load = load.with_more(Crates.one(good))
+  }
+
+  for edit leg in legs[..route.size] { leg.load = load }
+  Trip.of(legs)
+}
+
+// Whether the ice will bear this load on the first half of the legs, and the empty truck after.
+fn Outlook.can_carry(self, legs: [Leg], load: Crates) -> Bool {
+  laden = empty_truck_kilograms + load.kilograms()
+  for k, leg in legs {
+    kilograms = if k < legs.size / 2 { laden } else { empty_truck_kilograms }
+    if not @bears(leg.stretch, kilograms, round_trip_wear(laden), leg.arrives) { return false }
+  }
+
+  true
+}
+
+// The legs out along the route and home again, or none if they would outlast the winter.
+fn Outlook.timetable(self, route: [Size]) -> List<Leg>? {
+  var legs = List<Leg>(), from: Size = depot, time: Int = @haulage.now
+  for k, id in route.list() + route.reversed() {
+    if k == route.size { time += unloading_ticks }
+    stretch = @haulage.stretches[id]
+    (to, leaves, arrives) =
+      (stretch.other_end(from), try Tick.of(time), try Tick.of(time + stretch.ticks))
+    legs.push(Leg { stretch: id, from, to, leaves, arrives, load: Crates {} })
+    (from, time) = (to, arrives)
+  }
+
+  legs
+}

@@ -1,0 +1,92 @@
+import ./rules/ice { Current, Ice }
+import ./rules/roads { Stretch }
+import ./rules/weather { Weather }
+
+const order = Crates { fuel: 30 }
+const orders = Orders { wanted: List.filled(village_count, order) }
+
+fn ice_road(from: Size, to: Size, strength: Size, ticks: Size = 10) -> Stretch {
+  Stretch { from, to, surface: :ice(Ice { strength, current: 0 }), ticks }
+}
+
+fn network(stretches: [Stretch], degrees: Int = 0, wanted: [Crates] = orders.wanted) -> Haulage {
+  var haulage = Haulage(Weather.of(List.filled(last_tick + 1, degrees)), 4, Crates.total(wanted))
+  for stretch in stretches { haulage.lay(stretch) }
+  haulage
+}
+
+fn load_of(plan: Plan?) -> Int? { plan.map(found => found.trip.aboard().count()) }
+
+test "a load is sized for the weakest stretch" {
+  expect load_of(propose(network([ice_road(0, 9, 25_000), ice_road(9, 1, 10_312)]), orders)) == 5
+  expect load_of(propose(network([ice_road(0, 9, 10_311), ice_road(9, 1, 25_000)]), orders)) == 4
+  expect load_of(propose(network([ice_road(0, 1, 25_000)]), orders)) == crates_per_truck
+}
+
+test "a longer way is taken if it carries much more, but not if it's far slower" {
+  weak = ice_road(0, 1, 9000)
+  by_land = Stretch { from: 0, to: 1, surface: :land, ticks: 100 }
+  expect load_of(propose(network([weak, ice_road(0, 1, 25_000, ticks: 15)]), orders)) == 12
+  expect load_of(propose(network([weak, by_land]), orders)) == 3
+}
+
+test "a truck waits for ice that will take the least load" {
+  haulage = network([ice_road(0, 1, 7500)])
+  expect propose(haulage, orders) is none
+  expect load_of(propose(haulage, Orders { ..orders, least_load: 1 })) == 2
+}
+
+test "the village that lacks most is next, unless another is the favorite" {
+  var haulage = network([ice_road(0, 1, 29_000), ice_road(0, 2, 29_000)])
+  first = propose(haulage, orders) else panic("both roads are strong")
+  expect first.village == 1 and haulage.book(0, first.trip)
+  expect propose(haulage, orders)?.village == 2
+  expect propose(haulage, Orders { ..orders, favorite: 1 })?.village == 1
+}
+
+test "nothing is sent on a road that's resting or unplowed, or that the thaw would cut" {
+  road = ice_road(0, 1, 20_000, ticks: 200)
+  expect propose(network([road]), orders) is not none
+  expect propose(network([Stretch { ..road, is_resting: true }]), orders) is none
+  expect propose(network([Stretch { ..road, opens: 1 }]), orders) is none
+  expect propose(network([road], degrees: 10), orders) is none
+}
+
+type End = Int where 0 <= it <= 3
+type Tonnes = Int where 5 <= it <= 24
+type Degrees = Int where -12 <= it <= 12
+
+fn with_extra(trip: Trip, good: Good) -> Trip {
+  Trip.of(trip.legs.map(leg => {
+    if leg.load.count() == 0 {
+      leg
+    } else {
+      Leg { ..leg, load: leg.load.with_more(Crates.one(good)) }
+    }
+  })) else panic("it has the same legs")
+}
+
+// The dispatcher works out the ice's limits in its own quicker way, and the proved check judges it.
+test "each proposal can be booked, and couldn't with one more crate" (
+  roads: [(End, End, Tonnes, Current); 6],
+  degrees: Degrees,
+) {
+  mixed = Orders { wanted: List.filled(village_count, Crates { fuel: 14, flour: 13, lumber: 12 }) }
+  stretches = roads.map(((from, to, tonnes, current)) => {
+    Stretch { from, to, surface: :ice(Ice { strength: tonnes * 1000, current }), ticks: 9 }
+  })
+
+  var haulage = network(stretches, degrees: degrees, wanted: mixed.wanted)
+  for _ in 0..100 {
+    _ = haulage.tick()
+    truck = haulage.trips.find_where(trip => trip.is_parked()) else continue
+    plan = propose(haulage, mixed) else continue
+    left = mixed.lacking(haulage, plan.village).less(plan.trip.aboard())
+    for good in Good.all {
+      if left.count_of(good) == 0 or plan.trip.aboard().count() == crates_per_truck { continue }
+      expect not haulage.can_book(truck, with_extra(plan.trip, good))
+    }
+
+    expect haulage.book(truck, plan.trip)
+  }
+}
