@@ -41,15 +41,20 @@ pub fn propose(haulage: Haulage, orders: Orders) -> Plan? {
   for village in orders.queue(haulage) {
     lacking = orders.lacking(haulage, village)
     least = max(min(orders.least_load, lacking.count()), 1)
-    best = networks
+    trips = networks
       .filter_map(network => network.to(village, haulage.stretches))
       .filter_map(route => outlook.fullest_trip(route, lacking))
       .filter(trip => trip.aboard().count() >= least)
-      .max_by(trip => 10_000 * trip.aboard().count() / (trip.home_at() - haulage.now))
-    if best is some(trip) { return Plan { village, trip } }
+    if trips.max_by(trip => crates_per_tick(trip, haulage.now)) is some(trip) {
+      return Plan { village, trip }
+    }
   }
 
   none
+}
+
+fn crates_per_tick(trip: Trip, now: Tick) -> F64 {
+  F64(trip.aboard().count()) / F64(trip.home_at() - now)
 }
 
 // For each stretch, `booked` is the wear that it's in for, and `slack` is how much more it could

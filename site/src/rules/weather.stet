@@ -9,6 +9,7 @@ pub const days = 40
 pub const last_tick = days * ticks_per_day
 
 pub type Tick = Int where 0 <= it <= last_tick
+pub type Day = Int where 1 <= it <= days
 
 // `thaw` is a running total of the degrees above freezing, with an entry for each tick.
 pub type Weather { degrees: List<Int>, thaw: List<Size> }
@@ -71,4 +72,4 @@ pub fn hour_of(tick: Tick) -> Int { tick % ticks_per_day / ticks_per_hour }
 pub fn is_night(tick: Tick) -> Bool { not (6 <= hour_of(tick) < 18) }
 
 // Days are counted from 1, and the winter's last moment belongs to its last day.
-pub fn day_of(tick: Tick) -> Int { min(tick / ticks_per_day + 1, days) }
+pub fn day_of(tick: Tick) -> Day { min(tick / ticks_per_day + 1, days) }

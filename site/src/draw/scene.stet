@@ -1,0 +1,61 @@
+// The conditions that every shader draws by: the view, the hour and the season.
+import math { tau }
+import shading { Camera2d, Rgb, Vec2, cos, mix, rgb, saturate, sin, smoothstep, vec2 }
+import ../game { Game }
+import ../rules/weather { ticks_per_day }
+
+// `pixel` is the width of one in the map's units, and `seconds` runs on while the game is paused.
+// `shadow` is where the top of a thing one unit tall casts its shadow. `night` and `spring` run
+// from 0.0 to 1.0, and `lake_tonnes` is the open lake's strength for each Current.
+pub data Scene {
+  view: Camera2d,
+  pixel: F32,
+  seconds: F32,
+  day: F32,
+  night: F32,
+  light: Rgb,
+  shadow: Vec2,
+  spring: F32,
+  lake_tonnes: [F32; 8],
+}
+
+const noon: Rgb = rgb(1.12, 1.08, 1.0)
+const sunset: Rgb = rgb(1.1, 0.66, 0.54)
+const moonlight: Rgb = rgb(0.075, 0.125, 0.28)
+
+// `tick` is the game's own, and the part of the next that has gone by.
+pub fn Scene.new(game: Game, tick: F32, seconds: F32, view: Camera2d, pixels_across: Int) -> Scene {
+  day = tick / F32(ticks_per_day)
+
+  // The sun stays up longer as the winter goes on.
+  sun_height = 0.12 + day * 0.012 - cos(day * tau)
+  night = smoothstep(0.15, -0.45, sun_height)
+  var lake_tonnes: [F32; 8] = [0; 8]
+  for sheet in game.open_lake { lake_tonnes[sheet.current] = F32(sheet.strength) / 1000 }
+
+  Scene {
+    view,
+    pixel: view.size.x / F32(pixels_across),
+    seconds,
+    day,
+    night,
+    light: sunset.mix(noon, smoothstep(0.05, 0.75, sun_height)).mix(moonlight, night),
+    shadow: vec2(0.55 - sin(day * tau) * 0.6, 0.42) * mix(1.3, 0.8, saturate(sun_height)),
+    spring: saturate(F32(game.haulage.weather.thaw_between(0, game.haulage.now)) / 6500),
+    lake_tonnes,
+  }
+}
+
+// How much of a pixel a shape covers, given the distance to its outline, which is negative inside.
+pub fn Scene.coverage(self, distance: F32) -> F32 { saturate(0.5 - distance / @pixel) }
+
+// The same for a line. One that's thinner than a pixel is drawn fainter.
+pub fn Scene.line(self, distance: F32, width: F32) -> F32 {
+  @coverage(distance - max(width, @pixel) / 2) * min(width / @pixel, 1)
+}
+
+// The strength of the open lake where the current is this fast.
+pub fn Scene.tonnes_at(self, current: F32) -> F32 {
+  slower = current.to_int_clamped(0, 6)
+  mix(@lake_tonnes[slower], @lake_tonnes[slower + 1], current - F32(slower))
+}

@@ -1,0 +1,26 @@
+// Patterns and outlines for shaders. An outline is a distance, which is negative inside the shape.
+import shading { Vec2, Vec3, floor, fract, vec2, vec3 }
+
+// Two numbers from 0.0 to 1.0 that look random, and are always the same for the same cell.
+pub fn scatter(cell: Vec2) -> Vec2 {
+  first = (vec3(cell.x, cell.y, cell.x) * vec3(0.1031, 0.103, 0.0973)).map(fract)
+  mixed: Vec3 = first + first.dot(vec3(first.y, first.z, first.x) + 33.33)
+  vec2(fract((mixed.x + mixed.y) * mixed.z), fract((mixed.x + mixed.z) * mixed.y))
+}
+
+// One of the plates that the plane is broken into. `inset` is about how far a point is from its
+// edge, and `luck` is from 0.0 to 1.0, and is the same all over it.
+pub data Plate { inset: F32, luck: F32 }
+
+pub fn plate_at(at: Vec2) -> Plate {
+  var nearest: F32 = 9, second: F32 = 9, luck: F32 = 0
+  for k in 0..9 {
+    cell = at.map(floor) + vec2(F32(k % 3) - 1, F32(k / 3) - 1)
+    offset = scatter(cell)
+    distance = (cell + offset - at).length()
+    second = min(second, max(distance, nearest))
+    if distance < nearest { (nearest, luck) = (distance, fract(offset.x * 37)) }
+  }
+
+  Plate { inset: (second - nearest) / 2, luck }
+}

@@ -1,0 +1,50 @@
+// Helpers for the tests that open the page and look at its picture.
+import shading { Vec2, vec2 }
+import test_tabs { BrowserTab, css, open_blank_tab, wait }
+import ./camera { Camera }
+
+// The window is small, since a test's GPU is slow.
+const window: Vec2 = vec2(960, 600)
+
+pub data Color { r: Int, g: Int, b: Int }
+
+pub fn Color.brightness(self) -> Int { (@r + @g + @b) / 3 }
+
+// Opens the page, and waits until it has drawn.
+pub fn open_map(address: Str) -> BrowserTab {
+  tab = open_blank_tab()
+  tab.add_gpu()
+  tab.resize(window.x.to_int_clamped(), window.y.to_int_clamped())
+  tab.set_frame_rate(4)
+  tab.visit(address)
+  wait(500ms)
+  tab
+}
+
+// Where a spot on the map is in the window, until the camera is moved.
+pub fn in_window(at: Vec2) -> (F64, F64) {
+  var camera = Camera()
+  camera.resize(window)
+  pixel = camera.to_window(at)
+  (F64(pixel.x), F64(pixel.y))
+}
+
+pub fn color_at(tab: BrowserTab, at: Vec2) -> Color {
+  (x, y) = in_window(at)
+  color = tab.color_at(css("canvas"), x, y)
+  Color { r: color.r, g: color.g, b: color.b }
+}
+
+// Lets time pass without drawing it, and then draws.
+pub fn skip(tab: BrowserTab, time: Duration) {
+  tab.set_gpu_drawing(false)
+  wait(time)
+  tab.set_gpu_drawing(true)
+  wait(250ms)
+}
+
+// The first spot on a grid over the middle of the map that passes the test.
+pub fn spot_where(is_wanted: fn(Vec2) -> Bool) -> Vec2 {
+  List.filled_by(60 * 30, k => vec2(F32(k % 60), F32(k / 60)) * 20 + 200).first_where(is_wanted)
+    else panic("there's no such spot")
+}
