@@ -1,6 +1,7 @@
-import shading { Vec2 }
+import shading { Vec2, vec2 }
 import test_tabs { css, open_tab, wait }
-import ./looking { color_at, open_map, skip, spot_where }
+import ./game { Game }
+import ./looking { color_at, colors_around, open_map, skip, spot_where }
 import ./terrain { Terrain }
 
 with test_tabs
@@ -30,6 +31,21 @@ test "the land is snow, the lake is blue ice, and a current makes it dark" {
 
   skip(tab, 9s)
   expect color_at(tab, open_land()).brightness() < land.brightness() - 60
+}
+
+test "there are trees, sheds and crates, and lamps are lit at night" {
+  set_time_limit(3m)
+  tab = open_map("/")
+  depot = Game(1).sites[0].at
+  woods = spot_where(at => country.forest(at) == 1 and country.height(at) > 0.1)
+  expect colors_around(tab, woods, 12).any(color => color.r < 110 and color.g > color.r)
+  expect color_at(tab, depot + vec2(-18, -22)).brightness() < 130
+  fuel = color_at(tab, depot + vec2(-23, 36))
+  expect fuel.r > fuel.g + 70
+
+  skip(tab, 9s)
+  (yard, wilds) = (color_at(tab, depot + vec2(-42, -24)), color_at(tab, open_land()))
+  expect yard.r > wilds.r + 40
 }
 
 test "by the last day the land is green and the lake is open water" {

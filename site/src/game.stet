@@ -1,29 +1,52 @@
 // One winter, as it's played: the rules' state, and the country that it takes place in.
+import shading { Vec2 }
+import ./dispatcher { Orders }
 import ./rules/crates { Crates }
 import ./rules/haulage { Haulage }
 import ./rules/ice { Current, Ice, swiftest_current }
+import ./rules/roads { Place, Stretch, Surface }
 import ./rules/weather { Day, Weather, ticks_per_day, ticks_per_hour }
+import ./sites { Site }
+import ./survey { Piece }
 import ./terrain { Terrain }
 
-const truck_count = 6
+pub const truck_count = 6
 const opening_tick = 11 * ticks_per_hour
 
-// `open_lake` is the ice away from any road, with an entry for each Current.
+// Trucks leave at least this far apart, so that they don't drive on top of each other.
+const ticks_between_trucks = 8
+
+// The road crew gets a tick of work to spend for each that passes, and can save up this many.
+pub const most_crew_ticks = 120 * ticks_per_hour
+
+// `places` says where each Place is. `open_lake` is the ice away from any road, with an entry for
+// each Current.
 pub type Game {
   pub readonly seed: u16,
   pub readonly terrain: Terrain,
+  pub readonly sites: List<Site>,
+  pub readonly places: List<Vec2>,
   pub readonly haulage: Haulage,
+  pub readonly orders: Orders,
   pub readonly open_lake: List<Ice>,
+  pub readonly crew_ticks: Size = most_crew_ticks,
 }
 
 // The game as it stands late in the morning of the given day.
 pub fn Game.new(seed: u16, day: Day = 1) -> Game {
+  terrain = Terrain(seed)
+  settled = sites.settle(terrain, Int(seed))
+  wanted = settled[1..].map(site => site.order)
   var game = Game {
     seed,
-    terrain: Terrain(seed),
-    haulage: Haulage(Weather(Int(seed)), truck_count, Crates {}),
-    open_lake: List.filled_by(swiftest_current + 1, k => {
-      Ice { strength: 11_500 - 700 * k, current: Current(k) }
+    terrain,
+    sites: settled,
+    places: settled.map(site => site.at),
+    haulage: Haulage(Weather(Int(seed)), truck_count, Crates.total(wanted)),
+    orders: Orders { wanted },
+    open_lake: List.filled_by(swiftest_current + 1, k => Ice {
+      strength: 11_500 - 700 * k,
+      current: Current(k),
     }),
   }
 
@@ -31,14 +54,80 @@ pub fn Game.new(seed: u16, day: Day = 1) -> Game {
   game
 }
 
+// ## Time
+
 pub fn Game.tick(edit self) {
   if @haulage.is_over() { return }
   _ = @haulage.tick()
   @weather_the_lake()
+  @crew_ticks = min(@crew_ticks + 1, most_crew_ticks)
+  if @haulage.now % ticks_between_trucks == 0 { @dispatch() }
 }
 
 fn Game.weather_the_lake(edit self) {
   now = @haulage.now
   (frost, thaw) = (@haulage.weather.frost_at(now), @haulage.weather.thaw_between(now - 1, now))
   for edit sheet in @open_lake { sheet = sheet.weathered(:snow, frost, thaw) }
+}
+
+fn Game.dispatch(edit self) {
+  truck = @haulage.trips.find_where(trip => trip.is_parked()) else return
+  plan = dispatcher.propose(@haulage, @orders) else return
+  if not @haulage.book(truck, plan.trip) { panic("the dispatcher proposed a trip that isn't safe") }
+}
+
+// ## Roads
+
+// The crew's ticks that a piece takes. Cutting through the bush is four times the work of plowing.
+pub fn cost(piece: Piece) -> Size { 2 * piece.ticks() }
+
+// The pieces of road along a line, apart from those that are there already.
+pub fn Game.survey(self, line: [Vec2]) -> List<Piece> {
+  var pieces = List<Piece>()
+  for piece in survey.survey(@terrain, @places, line) {
+    is_laid = @haulage.stretches.any(stretch => piece.joins(@ends_of(stretch)))
+    if not is_laid and not pieces.any(other => piece.joins((other.from, other.to))) {
+      pieces.push(piece)
+    }
+  }
+
+  pieces
+}
+
+// How many of these pieces, counting from the first, the crew can manage now.
+pub fn Game.affordable(self, pieces: [Piece]) -> Size {
+  var total = 0
+  for k, piece in pieces {
+    total += cost(piece)
+    if total > @crew_ticks { return k }
+  }
+
+  pieces.size
+}
+
+// Lays as many of the pieces as the crew can manage. The plow opens them one after another.
+pub fn Game.build(edit self, pieces: [Piece]) {
+  var opens: Size = @haulage.now
+  for piece in pieces[..@affordable(pieces)] {
+    @crew_ticks -= cost(piece)
+    opens += piece.ticks()
+    surface: Surface = if piece.current is some(current) {
+      :ice(@open_lake[current])
+    } else {
+      :land
+    }
+
+    (from, to) = (@place_at(piece.from), @place_at(piece.to))
+    @haulage.lay(Stretch { from, to, surface, ticks: piece.ticks(), opens })
+  }
+}
+
+fn Game.place_at(edit self, at: Vec2) -> Place {
+  if @places.find_where(place => survey.is_same_spot(place, at)) is some(place) { return place }
+  @places.push(at)
+  @places.size - 1
+}
+
+pub fn Game.ends_of(self, stretch: Stretch) -> (Vec2, Vec2) {
+  (@places[stretch.from], @places[stretch.to])
 }

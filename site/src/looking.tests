@@ -35,6 +35,11 @@ pub fn color_at(tab: BrowserTab, at: Vec2) -> Color {
   Color { r: color.r, g: color.g, b: color.b }
 }
 
+// The colors at 25 spots, on a grid that reaches this far each way from the center.
+pub fn colors_around(tab: BrowserTab, center: Vec2, reach: F32) -> List<Color> {
+  List.filled_by(25, k => color_at(tab, center + (vec2(F32(k % 5), F32(k / 5)) - 2) * (reach / 2)))
+}
+
 // Lets time pass without drawing it, and then draws.
 pub fn skip(tab: BrowserTab, time: Duration) {
   tab.set_gpu_drawing(false)

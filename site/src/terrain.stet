@@ -7,11 +7,18 @@ import ./rules/ice { swiftest_current }
 pub const map_size: Vec2 = vec2(1600, 1000)
 pub const units_per_kilometer = 20
 
-// Each seed looks at its own part of the same endless noise.
-pub type Terrain { origin: Vec2 }
+const percent_lake = 42
 
+// Each seed looks at its own part of the same endless noise.
+pub type Terrain { origin: Vec2, water_level: F32 = 0 }
+
+// The water rises until it covers the same share of every map, which leaves room for the villages.
 pub fn Terrain.new(seed: u16) -> Terrain {
-  Terrain { origin: vec2(random(2 * Int(seed)), random(2 * Int(seed) + 1)) * 200 }
+  dry = Terrain { origin: vec2(random(2 * Int(seed)), random(2 * Int(seed) + 1)) * 200 }
+  spots = List.filled_by(32 * 20, k => vec2(F32(k % 32) + 0.5, F32(k / 32) + 0.5) * 50)
+  var heights = spots.map(spot => dry.height(spot))
+  heights.sort_with((one, other) => one < other)
+  Terrain { ..dry, water_level: heights[heights.size * percent_lake / 100] }
 }
 
 // Below 0.0 is lake. The country is a basin, so there's always water in the middle of it.
@@ -19,7 +26,7 @@ pub fn Terrain.height(self, at: Vec2) -> F32 {
   point = @origin + at / 185
   warped = point + vec2(noise(point * 0.9 + 17), noise(point * 0.9 + 43)) * 0.9
   from_middle = (at / map_size * 2 - 1).map(x => x * x).length()
-  rough(warped) - 0.6 + 0.42 * smoothstep(0.25, 1.2, from_middle)
+  rough(warped) + 0.42 * smoothstep(0.25, 1.2, from_middle) - @water_level
 }
 
 pub fn Terrain.is_lake(self, at: Vec2) -> Bool { @height(at) < 0 }

@@ -1,31 +1,54 @@
 // Draws a game. All that's on the GPU is kept here, so a game outlives the loss of its GPU.
 import browser
-import graphics { Frame, RenderPass, Texture }
-import shading { Camera2d, Rgb, black, exp, vec2 }
+import gpu
+import graphics { Frame, Texture }
+import shading { Rgb, Vec2, black, tanh }
 import ../game { Game }
+import ./buildings
+import ./forest { Forest }
 import ./ground { Spot }
+import ./lamps
 import ./scene { Scene }
 
-pub type Painter { chart: Texture }
+pub type Painter { chart: Texture, forest: Forest }
 
-pub fn Painter.new(game: Game) -> Painter { Painter { chart: ground.chart(game.terrain) } }
+pub fn Painter.new(game: Game) -> Painter {
+  Painter { chart: ground.chart(game.terrain), forest: Forest(game.terrain, game.sites) }
+}
 
 // Everything is drawn in its own color, and then multiplied by the light that falls on it.
-pub fn Painter.draw(edit self, canvas: HTMLCanvasElement, scene: Scene) {
+pub fn Painter.draw(edit self, canvas: HTMLCanvasElement, game: Game, scene: Scene) {
   var frame = Frame.new(canvas)
+  houses = buildings.of_game(game)
+  lit = gpu.Buffer.of(buildings.lamps(houses, scene))
+
   colors = frame.render_to_texture(frame.width, frame.height, black.opaque(), (edit pass) => {
     pass.camera = scene.view
     pass.fill(pixel => Spot(@chart, pixel.position_2d()).color(scene))
+    @forest.draw(edit pass, scene)
+    buildings.draw(edit pass, gpu.Buffer.of(houses), scene)
+    buildings.draw_smoke(edit pass, houses, scene)
+  })
+
+  // Light changes gently from place to place, so it can do with fewer pixels.
+  (width, height) = (frame.width.ceil_div(2), frame.height.ceil_div(2))
+  light = frame.render_to_texture(width, height, scene.light.opaque(), (edit pass) => {
+    pass.camera = scene.view
+    lamps.shine(edit pass, lit)
   })
 
   frame.render_to_screen(black, (edit pass) => {
     pass.camera = scene.view
-    pass.fill(pixel => develop(pixel.sample(colors, pixel.uv).rgb() * scene.light, pixel.uv))
+    pass.fill(pixel => {
+      develop(pixel.sample(colors, pixel.uv).rgb() * pixel.sample(light, pixel.uv).rgb(), pixel.uv)
+    })
+
+    lamps.glow(edit pass, lit)
   })
 }
 
 // Darkens the corners, and lets bright colors fade gently to white.
-fn develop(color: Rgb, uv: shading.Vec2) -> Rgb {
-  vignette = 1.08 - (uv - 0.5).length_squared() * 0.55
-  (color * vignette).map(shading.tanh) * 1.12
+fn develop(color: Rgb, uv: Vec2) -> Rgb {
+  vignette = 1.15 - (uv - 0.5).length_squared() * 0.55
+  (color * vignette).map(tanh) * 1.15
 }

@@ -19,8 +19,8 @@ pub data Scene {
   lake_tonnes: [F32; 8],
 }
 
-const noon: Rgb = rgb(1.12, 1.08, 1.0)
-const sunset: Rgb = rgb(1.1, 0.66, 0.54)
+const noon: Rgb = rgb(0.95, 0.94, 0.93)
+const sunset: Rgb = rgb(1.0, 0.62, 0.5)
 const moonlight: Rgb = rgb(0.075, 0.125, 0.28)
 
 // `tick` is the game's own, and the part of the next that has gone by.
@@ -40,7 +40,7 @@ pub fn Scene.new(game: Game, tick: F32, seconds: F32, view: Camera2d, pixels_acr
     day,
     night,
     light: sunset.mix(noon, smoothstep(0.05, 0.75, sun_height)).mix(moonlight, night),
-    shadow: vec2(0.55 - sin(day * tau) * 0.6, 0.42) * mix(1.3, 0.8, saturate(sun_height)),
+    shadow: vec2(0.55 - sin(day * tau) * 0.6, 0.42) * mix(1.5, 1.1, saturate(sun_height)),
     spring: saturate(F32(game.haulage.weather.thaw_between(0, game.haulage.now)) / 6500),
     lake_tonnes,
   }

@@ -1,5 +1,5 @@
 // Patterns and outlines for shaders. An outline is a distance, which is negative inside the shape.
-import shading { Vec2, Vec3, floor, fract, vec2, vec3 }
+import shading { Quad, Vec2, Vec3, floor, fract, saturate, vec2, vec3 }
 
 // Two numbers from 0.0 to 1.0 that look random, and are always the same for the same cell.
 pub fn scatter(cell: Vec2) -> Vec2 {
@@ -23,4 +23,25 @@ pub fn plate_at(at: Vec2) -> Plate {
   }
 
   Plate { inset: (second - nearest) / 2, luck }
+}
+
+pub fn distance_to_segment(at: Vec2, from: Vec2, to: Vec2) -> F32 {
+  along = saturate((at - from).dot(to - from) / max((to - from).length_squared(), 0.001))
+  (at - from.mix(to, along)).length()
+}
+
+// The outline of a box that reaches `half` each way from the origin.
+pub fn box(at: Vec2, half: Vec2) -> F32 {
+  beyond = at.abs() - half
+  max(beyond.x, beyond.y)
+}
+
+// Where the shadow of an upright thing lies. Its uv.y is 0.0 at the tip, and 1.0 at the foot.
+pub fn cast_shadow(foot: Vec2, size: Vec2, shadow: Vec2) -> Quad {
+  reach = shadow * (size.y / 2)
+  Quad {
+    center: foot + reach,
+    across: reach.normalize_or_zero().perpendicular() * (size.x / 2),
+    down: reach * -1,
+  }
 }

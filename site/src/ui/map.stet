@@ -43,7 +43,7 @@ task play {
     session.resize(vec2(F32(canvas.client_width), F32(canvas.client_height)))
     tick = F32(F64(session.game.haulage.now) + session.part_tick)
     scene = Scene(session.game, tick, F32(seconds), session.camera.view(), canvas.width)
-    painter.draw(canvas, scene)
+    painter.draw(canvas, session.game, scene)
   }
 }
 

@@ -1,0 +1,37 @@
+fn run(edit game: Game, ticks: Int) {
+  for _ in 0..ticks { game.tick() }
+}
+
+fn nearest_village(game: Game) -> Size {
+  [1, 2, 3, 4, 5, 6, 7].min_by(k => (game.places[k] - game.places[0]).length().to_int_clamped())
+    else 1
+}
+
+test "a road that's drawn to a village is plowed, and then trucks deliver along it" {
+  var game = Game(1)
+  village = nearest_village(game)
+  pieces = game.survey([game.places[0], game.places[village]])
+  game.build(pieces)
+  expect game.crew_ticks == most_crew_ticks - pieces.sum(cost)
+
+  run(edit game, pieces.sum(piece => piece.ticks()) - 1)
+  expect game.haulage.all_aboard().count() == 0
+  run(edit game, 2 * ticks_per_day)
+  expect game.haulage.delivered_to(village).count() > 0
+  expect game.haulage.delivered_to(village) == game.haulage.all_delivered()
+}
+
+test "drawing over a road lays nothing twice" {
+  var game = Game(1)
+  line = [game.places[0], game.places[nearest_village(game)]]
+  game.build(game.survey(line))
+  expect game.survey(line).is_empty()
+}
+
+test "a road stops where the crew's time runs out" {
+  var game = Game(1)
+  pieces = game.survey([shading.vec2(0, 990), shading.vec2(1600, 990)])
+  game.build(pieces)
+  laid = game.haulage.stretches.size
+  expect 0 < laid < pieces.size and game.crew_ticks < cost(pieces[laid])
+}

@@ -1,0 +1,95 @@
+// Turns a line that was drawn on the map into pieces of road, each all on land or all on ice.
+import shading { Vec2, vec2 }
+import ./rules/ice { Current, swiftest_current }
+import ./rules/roads { village_count }
+import ./terrain { Terrain, map_size }
+
+const piece_length: F32 = 46
+
+// A line that passes this near a place goes through it, which is how roads join.
+const junction_reach: F32 = 24
+const site_reach: F32 = 40
+
+// Less land than this at the end of a piece isn't worth a piece of its own.
+const shortest_landing: F32 = 8
+
+// On the lake, `current` is the swiftest that it crosses. On land it's none.
+pub data Piece { from: Vec2, to: Vec2, current: Current? }
+
+pub fn Piece.length(self) -> F32 { (@to - @from).length() }
+
+pub fn Piece.joins(self, ends: (Vec2, Vec2)) -> Bool {
+  (is_same_spot(@from, ends.0) and is_same_spot(@to, ends.1))
+    or (is_same_spot(@from, ends.1) and is_same_spot(@to, ends.0))
+}
+
+pub fn is_same_spot(one: Vec2, other: Vec2) -> Bool { (one - other).length_squared() < 1 }
+
+// How long a truck takes over it. Land is four times as slow as ice.
+pub fn Piece.ticks(self) -> Size {
+  units_per_tick: F32 = if @current is none { 1.5 } else { 6 }
+  (@length() / units_per_tick).round().to_int_clamped(1, 1000)
+}
+
+// `places` are those that the roads have already, with the depot and the villages first.
+pub fn survey(terrain: Terrain, places: [Vec2], line: [Vec2]) -> List<Piece> {
+  var pieces = List<Piece>()
+  stops = evenly_spaced(line).map(at => place_near(places, at).map(k => places[k]) else at)
+  for k in 1..stops.size {
+    if is_same_spot(stops[k - 1], stops[k]) { continue }
+    pieces.append(split_at_shore(terrain, stops[k - 1], stops[k]))
+  }
+
+  pieces
+}
+
+// The place that a road here would join. The depot and the villages come before other places.
+pub fn place_near(places: [Vec2], at: Vec2) -> Size? {
+  var found: Size? = none, nearest = junction_reach
+  for k, place in places {
+    distance = (place - at).length()
+    if k <= village_count and distance < site_reach { return k }
+    if distance < nearest { (found, nearest) = (k, distance) }
+  }
+
+  found
+}
+
+// Points along the line, from its start to its end, all of them on the map.
+fn evenly_spaced(line: [Vec2]) -> List<Vec2> {
+  on_map = line.map(at => at.max(vec2(0, 0)).min(map_size))
+  var last = on_map.first() else return []
+  var points: List<Vec2> = [last]
+  for at in on_map {
+    while (at - last).length() >= piece_length {
+      last += (at - last).normalize_or_zero() * piece_length
+      points.push(last)
+    }
+  }
+
+  // A stub at the end is added to the piece before it.
+  end = on_map[on_map.size - 1]
+  if points.size > 1 and (end - last).length() < piece_length / 3 { _ = points.pop() }
+  points + [end]
+}
+
+// Everything from the first water to the last counts as ice, so no land road ever crosses water.
+fn split_at_shore(terrain: Terrain, from: Vec2, to: Vec2) -> List<Piece> {
+  steps = (to - from).length().to_int_clamped(1, 1000)
+  path = List.filled_by(steps + 1, k => from.mix(to, F32(k) / F32(steps)))
+  wet = path.map(at => terrain.is_lake(at))
+  (some(first), some(last)) =
+    (wet.find(true), wet.find_last_where(it => it)) else return [Piece { from, to, current: none }]
+
+  enters = if F32(first) > shortest_landing { path[first - 1] } else { from }
+  leaves = if F32(steps - last) > shortest_landing { path[last + 1] } else { to }
+  swiftest = path[first..=last]
+    .map(at => terrain.current(at).round().to_int_clamped(0, swiftest_current))
+    .max()
+  pieces = [
+    Piece { from, to: enters, current: none },
+    Piece { from: enters, to: leaves, current: Current(swiftest else 0) },
+    Piece { from: leaves, to, current: none },
+  ]
+  pieces.filter(piece => piece.from != piece.to)
+}

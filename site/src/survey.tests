@@ -1,0 +1,33 @@
+type Coordinate = Int where -200 <= it <= 1800
+
+test "pieces follow on from each other, and those on land never cross water" (
+  corners: [(Coordinate, Coordinate); 3],
+) {
+  terrain = Terrain(1)
+  pieces = survey(terrain, [], corners.map(((x, y)) => vec2(F32(x), F32(y))))
+  for k, piece in pieces {
+    expect k == 0 or (piece.from - pieces[k - 1].to).length() < 2
+    expect piece.length() < 1.4 * piece_length
+    if piece.current is not none { continue }
+
+    // The survey looks at every unit, so a road may graze the shore between two looks.
+    for step in 0..=10 {
+      expect terrain.height(piece.from.mix(piece.to, F32(step) / 10)) > -0.002
+    }
+  }
+}
+
+test "a line that passes near a place goes through it" {
+  places = List.filled(village_count + 1, vec2(100, 100)) + [vec2(400, 315)]
+  pieces = survey(Terrain(1), places, [vec2(130, 100), vec2(400, 100), vec2(400, 500)])
+  expect pieces[0].from == places[0] and pieces.any(piece => piece.to == vec2(400, 315))
+}
+
+test "a dot isn't a road" {
+  expect survey(Terrain(1), [], []).is_empty() and survey(Terrain(1), [], [vec2(5, 5)]).is_empty()
+}
+
+test "land is four times as slow as ice" {
+  by_land = Piece { from: vec2(0, 0), to: vec2(48, 0), current: none }
+  expect by_land.ticks() == 32 and Piece { ..by_land, current: 0 }.ticks() == 8
+}
