@@ -4,7 +4,7 @@ import ./routes { Routes }
 import ./rules/crates { Crates, Good }
 import ./rules/haulage { Haulage, booked_wear }
 import ./rules/ice { wear }
-import ./rules/roads { Village, depot, village_count }
+import ./rules/roads { Village, depot, villages }
 import ./rules/trips { Leg, Trip, empty_truck_kilograms }
 import ./rules/weather { Tick, last_tick, ticks_per_day }
 
@@ -28,7 +28,7 @@ pub fn Orders.lacking(self, haulage: Haulage, village: Village) -> Crates {
 
 // The favorite comes first, and then whichever village lacks the greatest share of its order.
 fn Orders.queue(self, haulage: Haulage) -> List<Village> {
-  List.filled_by(village_count, k => Village(k + 1)).sorted_by(village => {
+  villages.sorted_by(village => {
     share = 1000 * @lacking(haulage, village).count() / max(@wanted[village - 1].count(), 1)
     (@favorite != village, -share)
   })

@@ -1,5 +1,5 @@
 import ./rules/ice { Current, Ice }
-import ./rules/roads { Stretch }
+import ./rules/roads { Stretch, village_count }
 import ./rules/weather { Weather }
 
 const order = Crates { fuel: 30 }

@@ -1,6 +1,7 @@
 // One winter, as it's played: the rules' state, and the country that it takes place in.
 import shading { Vec2 }
 import ./dispatcher { Orders }
+import ./foreman
 import ./rules/crates { Crates }
 import ./rules/haulage { Haulage }
 import ./rules/ice { Current, Ice, swiftest_current }
@@ -10,11 +11,15 @@ import ./sites { Site }
 import ./survey { Piece }
 import ./terrain { Terrain }
 
-pub const truck_count = 6
-const opening_tick = 11 * ticks_per_hour
+pub const truck_count = 8
+const opening_tick = 10 * ticks_per_hour
 
 // Trucks leave at least this far apart, so that they don't drive on top of each other.
 const ticks_between_trucks = 8
+const ticks_between_jobs = 2 * ticks_per_hour
+
+// So many roads are already plowed when the winter begins.
+const first_roads = 2
 
 // The road crew gets a tick of work to spend for each that passes, and can save up this many.
 pub const most_crew_ticks = 120 * ticks_per_hour
@@ -30,10 +35,16 @@ pub type Game {
   pub readonly orders: Orders,
   pub readonly open_lake: List<Ice>,
   pub readonly crew_ticks: Size = most_crew_ticks,
+  pub has_foreman: Bool = true,
 }
 
 // The game as it stands late in the morning of the given day.
-pub fn Game.new(seed: u16, day: Day = 1) -> Game {
+pub fn Game.new(
+  seed: u16,
+  day: Day = 1,
+  has_foreman: Bool = true,
+  roads: Size = first_roads,
+) -> Game {
   terrain = Terrain(seed)
   settled = sites.settle(terrain, Int(seed))
   wanted = settled[1..].map(site => site.order)
@@ -44,10 +55,16 @@ pub fn Game.new(seed: u16, day: Day = 1) -> Game {
     places: settled.map(site => site.at),
     haulage: Haulage(Weather(Int(seed)), truck_count, Crates.total(wanted)),
     orders: Orders { wanted },
+    has_foreman,
     open_lake: List.filled_by(swiftest_current + 1, k => Ice {
-      strength: 11_500 - 700 * k,
+      strength: 12_500 - 700 * k,
       current: Current(k),
     }),
+  }
+
+  for _ in 0..roads {
+    foreman.build_next_road(edit game)
+    game.crew_ticks = most_crew_ticks
   }
 
   while game.haulage.now < (day - 1) * ticks_per_day + opening_tick { game.tick() }
@@ -62,6 +79,7 @@ pub fn Game.tick(edit self) {
   @weather_the_lake()
   @crew_ticks = min(@crew_ticks + 1, most_crew_ticks)
   if @haulage.now % ticks_between_trucks == 0 { @dispatch() }
+  if @has_foreman and @haulage.now % ticks_between_jobs == 0 { foreman.work(edit self) }
 }
 
 fn Game.weather_the_lake(edit self) {
@@ -78,7 +96,7 @@ fn Game.dispatch(edit self) {
 
 // ## Roads
 
-// The crew's ticks that a piece takes. Cutting through the bush is four times the work of plowing.
+// The crew's ticks that a piece takes. Cutting through the bush is three times the work of plowing.
 pub fn cost(piece: Piece) -> Size { 2 * piece.ticks() }
 
 // The pieces of road along a line, apart from those that are there already.
@@ -105,12 +123,13 @@ pub fn Game.affordable(self, pieces: [Piece]) -> Size {
   pieces.size
 }
 
-// Lays as many of the pieces as the crew can manage. The plow opens them one after another.
+// Lays as many of the pieces as the crew can manage. The plow opens them one after another,
+// unless the winter hasn't begun.
 pub fn Game.build(edit self, pieces: [Piece]) {
   var opens: Size = @haulage.now
   for piece in pieces[..@affordable(pieces)] {
     @crew_ticks -= cost(piece)
-    opens += piece.ticks()
+    if @haulage.now > 0 { opens += piece.ticks() }
     surface: Surface = if piece.current is some(current) {
       :ice(@open_lake[current])
     } else {

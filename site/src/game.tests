@@ -3,12 +3,11 @@ fn run(edit game: Game, ticks: Int) {
 }
 
 fn nearest_village(game: Game) -> Size {
-  [1, 2, 3, 4, 5, 6, 7].min_by(k => (game.places[k] - game.places[0]).length().to_int_clamped())
-    else 1
+  roads.villages.min_by(k => (game.places[k] - game.places[0]).length().to_int_clamped()) else 1
 }
 
 test "a road that's drawn to a village is plowed, and then trucks deliver along it" {
-  var game = Game(1)
+  var game = Game(1, has_foreman: false, roads: 0)
   village = nearest_village(game)
   pieces = game.survey([game.places[0], game.places[village]])
   game.build(pieces)
@@ -22,16 +21,30 @@ test "a road that's drawn to a village is plowed, and then trucks deliver along 
 }
 
 test "drawing over a road lays nothing twice" {
-  var game = Game(1)
+  var game = Game(1, has_foreman: false, roads: 0)
   line = [game.places[0], game.places[nearest_village(game)]]
   game.build(game.survey(line))
   expect game.survey(line).is_empty()
 }
 
 test "a road stops where the crew's time runs out" {
-  var game = Game(1)
+  var game = Game(1, has_foreman: false, roads: 0)
   pieces = game.survey([shading.vec2(0, 990), shading.vec2(1600, 990)])
   game.build(pieces)
   laid = game.haulage.stretches.size
   expect 0 < laid < pieces.size and game.crew_ticks < cost(pieces[laid])
+}
+
+test "trucks are on the road when the game opens" {
+  expect Game(1).haulage.all_aboard().count() > 0
+}
+
+// This also tries the dispatcher on real roads, since a trip that the rules refuse is a panic.
+test "left to the foreman, every village is served, and the thaw then takes every ice road" {
+  set_time_limit(2m)
+  var game = Game(u16(each(1..=6)))
+  while not game.haulage.is_over() { game.tick() }
+  expect roads.villages.all(village => game.haulage.delivered_to(village).count() > 0)
+  expect game.haulage.all_delivered().count() > game.haulage.supply.count() / 2
+  expect game.haulage.stretches.all(stretch => (stretch.strength() else 0) == 0)
 }

@@ -4,6 +4,10 @@ import ./rules/ice { Current, swiftest_current }
 import ./rules/roads { village_count }
 import ./terrain { Terrain, map_size }
 
+// These are in units for each tick.
+pub const speed_on_ice: F32 = 6
+const speed_on_land: F32 = 2
+
 const piece_length: F32 = 46
 
 // A line that passes this near a place goes through it, which is how roads join.
@@ -25,10 +29,10 @@ pub fn Piece.joins(self, ends: (Vec2, Vec2)) -> Bool {
 
 pub fn is_same_spot(one: Vec2, other: Vec2) -> Bool { (one - other).length_squared() < 1 }
 
-// How long a truck takes over it. Land is four times as slow as ice.
+// How long a truck takes over it.
 pub fn Piece.ticks(self) -> Size {
-  units_per_tick: F32 = if @current is none { 1.5 } else { 6 }
-  (@length() / units_per_tick).round().to_int_clamped(1, 1000)
+  speed = if @current is none { speed_on_land } else { speed_on_ice }
+  (@length() / speed).round().to_int_clamped(1, 1000)
 }
 
 // `places` are those that the roads have already, with the depot and the villages first.

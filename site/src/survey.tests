@@ -27,7 +27,7 @@ test "a dot isn't a road" {
   expect survey(Terrain(1), [], []).is_empty() and survey(Terrain(1), [], [vec2(5, 5)]).is_empty()
 }
 
-test "land is four times as slow as ice" {
+test "land is three times as slow as ice" {
   by_land = Piece { from: vec2(0, 0), to: vec2(48, 0), current: none }
-  expect by_land.ticks() == 32 and Piece { ..by_land, current: 0 }.ticks() == 8
+  expect by_land.ticks() == 24 and Piece { ..by_land, current: 0 }.ticks() == 8
 }

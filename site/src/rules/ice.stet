@@ -24,7 +24,7 @@ pub fn Ice.weathered(self, cover: Cover, frost: Size, thaw: Size) -> Ice {
   claim result.strength >= @strength - @melt(thaw)
   claim if frost == 0 { result.strength == max(@strength - @melt(thaw), 0) }
 
-  room = max(cover.most_strength - 2200 * @current - @strength, 0)
+  room = max(cover.most_strength - 2000 * @current - @strength, 0)
   Ice { ..self, strength: max(@strength + frost * room / 20_000 - @melt(thaw), 0) }
 }
 
@@ -34,7 +34,7 @@ test "frost thickens ice, most of all where it's plowed and the water is still" 
   (still, swift) = (Ice { strength: 10_000, current: 0 }, Ice { strength: 10_000, current: 5 })
   expect still.weathered(:plowed, 30, 0).strength == 10_030
   expect still.weathered(:snow, 30, 0).strength == 10_018
-  expect swift.weathered(:plowed, 30, 0).strength == 10_013
+  expect swift.weathered(:plowed, 30, 0).strength == 10_015
 }
 
 test "a thaw takes more where there's a current, and stops at open water" {

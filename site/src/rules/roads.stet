@@ -9,6 +9,8 @@ pub const village_count = 7
 pub type Place = Size
 pub type Village = Int where 1 <= it <= village_count
 
+pub const villages: List<Village> = List.filled_by(village_count, k => Village(k + 1))
+
 pub fn is_village(place: Place) -> Bool { 1 <= place <= village_count }
 
 pub type Surface = land | ice(Ice)
