@@ -1,7 +1,8 @@
 import shading { Vec2, vec2 }
 import test_tabs { css, open_tab, wait }
 import ./game { Game }
-import ./looking { color_at, colors_around, open_map, skip, spot_where }
+import ./looking { Color, color_at, colors_around, game_shown, open_map, skip, spot_where }
+import ./rules/roads { Stretch }
 import ./terrain { Terrain }
 
 with test_tabs
@@ -46,6 +47,34 @@ test "there are trees, sheds and crates, and lamps are lit at night" {
   skip(tab, 9s)
   (yard, wilds) = (color_at(tab, depot + vec2(-42, -24)), color_at(tab, open_land()))
   expect yard.r > wilds.r + 40
+}
+
+// The middle of the first long stretch that passes the test, and a step to the side of it.
+fn stretch_where(game: Game, is_wanted: fn(Stretch) -> Bool) -> (Vec2, Vec2) {
+  stretch = game.haulage.stretches.first_where(it => it.ticks >= 7 and is_wanted(it))
+    else panic("there's no such stretch")
+  (from, to) = game.ends_of(stretch)
+  (from.mix(to, 0.5), (to - from).normalize_or_zero().perpendicular())
+}
+
+fn is_orange(color: Color) -> Bool { color.r > 170 and color.r > color.b + 90 }
+
+test "roads are plowed over ice and land, and each truck is where its timetable says" {
+  set_time_limit(3m)
+  (tab, game) = (open_map("/?day=12"), game_shown(1, day: 12))
+  (lane, aside) = stretch_where(game, it => (it.strength() else 0) > 20_000)
+  expect color_at(tab, lane).r < 90 and color_at(tab, lane + aside * 10).r > 150
+  (track, _) = stretch_where(game, it => it.surface == :land)
+  expect color_at(tab, track).r < color_at(tab, open_land()).r - 15
+
+  for trip in game.haulage.trips {
+    leg = trip.legs.first() else continue
+    progress = F32(max(game.haulage.now - leg.leaves, 0)) / F32(leg.arrives - leg.leaves)
+    (from, to) = (game.places[leg.from], game.places[leg.to])
+    ahead = (to - from).normalize_or_zero()
+    cab = from.mix(to, progress) + ahead * 12 + ahead.perpendicular() * 4.6
+    expect colors_around(tab, cab, 4).any(is_orange)
+  }
 }
 
 test "by the last day the land is green and the lake is open water" {

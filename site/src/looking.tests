@@ -2,13 +2,25 @@
 import shading { Vec2, vec2 }
 import test_tabs { BrowserTab, css, open_blank_tab, wait }
 import ./camera { Camera }
+import ./game { Game }
+import ./rules/weather { Day }
 
 // The window is small, since a test's GPU is slow.
 const window: Vec2 = vec2(960, 600)
 
+// So many pass while open_map waits.
+const ticks_to_open = 4
+
 pub data Color { r: Int, g: Int, b: Int }
 
 pub fn Color.brightness(self) -> Int { (@r + @g + @b) / 3 }
+
+// The game as a page that was opened on that day shows it.
+pub fn game_shown(seed: u16, day: Day = 1) -> Game {
+  var game = Game(seed, day:  day)
+  for _ in 0..ticks_to_open { game.tick() }
+  game
+}
 
 // Opens the page, and waits until it has drawn.
 pub fn open_map(address: Str) -> BrowserTab {

@@ -12,7 +12,7 @@ import ../sites { Site }
 import ./ground { snow, snow_shadow }
 import ./lamps { Lamp, lamplight }
 import ./scene { Scene }
-import ./shapes { box, cast_shadow }
+import ./shapes { box, cast_shadow, distance_to_segment }
 
 const first_cabins = 3
 const most_cabins = 9
@@ -45,7 +45,7 @@ pub fn of_game(game: Game) -> List<Building> {
   var buildings = depot_yard(game.sites[depot].at, game.haulage.at_depot)
   for place, site in game.sites {
     village = Village.of(place) else continue
-    buildings.append(cabins(site, game.haulage.delivered_to(village), place))
+    buildings.append(cabins(site, game.haulage.delivered_to(village), lots_around(game, place)))
   }
 
   buildings.sorted_by(building => building.foot.y.to_int_clamped())
@@ -74,16 +74,26 @@ fn depot_yard(at: Vec2, stock: Crates) -> List<Building> {
   yard
 }
 
-// The cabins go round the place where the road comes in, each a golden angle from the last.
-fn cabins(site: Site, delivered: Crates, seed: Int) -> List<Building> {
-  count = first_cabins + (most_cabins - first_cabins) * delivered.lumber / site.order.lumber
+// Spots for cabins spiral out from a village's middle, and keep off the lake and the roads.
+fn lots_around(game: Game, place: Int) -> List<Vec2> {
+  middle = game.places[place]
+  roads = game.haulage.stretches
+    .map(stretch => game.ends_of(stretch))
+    .filter(((from, to)) => distance_to_segment(middle, from, to) < 70)
+  List
+    .filled_by(20, k => middle + direction(F32(k) * 2.4 + F32(place)) * (23 + F32(k) * 1.5))
+    .filter(at => roads.all(((from, to)) => distance_to_segment(at, from, to) > 19))
+    .filter(at => not game.terrain.is_lake(at + vec2(0, 8)))
+}
+
+fn cabins(site: Site, delivered: Crates, lots: [Vec2]) -> List<Building> {
+  built = first_cabins + (most_cabins - first_cabins) * delivered.lumber / site.order.lumber
+  count = min(built, lots.size)
   List.filled_by(count, k => Building {
     kind: :cabin,
-    foot: site.at
-      + vec2(0, 5)
-      + direction(F32(k) * 2.4 + F32(seed)) * vec2(1.1, 0.9) * (22 + F32(k) * 1.5),
-    size: vec2(17, 17) + random(seed * 100 + k) * 4,
-    paint: paints[(seed + k) % paints.size],
+    foot: lots[k] + vec2(0, 8),
+    size: vec2(17, 17) + random(site.order.fuel * 100 + k) * 4,
+    paint: paints[(site.order.flour + k) % paints.size],
     is_lit: k * site.order.fuel <= count * delivered.fuel,
     is_baking: k * site.order.flour < count * delivered.flour,
   })

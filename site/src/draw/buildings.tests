@@ -8,7 +8,7 @@ const hamlet = Site {
 
 // How many cabins there are, how many are lit, and how many are baking.
 fn signs_of_life(delivered: Crates) -> (Int, Int, Int) {
-  houses = cabins(hamlet, delivered, 1)
+  houses = cabins(hamlet, delivered, List.filled(20, hamlet.at))
   (houses.size, houses.count(house => house.is_lit), houses.count(house => house.is_baking))
 }
 

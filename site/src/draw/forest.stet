@@ -30,7 +30,7 @@ pub fn Forest.new(terrain: Terrain, sites: [Site]) -> Forest {
   }
 
   var forest = Forest { trees: gpu.Buffer.of(trees) }
-  for site in sites { forest.fell(site.at, site.at + vec2(0, 12), 48) }
+  for site in sites { forest.fell(site.at, site.at + vec2(0, 18), 58) }
   forest
 }
 

@@ -64,7 +64,8 @@ fn Spot.lake(self, scene: Scene) -> Rgb {
   tonnes = scene.tonnes_at(@current)
   depth = smoothstep(0, -0.2, @height)
   thick = rgb(0.17, 0.46, 0.68).mix(rgb(0.05, 0.25, 0.54), depth)
-  clear = thick.mix(rgb(0.012, 0.07, 0.19), smoothstep(1.2, 6.5, @current))
+  feathered = @current + (rough(@at / 17) - 0.5) * 2.4
+  clear = thick.mix(rgb(0.012, 0.07, 0.19), smoothstep(1.2, 6.5, feathered))
 
   // The wind combs the snow into drifts, and heaps it along the shore.
   windward = @at.rotate(vec2(0.92, 0.39)) / vec2(90, 30)

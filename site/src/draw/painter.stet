@@ -8,9 +8,12 @@ import ./buildings
 import ./forest { Forest }
 import ./ground { Spot }
 import ./lamps
+import ./roadways { Roadway }
 import ./scene { Scene }
+import ./vehicles
 
-pub type Painter { chart: Texture, forest: Forest }
+// The trees have been felled along the first `cleared` stretches.
+pub type Painter { chart: Texture, forest: Forest, cleared: Size = 0 }
 
 pub fn Painter.new(game: Game) -> Painter {
   Painter { chart: ground.chart(game.terrain), forest: Forest(game.terrain, game.sites) }
@@ -18,15 +21,21 @@ pub fn Painter.new(game: Game) -> Painter {
 
 // Everything is drawn in its own color, and then multiplied by the light that falls on it.
 pub fn Painter.draw(edit self, canvas: HTMLCanvasElement, game: Game, scene: Scene) {
+  @clear_new_roads(game)
   var frame = Frame.new(canvas)
+  network = game.haulage.stretches.map(stretch => Roadway(game, stretch, scene.tick))
+  traffic = vehicles.of_game(game, network, scene.tick)
+  lanes = gpu.Buffer.of(network)
   houses = buildings.of_game(game)
-  lit = gpu.Buffer.of(buildings.lamps(houses, scene))
+  lit = gpu.Buffer.of(buildings.lamps(houses, scene) + vehicles.lamps(traffic, scene))
 
   colors = frame.render_to_texture(frame.width, frame.height, black.opaque(), (edit pass) => {
     pass.camera = scene.view
     pass.fill(pixel => Spot(@chart, pixel.position_2d()).color(scene))
+    roadways.draw(edit pass, lanes, @chart, scene)
     @forest.draw(edit pass, scene)
     buildings.draw(edit pass, gpu.Buffer.of(houses), scene)
+    vehicles.draw(edit pass, gpu.Buffer.of(traffic), scene)
     buildings.draw_smoke(edit pass, houses, scene)
   })
 
@@ -43,8 +52,18 @@ pub fn Painter.draw(edit self, canvas: HTMLCanvasElement, game: Game, scene: Sce
       develop(pixel.sample(colors, pixel.uv).rgb() * pixel.sample(light, pixel.uv).rgb(), pixel.uv)
     })
 
+    roadways.draw_pegs(edit pass, lanes, scene)
     lamps.glow(edit pass, lit)
   })
+}
+
+fn Painter.clear_new_roads(edit self, game: Game) {
+  for stretch in game.haulage.stretches[@cleared..] {
+    (from, to) = game.ends_of(stretch)
+    @forest.fell(from, to, 17)
+  }
+
+  @cleared = game.haulage.stretches.size
 }
 
 // Darkens the corners, and lets bright colors fade gently to white.

@@ -11,7 +11,7 @@ pub data Scene {
   view: Camera2d,
   pixel: F32,
   seconds: F32,
-  day: F32,
+  tick: F32,
   night: F32,
   light: Rgb,
   shadow: Vec2,
@@ -37,7 +37,7 @@ pub fn Scene.new(game: Game, tick: F32, seconds: F32, view: Camera2d, pixels_acr
     view,
     pixel: view.size.x / F32(pixels_across),
     seconds,
-    day,
+    tick,
     night,
     light: sunset.mix(noon, smoothstep(0.05, 0.75, sun_height)).mix(moonlight, night),
     shadow: vec2(0.55 - sin(day * tau) * 0.6, 0.42) * mix(1.5, 1.1, saturate(sun_height)),
