@@ -26,31 +26,29 @@ pub fn Orders.lacking(self, haulage: Haulage, village: Village) -> Crates {
   @wanted[village - 1].less(haulage.delivered_to(village).with_more(Crates.total(coming)))
 }
 
-// The favorite comes first, and then whichever village lacks the greatest share of its order.
-fn Orders.queue(self, haulage: Haulage) -> List<Village> {
-  villages.sorted_by(village => {
-    share = 1000 * @lacking(haulage, village).count() / max(@wanted[village - 1].count(), 1)
-    (@favorite != village, -share)
-  })
+// The favorite comes first. Otherwise a trip is worth more if it's fuller, and far more if its
+// village lacks much of its order.
+fn Orders.worth(self, haulage: Haulage, plan: Plan) -> (Bool, Int) {
+  percent = 100 * @lacking(haulage, plan.village).count() / @wanted[plan.village - 1].count()
+  (@favorite == plan.village, plan.trip.aboard().count() * percent * percent)
 }
 
 // The next trip to make, or none if no village can be sent a load that's worth the wear.
 pub fn propose(haulage: Haulage, orders: Orders) -> Plan? {
   outlook = Outlook(haulage)
   networks = trial_kilograms.map(kilograms => outlook.routes_for(kilograms))
-  for village in orders.queue(haulage) {
+  plans = villages.filter_map(village => {
     lacking = orders.lacking(haulage, village)
     least = max(min(orders.least_load, lacking.count()), 1)
-    trips = networks
+    networks
       .filter_map(network => network.to(village, haulage.stretches))
       .filter_map(route => outlook.fullest_trip(route, lacking))
       .filter(trip => trip.aboard().count() >= least)
-    if trips.max_by(trip => crates_per_tick(trip, haulage.now)) is some(trip) {
-      return Plan { village, trip }
-    }
-  }
+      .max_by(trip => crates_per_tick(trip, haulage.now))
+      .map(trip => Plan { village, trip })
+  })
 
-  none
+  plans.max_by(plan => orders.worth(haulage, plan))
 }
 
 fn crates_per_tick(trip: Trip, now: Tick) -> F64 {

@@ -44,6 +44,10 @@ test "the village that lacks most is next, unless another is the favorite" {
   expect propose(haulage, Orders { ..orders, favorite: 1 })?.village == 1
 }
 
+test "of two villages that lack as much, the one that can be sent more is next" {
+  expect propose(network([ice_road(0, 1, 10_000), ice_road(0, 2, 20_000)]), orders)?.village == 2
+}
+
 test "nothing is sent on a road that's resting or unplowed, or that the thaw would cut" {
   road = ice_road(0, 1, 20_000, ticks: 200)
   expect propose(network([road]), orders) is not none
