@@ -1,5 +1,6 @@
 // The foreman runs the road crew when the player doesn't. He gives each village one road, the
-// nearest first, and never builds a spare or plans for the thaw, so a player can do better.
+// nearest first, and then floods weak ice. He never builds a spare road or plans for the thaw, so
+// a player can do better.
 import ./game { Game, most_crew_ticks }
 import ./routes { Routes }
 import ./rules/roads { Village, depot, villages }
@@ -11,7 +12,15 @@ const old_road_cost: F32 = 0.85
 
 // He only takes time that would go to waste, so there's always some left for the player.
 pub fn work(edit game: Game) {
-  if game.crew_ticks == most_crew_ticks { build_next_road(edit game) }
+  if game.crew_ticks < most_crew_ticks { return }
+  if next_village(game) is none { flood_weakest(edit game) } else { build_next_road(edit game) }
+}
+
+// Floods the weakest ice that trucks are booked to cross.
+fn flood_weakest(edit game: Game) {
+  booked = game.haulage.trips.flat_map(trip => trip.legs.map(leg => leg.stretch))
+  weakest = booked.filter(id => game.can_flood(id)).min_by(id => game.haulage.stretches[id].strength() else 0)
+  if weakest is some(id) { game.flood(id) }
 }
 
 pub fn build_next_road(edit game: Game) {

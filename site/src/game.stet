@@ -24,6 +24,8 @@ const first_roads = 2
 // The road crew gets a tick of work to spend for each that passes, and can save up this many.
 pub const most_crew_ticks = 120 * ticks_per_hour
 
+pub const flood_cost = 10 * ticks_per_hour
+
 // `places` says where each Place is. `open_lake` is the ice away from any road, with an entry for
 // each Current.
 pub type Game {
@@ -139,6 +141,20 @@ pub fn Game.build(edit self, pieces: [Piece]) {
     (from, to) = (@place_at(piece.from), @place_at(piece.to))
     @haulage.lay(Stretch { from, to, surface, ticks: piece.ticks(), opens })
   }
+}
+
+pub fn Game.can_flood(self, id: Size) -> Bool {
+  @crew_ticks >= flood_cost and @haulage.can_flood(id)
+}
+
+pub fn Game.flood(edit self, id: Size) {
+  if not @can_flood(id) { return }
+  @crew_ticks -= flood_cost
+  @haulage.flood(id)
+}
+
+pub fn Game.set_resting(edit self, id: Size, is_resting: Bool) {
+  @haulage.set_resting(id, is_resting)
 }
 
 fn Game.place_at(edit self, at: Vec2) -> Place {

@@ -48,3 +48,12 @@ test "left to the foreman, every village is served, and the thaw then takes ever
   expect game.haulage.all_delivered().count() > game.haulage.supply.count() / 2
   expect game.haulage.stretches.all(stretch => (stretch.strength() else 0) == 0)
 }
+
+test "flooding costs the crew ten hours, and stops when they have none" {
+  var game = Game(1, has_foreman: false)
+  ice_roads = List.filled_by(game.haulage.stretches.size, id => id).filter(id => game.can_flood(id))
+  before = game.haulage.stretches.sum(stretch => stretch.strength() else 0)
+  for id in ice_roads + ice_roads { game.flood(id) }
+  expect game.crew_ticks == 0
+  expect game.haulage.stretches.sum(stretch => stretch.strength() else 0) == before + 12 * 2000
+}

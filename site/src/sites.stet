@@ -29,9 +29,9 @@ pub fn settle(terrain: Terrain, seed: Int) -> List<Site> {
   for name in rng.sample(names, village_count) {
     at = best(lots, lot => lot.appeal * (distance_to_nearest(sites, lot.at) - elbow_room))
     order = Crates {
-      fuel: rng.between(30, 50),
-      flour: rng.between(20, 36),
-      lumber: rng.between(14, 30),
+      fuel: rng.between(38, 60),
+      flour: rng.between(26, 44),
+      lumber: rng.between(18, 36),
     }
 
     sites.push(Site { name, at, order })

@@ -1,7 +1,7 @@
 // The roads, the trucks and the crates through one winter. Other modules can only change them
 // through these methods, so the rules here hold whatever the player or the dispatcher does.
 import ./crates { Crates, Good }
-import ./ice
+import ./ice { Ice, flood_kilograms }
 import ./roads { Stretch, Village, depot, village_count }
 import ./safety
 import ./trips { Leg, Trip }
@@ -59,6 +59,27 @@ pub fn Haulage.lay(edit self, stretch: Stretch) {
   claim identical(self, Haulage { ..old self, stretches: old @stretches + [stretch] })
 
   @stretches.push(stretch)
+}
+
+// Trucks that are booked over a resting stretch still cross it, since it's their way home.
+pub fn Haulage.set_resting(edit self, id: Size, is_resting: Bool) {
+  require id < @stretches.size
+
+  @stretches[id].is_resting = is_resting
+}
+
+pub fn Haulage.can_flood(self, id: Size) -> Bool {
+  require id < @stretches.size
+
+  :ice(sheet) = @stretches[id].surface else return false
+  sheet.can_be_flooded(@weather.degrees_at(@now))
+}
+
+pub fn Haulage.flood(edit self, id: Size) {
+  require id < @stretches.size and @can_flood(id)
+
+  :ice(sheet) = @stretches[id].surface else return
+  @stretches[id].surface = :ice(Ice { ..sheet, strength: sheet.strength + flood_kilograms })
 }
 
 // ## Booking

@@ -73,3 +73,21 @@ test "a cold night strengthens the road" {
   run(edit haulage, 1)
   expect haulage.stretches[0].strength() == 10_030
 }
+
+test "a resting road takes no bookings, and those that it has still get home" {
+  var haulage = one_lake(20_000)
+  expect haulage.book(0, round_trip())
+  haulage.set_resting(0, true)
+  expect not haulage.can_book(1, round_trip())
+  run(edit haulage, 20)
+  expect haulage.trips[0].is_parked()
+}
+
+test "flooding needs a hard frost, and ice that's there and could be thicker" {
+  var haulage = one_lake(10_000, degrees: -8)
+  haulage.flood(0)
+  expect haulage.stretches[0].strength() == 12_000
+  expect not one_lake(10_000, degrees: -7).can_flood(0)
+  expect not one_lake(0, degrees: -30).can_flood(0)
+    and not one_lake(28_001, degrees: -30).can_flood(0)
+}

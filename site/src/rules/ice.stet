@@ -18,6 +18,14 @@ pub fn wear(kilograms: Int) -> Size { kilograms * kilograms / 400_000 }
 // The strength that so many degrees of thaw take.
 pub fn Ice.melt(self, thaw: Int) -> Int { thaw * (4 + @current) }
 
+// Water that's pumped onto a road freezes into a new layer, even where there's a current.
+pub const flood_kilograms = 2000
+pub const warmest_flood = -8
+
+pub fn Ice.can_be_flooded(self, degrees: Int) -> Bool {
+  degrees <= warmest_flood and 0 < @strength <= Cover.plowed.most_strength - flood_kilograms
+}
+
 // The ice after one tick of weather. Growth slows as it nears the most that it can reach.
 pub fn Ice.weathered(self, cover: Cover, frost: Size, thaw: Size) -> Ice {
   claim result.current == @current
