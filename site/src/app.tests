@@ -77,6 +77,34 @@ test "roads are plowed over ice and land, and each truck is where its timetable 
   }
 }
 
+test "cracks are etched in the ice where trucks have strained it" {
+  set_time_limit(3m)
+  (early, late, game) = (open_map("/"), open_map("/?day=24"), game_shown(1, day: 24))
+
+  // These lie well out on the bare ice, where there's no road.
+  marks = game.cracks
+    .filter(crack => crack.reach.length() > 60)
+    .map(crack => crack.at)
+    .filter(
+      at => country.height(at) < -0.05 and game.places.all(place => (place - at).length() > 30)
+    )
+  etched = marks[..3].count(at => {
+    (before, after) = (colors_around(early, at, 4), colors_around(late, at, 4))
+    any k in 0..25 { after[k].r > before[k].r + 25 }
+  })
+
+  expect etched >= 1
+}
+
+test "in the thaw, one stretch is open water while another still stands" {
+  set_time_limit(3m)
+  (tab, game) = (open_map("/?day=35"), game_shown(1, day: 35))
+  (gone, _) = stretch_where(game, it => it.strength() == 0)
+  (standing, aside) = stretch_where(game, it => (it.strength() else 0) > 7000)
+  expect color_at(tab, gone).r < 80 and color_at(tab, gone).b < 140
+  expect color_at(tab, standing + aside * 10).r > 150
+}
+
 test "by the last day the land is green and the lake is open water" {
   set_time_limit(3m)
   tab = open_map("/?day=40")

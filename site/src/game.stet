@@ -1,11 +1,13 @@
 // One winter, as it's played: the rules' state, and the country that it takes place in.
 import shading { Vec2 }
+import ./cracks { Crack }
 import ./dispatcher { Orders }
 import ./foreman
 import ./rules/crates { Crates }
 import ./rules/haulage { Haulage }
 import ./rules/ice { Current, Ice, swiftest_current }
 import ./rules/roads { Place, Stretch, Surface }
+import ./rules/trips { Leg }
 import ./rules/weather { Day, Weather, ticks_per_day, ticks_per_hour }
 import ./sites { Site }
 import ./survey { Piece }
@@ -36,6 +38,7 @@ pub type Game {
   pub readonly haulage: Haulage,
   pub readonly orders: Orders,
   pub readonly open_lake: List<Ice>,
+  pub readonly cracks: List<Crack> = [],
   pub readonly crew_ticks: Size = most_crew_ticks,
   pub has_foreman: Bool = true,
 }
@@ -77,11 +80,17 @@ pub fn Game.new(
 
 pub fn Game.tick(edit self) {
   if @haulage.is_over() { return }
-  _ = @haulage.tick()
+  for leg in @haulage.tick() { @mark_the_ice(leg) }
   @weather_the_lake()
   @crew_ticks = min(@crew_ticks + 1, most_crew_ticks)
   if @haulage.now % ticks_between_trucks == 0 { @dispatch() }
   if @has_foreman and @haulage.now % ticks_between_jobs == 0 { foreman.work(edit self) }
+}
+
+fn Game.mark_the_ice(edit self, leg: Leg) {
+  strength = @haulage.stretches[leg.stretch].strength() else return
+  crack = cracks.left_by(leg, @places[leg.from], @places[leg.to], strength) else return
+  @cracks.push(crack)
 }
 
 fn Game.weather_the_lake(edit self) {

@@ -4,10 +4,15 @@ import shading { Rgb, Rgba, Vec2, abs, noise, rgb, rgba, saturate, sin, smoothst
 import ../camera { scenery }
 import ../terrain { Terrain, rough }
 import ./scene { Scene }
-import ./shapes { plate_at }
+import ./shapes { Plate, plate_at }
 
 pub const snow: Rgb = rgb(0.84, 0.88, 0.94)
 pub const snow_shadow: Rgb = rgb(0.4, 0.52, 0.76)
+
+const floe_size: F32 = 30
+
+// In spring, ice that won't bear an empty truck begins to break up.
+pub const rotten_tonnes: F32 = 5
 
 // The terrain is slow to work out, so that's done once, and kept in a texture.
 pub fn chart(terrain: Terrain) -> Texture {
@@ -28,13 +33,17 @@ pub fn chart(terrain: Terrain) -> Texture {
   )
 }
 
-// What the chart says about one spot. `slope` is the rise in a hundred units.
-pub data Spot { at: Vec2, height: F32, slope: Vec2, current: F32 }
+// What the chart says about one spot. `slope` is the rise in a hundred units. `floe` is the
+// plate of ice that it will be part of in the thaw, and `floe_current` runs under that one's middle.
+pub data Spot { at: Vec2, height: F32, slope: Vec2, current: F32, floe: Plate, floe_current: F32 }
 
 pub fn Spot.new(chart: Texture, at: Vec2) -> Spot {
-  texel = chart.sample((at - scenery.top_left) / scenery.size)
-  Spot { at, height: texel.r, slope: texel.gb(), current: texel.a }
+  (texel, floe) = (look_up(chart, at), plate_at(at / floe_size + noise(at / 13) * 0.22))
+  floe_current = look_up(chart, floe.middle * floe_size).a
+  Spot { at, height: texel.r, slope: texel.gb(), current: texel.a, floe, floe_current }
 }
+
+fn look_up(chart: Texture, at: Vec2) -> Rgba { chart.sample((at - scenery.top_left) / scenery.size) }
 
 // About how far it is to the shore, which is negative out on the lake.
 pub fn Spot.inland(self) -> F32 { @height * 100 / max(@slope.length(), 0.08) }
@@ -61,7 +70,7 @@ fn Spot.land(self, scene: Scene) -> Rgb {
 }
 
 fn Spot.lake(self, scene: Scene) -> Rgb {
-  tonnes = scene.tonnes_at(@current)
+  tonnes = scene.tonnes_at(@floe_current)
   depth = smoothstep(0, -0.2, @height)
   thick = rgb(0.17, 0.46, 0.68).mix(rgb(0.05, 0.25, 0.54), depth)
   feathered = @current + (rough(@at / 17) - 0.5) * 2.4
@@ -80,9 +89,8 @@ fn Spot.lake(self, scene: Scene) -> Rgb {
 
 // Ice of this color and strength. As the thaw weakens it, it parts into floes, which shrink away.
 pub fn Spot.broken(self, color: Rgb, tonnes: F32, scene: Scene) -> Rgba {
-  plate = plate_at(@at / 34 + noise(@at / 13) * 0.22)
-  rot = smoothstep(4.5, 0, tonnes) * saturate(scene.spring * 20)
-  inset = (plate.inset - rot * rot * (0.75 + plate.luck)) * 34
+  rot = saturate(1 - tonnes / rotten_tonnes) * saturate(scene.spring * 20)
+  inset = (@floe.inset - rot.pow(1.2 + @floe.luck * 6) * 0.85) * floe_size
   seam = scene.line(abs(inset), 0.7) * (0.07 + rot * 0.7)
   whole = if rot > 0 {
     scene.coverage(-inset - (1 - saturate(rot * 5)) * scene.pixel)
@@ -90,7 +98,7 @@ pub fn Spot.broken(self, color: Rgb, tonnes: F32, scene: Scene) -> Rgba {
     1
   }
 
-  (color * (0.96 + plate.luck * 0.08)).mix(snow, seam).with_alpha(whole)
+  (color * (0.96 + @floe.luck * 0.08)).mix(snow, seam).with_alpha(whole)
 }
 
 pub fn Spot.water(self, scene: Scene) -> Rgb {

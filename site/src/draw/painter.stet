@@ -5,6 +5,7 @@ import graphics { Frame, Texture }
 import shading { Rgb, Vec2, black, tanh }
 import ../game { Game }
 import ./buildings
+import ./etching { Etching }
 import ./forest { Forest }
 import ./ground { Spot }
 import ./lamps
@@ -13,15 +14,16 @@ import ./scene { Scene }
 import ./vehicles
 
 // The trees have been felled along the first `cleared` stretches.
-pub type Painter { chart: Texture, forest: Forest, cleared: Size = 0 }
+pub type Painter { chart: Texture, forest: Forest, etchings: gpu.Buffer<Etching>, cleared: Size = 0 }
 
 pub fn Painter.new(game: Game) -> Painter {
-  Painter { chart: ground.chart(game.terrain), forest: Forest(game.terrain, game.sites) }
+  Painter { chart: ground.chart(game.terrain), forest: Forest(game.terrain, game.sites), etchings: gpu.Buffer.of(game.cracks.map(Etching.new)) }
 }
 
 // Everything is drawn in its own color, and then multiplied by the light that falls on it.
 pub fn Painter.draw(edit self, canvas: HTMLCanvasElement, game: Game, scene: Scene) {
   @clear_new_roads(game)
+  if @etchings.size != game.cracks.size { @etchings = gpu.Buffer.of(game.cracks.map(Etching.new)) }
   var frame = Frame.new(canvas)
   network = game.haulage.stretches.map(stretch => Roadway(game, stretch, scene.tick))
   traffic = vehicles.of_game(game, network, scene.tick)
@@ -33,6 +35,8 @@ pub fn Painter.draw(edit self, canvas: HTMLCanvasElement, game: Game, scene: Sce
     pass.camera = scene.view
     pass.fill(pixel => Spot(@chart, pixel.position_2d()).color(scene))
     roadways.draw(edit pass, lanes, @chart, scene)
+    etching.draw(edit pass, @etchings, @chart, scene)
+    roadways.draw_washouts(edit pass, network, @chart, scene)
     @forest.draw(edit pass, scene)
     buildings.draw(edit pass, gpu.Buffer.of(houses), scene)
     vehicles.draw(edit pass, gpu.Buffer.of(traffic), scene)
@@ -53,6 +57,7 @@ pub fn Painter.draw(edit self, canvas: HTMLCanvasElement, game: Game, scene: Sce
     })
 
     roadways.draw_pegs(edit pass, lanes, scene)
+    etching.draw_rings(edit pass, game.cracks, scene)
     lamps.glow(edit pass, lit)
   })
 }

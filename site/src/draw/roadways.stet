@@ -85,6 +85,21 @@ fn Roadway.worn(self, color: Rgb, spot: Spot, scene: Scene, coverage: F32) -> Rg
   floes.rgb().with_alpha(floes.a * coverage)
 }
 
+// Where a road gives way before the lake does, it leaves a channel of open water.
+pub fn draw_washouts(edit pass: RenderPass, roadways: [Roadway], chart: Texture, scene: Scene) {
+  pass.draw_quads(
+    gpu.Buffer.of(roadways.filter(road => road.is_ice and road.tonnes < ground.rotten_tonnes)),
+    :alpha,
+    road => Quad.stroke(road.from, road.to, bank_radius + 3),
+    (pixel, road) => {
+      spot = Spot(chart, pixel.position_2d())
+      outside = distance_to_segment(spot.at, road.from, road.to) - bank_radius + spot.floe.luck * 6
+      open = 1 - spot.broken(snow, road.tonnes, scene).a
+      spot.water(scene).with_alpha(open * scene.coverage(max(outside, spot.inland())))
+    },
+  )
+}
+
 // These are drawn after the lighting, so that they can be read at night.
 pub fn draw_pegs(edit pass: RenderPass, roadways: gpu.Buffer<Roadway>, scene: Scene) {
   pass.draw_quads(
@@ -107,7 +122,7 @@ fn Roadway.peg(self, at: Vec2, scene: Scene) -> Rgba? {
     return rgb(1, 0.35, 0.05).with_alpha(scene.coverage(vec2(from_peg, across).length() - 1.6))
   }
 
-  if not @is_ice or @tonnes == 0 { return none }
+  if not @is_ice or @tonnes < 1 { return none }
   distance = vec2(from_peg * 0.55, across - lane_radius + 0.6).length()
   strength_color(@tonnes).with_alpha(scene.coverage(distance - 1.35) * (1 - scene.night * 0.35))
 }

@@ -10,19 +10,19 @@ pub fn scatter(cell: Vec2) -> Vec2 {
 
 // One of the plates that the plane is broken into. `inset` is about how far a point is from its
 // edge, and `luck` is from 0.0 to 1.0, and is the same all over it.
-pub data Plate { inset: F32, luck: F32 }
+pub data Plate { middle: Vec2, inset: F32, luck: F32 }
 
 pub fn plate_at(at: Vec2) -> Plate {
-  var nearest: F32 = 9, second: F32 = 9, luck: F32 = 0
+  var nearest: F32 = 9, second: F32 = 9, middle = at
   for k in 0..9 {
     cell = at.map(floor) + vec2(F32(k % 3) - 1, F32(k / 3) - 1)
-    offset = scatter(cell)
-    distance = (cell + offset - at).length()
+    point = cell + scatter(cell)
+    distance = (point - at).length()
     second = min(second, max(distance, nearest))
-    if distance < nearest { (nearest, luck) = (distance, fract(offset.x * 37)) }
+    if distance < nearest { (nearest, middle) = (distance, point) }
   }
 
-  Plate { inset: (second - nearest) / 2, luck }
+  Plate { middle, inset: (second - nearest) / 2, luck: fract(fract(middle.x) * 37) }
 }
 
 pub fn distance_to_segment(at: Vec2, from: Vec2, to: Vec2) -> F32 {
