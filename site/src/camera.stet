@@ -12,7 +12,7 @@ pub type Camera { window: Vec2 = vec2(1280, 800), center: Vec2 = map_size / 2, z
 
 pub fn Camera.new() -> Camera { Camera {} }
 
-fn Camera.pixels_per_unit(self) -> F32 {
+pub fn Camera.pixels_per_unit(self) -> F32 {
   (fits, covers) = (@window / map_size, @window / scenery.size)
   max(min(fits.x, fits.y), max(covers.x, covers.y)) * @zoom
 }

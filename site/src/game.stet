@@ -7,7 +7,7 @@ import ./rules/crates { Crates }
 import ./rules/haulage { Haulage }
 import ./rules/ice { Current, Ice, swiftest_current }
 import ./rules/roads { Place, Stretch, Surface }
-import ./rules/trips { Leg }
+import ./rules/trips { Leg, empty_truck_kilograms }
 import ./rules/weather { Day, Weather, ticks_per_day, ticks_per_hour }
 import ./sites { Site }
 import ./survey { Piece }
@@ -110,10 +110,15 @@ fn Game.dispatch(edit self) {
 // The crew's ticks that a piece takes. Cutting through the bush is three times the work of plowing.
 pub fn cost(piece: Piece) -> Size { 2 * piece.ticks() }
 
-// The pieces of road along a line, apart from those that are there already.
+// The pieces of road along a line, apart from those that are there already. It stops short of ice
+// that wouldn't bear an empty truck.
 pub fn Game.survey(self, line: [Vec2]) -> List<Piece> {
   var pieces = List<Piece>()
   for piece in survey.survey(@terrain, @places, line) {
+    if piece.current is some(current) and @open_lake[current].strength < empty_truck_kilograms {
+      break
+    }
+
     is_laid = @haulage.stretches.any(stretch => piece.joins(@ends_of(stretch)))
     if not is_laid and not pieces.any(other => piece.joins((other.from, other.to))) {
       pieces.push(piece)
@@ -174,4 +179,11 @@ fn Game.place_at(edit self, at: Vec2) -> Place {
 
 pub fn Game.ends_of(self, stretch: Stretch) -> (Vec2, Vec2) {
   (@places[stretch.from], @places[stretch.to])
+}
+
+// The nearest place that's within reach.
+pub fn Game.place_within(self, at: Vec2, reach: F32) -> Vec2? {
+  @places
+    .filter(place => (place - at).length() < reach)
+    .min_by(place => (place - at).length_squared().to_int_clamped())
 }

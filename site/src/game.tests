@@ -57,3 +57,9 @@ test "flooding costs the crew ten hours, and stops when they have none" {
   expect game.crew_ticks == 0
   expect game.haulage.stretches.sum(stretch => stretch.strength() else 0) == before + 12 * 2000
 }
+
+test "in spring a road can be built on land, but stops at the water" {
+  game = Game(1, day: 40, has_foreman: false, roads: 0)
+  pieces = game.survey([game.places[0], game.places[nearest_village(game)]])
+  expect pieces.size > 0 and pieces.all(piece => piece.current is none)
+}

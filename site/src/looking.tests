@@ -65,3 +65,8 @@ pub fn spot_where(is_wanted: fn(Vec2) -> Bool) -> Vec2 {
   List.filled_by(60 * 30, k => vec2(F32(k % 60), F32(k / 60)) * 20 + 200).first_where(is_wanted)
     else panic("there's no such spot")
 }
+
+pub fn point_at(tab: BrowserTab, at: Vec2) {
+  (x, y) = in_window(at)
+  tab.point_at(css("canvas"), x, y)
+}

@@ -9,6 +9,7 @@ import ./etching { Etching }
 import ./forest { Forest }
 import ./ground { Spot }
 import ./lamps
+import ./markings { Marking }
 import ./roadways { Roadway }
 import ./scene { Scene }
 import ./vehicles
@@ -21,7 +22,7 @@ pub fn Painter.new(game: Game) -> Painter {
 }
 
 // Everything is drawn in its own color, and then multiplied by the light that falls on it.
-pub fn Painter.draw(edit self, canvas: HTMLCanvasElement, game: Game, scene: Scene) {
+pub fn Painter.draw(edit self, canvas: HTMLCanvasElement, game: Game, marks: [Marking], scene: Scene) {
   @clear_new_roads(game)
   if @etchings.size != game.cracks.size { @etchings = gpu.Buffer.of(game.cracks.map(Etching.new)) }
   var frame = Frame.new(canvas)
@@ -59,6 +60,7 @@ pub fn Painter.draw(edit self, canvas: HTMLCanvasElement, game: Game, scene: Sce
     roadways.draw_pegs(edit pass, lanes, scene)
     etching.draw_rings(edit pass, game.cracks, scene)
     lamps.glow(edit pass, lit)
+    markings.draw(edit pass, marks, scene)
   })
 }
 

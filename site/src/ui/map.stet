@@ -6,6 +6,7 @@ import shading { vec2 }
 import extra/gestures
 import ../draw/painter { Painter }
 import ../draw/scene { Scene }
+import ./drawing
 import ./session
 
 // A hidden tab gets no frames, and the winter shouldn't leap ahead when it comes back.
@@ -13,7 +14,6 @@ const longest_frame_seconds = 0.25
 
 var screen: HTMLCanvasElement? = none
 var has_gpu: Bool? = none
-var pointers = gestures.Pointers.new()
 
 // A browser may take its GPU away, as after a long sleep, and then have none for a while.
 task find_gpu {
@@ -43,19 +43,20 @@ task play {
     session.resize(vec2(F32(canvas.client_width), F32(canvas.client_height)))
     tick = F32(F64(session.game.haulage.now) + session.part_tick)
     scene = Scene(session.game, tick, F32(seconds), session.camera.view(), canvas.width)
-    painter.draw(canvas, session.game, scene)
+    painter.draw(canvas, session.game, drawing.marks(), scene)
   }
 }
 
 pub view MapCanvas() {
   <canvas
     role="img"
-    aria-label="A map of frozen lakes"
+    aria-label="A map of frozen lakes. Drag from the depot or from a road to draw another road."
+    class.can-draw={drawing.start is not none or not drawing.draft.is_empty()}
     on.mount={@screen = element}
-    on.pointerdown={@pointers.press(event)}
-    on.pointermove={if @pointers.move(event) is some(motion) { session.move_camera(motion) }}
-    on.pointerup={@pointers.lift(event)}
-    on.pointercancel={@pointers.cancel(event)}
+    on.pointerdown={drawing.press(event)}
+    on.pointermove={drawing.move(event)}
+    on.pointerup={drawing.lift(event)}
+    on.pointercancel={drawing.cancel(event)}
     on.wheel.prevent={session.move_camera(gestures.wheel(event, always_zooms: true))}
   ></canvas>
   if @has_gpu == false { <p class="no-gpu" role="alert">"This page needs WebGPU."</p> }

@@ -1,5 +1,6 @@
 // The game that's being played, and how it's being watched.
 import router
+import widgets/toasts
 import shading { Vec2 }
 import extra/gestures { Motion }
 import ../camera { Camera }
@@ -30,3 +31,12 @@ pub fn pass_time(seconds: F64) {
 pub fn resize(window: Vec2) { @camera.resize(window) }
 
 pub fn move_camera(motion: Motion) { @camera.follow(motion) }
+
+pub fn build(line: [Vec2]) {
+  pieces = @game.survey(line)
+  if @game.affordable(pieces) < pieces.size {
+    toasts.show("The crew ran out of hours. Carry on from the road's end when they've rested.")
+  }
+
+  @game.build(pieces)
+}

@@ -1,0 +1,64 @@
+// What the pointer does on the map. A drag from a road draws another, any other drag moves the map,
+// and a tap picks a stretch.
+import shading { Vec2, vec2 }
+import extra/gestures
+import ../draw/markings { Marking }
+import ../survey { Piece }
+import ./session
+
+// How near the pointer has to be to a road, in pixels.
+const reach: F32 = 24
+
+var pointers = gestures.Pointers.new()
+
+// The line that's being drawn, which is empty when there's none, and the road that it would make.
+var line: List<Vec2> = []
+pub var draft: List<Piece> = []
+
+// Where a road would begin, if the pointer were pressed now.
+pub var start: Vec2? = none
+
+fn map_point(event: PointerEvent) -> Vec2 {
+  session.camera.to_map(vec2(F32(event.x), F32(event.y)))
+}
+
+fn start_under(event: PointerEvent) -> Vec2? {
+  session.game.place_within(map_point(event), max(reach / session.camera.pixels_per_unit(), 30))
+}
+
+pub fn press(event: PointerEvent) {
+  @pointers.press(event)
+  drop_draft()
+  if @pointers.count() == 1 and event.button == 0 and start_under(event) is some(at) {
+    @line = [at]
+  }
+}
+
+pub fn move(event: PointerEvent) {
+  @start = if event.touch { none } else { start_under(event) }
+  motion = @pointers.move(event) else return
+  if @line.is_empty() {
+    session.move_camera(motion)
+  } else {
+    @line.push(map_point(event))
+    @draft = session.game.survey(@line)
+  }
+}
+
+pub fn lift(event: PointerEvent) {
+  if not @pointers.lift(event) and @line.size > 1 { session.build(@line) }
+  drop_draft()
+}
+
+pub fn cancel(event: PointerEvent) {
+  @pointers.cancel(event)
+  drop_draft()
+}
+
+pub fn drop_draft() { (@line, @draft) = ([], []) }
+
+pub fn marks() -> List<Marking> {
+  var all = markings.of_draft(session.game, @draft)
+  if @start is some(at) { all.push(markings.ring(at, at, 11)) }
+  all
+}

@@ -1,0 +1,44 @@
+import test_tabs { css, wait }
+import ../looking { color_at, game_shown, open_map, point_at, skip }
+
+with test_tabs
+
+test "a drag from the depot shows a draft, which is then plowed into a road" {
+  set_time_limit(3m)
+  (tab, depot) = (open_map("/"), game_shown(1).places[0])
+  (middle, end) = (depot + vec2(0, -130), depot + vec2(0, -230))
+  before = color_at(tab, middle)
+  point_at(tab, depot)
+  tab.pointer_down()
+  point_at(tab, middle)
+  point_at(tab, end)
+  wait(250ms)
+  drafted = color_at(tab, middle)
+  expect drafted.r > drafted.b + 60
+
+  tab.pointer_up()
+  skip(tab, 18s)
+  expect color_at(tab, middle).r < 90 and color_at(tab, middle).g < before.g - 40
+}
+
+test "a road that's too long for the crew says so, and a drag elsewhere moves the map" {
+  set_time_limit(3m)
+  (tab, depot) = (open_map("/"), game_shown(1).places[0])
+  tab.set_gpu_drawing(false)
+  point_at(tab, depot)
+  tab.pointer_down()
+  for corner in [vec2(20, 800), vec2(20, 20), vec2(700, 20)] { point_at(tab, corner) }
+  tab.pointer_up()
+  expect tab.has_text(css(".toast"), "The crew ran out of hours")
+
+  (spot, pull) = (vec2(1100, 400), vec2(200, 0))
+  skip(tab, 0s)
+  before = color_at(tab, spot)
+  expect (color_at(tab, spot + pull).r - before.r).abs() > 40
+  point_at(tab, spot)
+  tab.pointer_down()
+  point_at(tab, spot + pull)
+  tab.pointer_up()
+  wait(250ms)
+  expect (color_at(tab, spot + pull).r - before.r).abs() < 15
+}
