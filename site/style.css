@@ -5,3 +5,45 @@ html, body { margin: 0; height: 100%; overflow: hidden; background: #0b1526; }
 canvas { position: fixed; inset: 0; width: 100%; height: 100%; touch-action: none; cursor: grab; }
 canvas.can-draw { cursor: crosshair; }
 .no-gpu { position: fixed; inset: 45% 0 auto; text-align: center; }
+
+/* The panels float over the map. */
+:root { --font-size: 14px; --ink: #eef4fb; --faint: #a9bbd3; --glass: rgb(10 22 42 / 0.86); --serif: Georgia, "Times New Roman", serif; }
+main { color: var(--ink); font-variant-numeric: tabular-nums; }
+.panel { position: fixed; box-sizing: border-box; padding: 10px 14px; border-radius: 12px; background: var(--glass); box-shadow: 0 4px 18px rgb(6 14 32 / 0.35); }
+.panel p, .panel dl, .panel dd { margin: 0; }
+.gauge { display: flex; height: 6px; border-radius: 3px; overflow: hidden; background: rgb(255 255 255 / 0.2); }
+.gauge span { transition: width 0.4s; }
+.good-fuel { background: #f0604d; }
+.good-flour { background: #fbd46d; }
+.good-lumber { background: #7cc26a; }
+
+.almanac { top: 12px; left: 12px; display: grid; grid-template-columns: auto 170px; gap: 1px 16px; }
+.almanac h1 { margin: 0; font: italic 15px/1.4 var(--serif); color: #ffd08a; letter-spacing: 0; }
+.almanac .headline { display: flex; align-items: baseline; justify-content: space-between; }
+.almanac strong { font: 22px/1.2 var(--serif); }
+.almanac .temperature { display: inline-flex; align-items: center; gap: 5px; }
+.almanac > svg { grid-area: 1 / 2 / 4; width: 100%; height: 68px; }
+.almanac .season { color: var(--faint); font-size: 12.5px; }
+.cold { fill: #7fc0f5; }
+.mild { fill: #ffab52; }
+.freezing { stroke: var(--faint); stroke-dasharray: 2 3; }
+.now { stroke: white; stroke-width: 2; }
+
+.ledger { top: 12px; right: 12px; width: 330px; display: grid; gap: 5px; }
+.ledger dl { display: flex; justify-content: space-between; gap: 8px; }
+.ledger dl div { display: flex; flex-direction: column-reverse; }
+.ledger dt { color: var(--faint); font-size: 12px; font-weight: 400; line-height: 1.2; }
+.ledger dd { font: 22px/1.15 var(--serif); }
+.aboard dd { color: #ffab52; }
+.delivered dd { color: #7fe3b0; }
+.gauge .aboard { background: #ffab52; }
+.gauge .delivered { background: #7fe3b0; }
+.ledger .news { min-height: 2.6em; color: var(--faint); font-size: 12.5px; line-height: 1.3; }
+
+.signpost { position: fixed; translate: -50% -50%; width: auto; min-height: 0; padding: 2px 8px; border-radius: 7px; background: rgb(10 22 42 / 0.76); color: var(--ink); font: 13px/1.35 var(--serif); white-space: nowrap; }
+.signpost.depot { pointer-events: none; color: #ffd08a; }
+button.signpost { display: grid; grid-template-columns: repeat(3, 1fr); gap: 2px 3px; padding-bottom: 6px; }
+button.signpost:hover { background: var(--glass); }
+button.signpost[aria-pressed=true] { box-shadow: 0 0 0 2px #ffab52; }
+.signpost .name { grid-column: 1 / -1; display: flex; align-items: center; justify-content: center; gap: 4px; }
+.signpost .gauge { height: 4px; }

@@ -19,7 +19,9 @@ pub fn work(edit game: Game) {
 // Floods the weakest ice that trucks are booked to cross.
 fn flood_weakest(edit game: Game) {
   booked = game.haulage.trips.flat_map(trip => trip.legs.map(leg => leg.stretch))
-  weakest = booked.filter(id => game.can_flood(id)).min_by(id => game.haulage.stretches[id].strength() else 0)
+  weakest = booked
+    .filter(id => game.can_flood(id))
+    .min_by(id => game.haulage.stretches[id].strength() else 0)
   if weakest is some(id) { game.flood(id) }
 }
 

@@ -6,7 +6,7 @@ import ./foreman
 import ./rules/crates { Crates }
 import ./rules/haulage { Haulage }
 import ./rules/ice { Current, Ice, swiftest_current }
-import ./rules/roads { Place, Stretch, Surface }
+import ./rules/roads { Place, Stretch, Surface, Village }
 import ./rules/trips { Leg, empty_truck_kilograms }
 import ./rules/weather { Day, Weather, ticks_per_day, ticks_per_hour }
 import ./sites { Site }
@@ -28,8 +28,11 @@ pub const most_crew_ticks = 120 * ticks_per_hour
 
 pub const flood_cost = 10 * ticks_per_hour
 
+// A truck as it left the depot. `weakest_ice` is none if its route is all on land.
+pub data Departure { village: Village, crates: Int, kilograms: Int, weakest_ice: Size? }
+
 // `places` says where each Place is. `open_lake` is the ice away from any road, with an entry for
-// each Current.
+// each Current. `is_held_up` is true while a truck is free and there's nowhere to send it.
 pub type Game {
   pub readonly seed: u16,
   pub readonly terrain: Terrain,
@@ -40,6 +43,8 @@ pub type Game {
   pub readonly open_lake: List<Ice>,
   pub readonly cracks: List<Crack> = [],
   pub readonly crew_ticks: Size = most_crew_ticks,
+  pub readonly last_sent: Departure? = none,
+  pub readonly is_held_up: Bool = false,
   pub has_foreman: Bool = true,
 }
 
@@ -101,8 +106,22 @@ fn Game.weather_the_lake(edit self) {
 
 fn Game.dispatch(edit self) {
   truck = @haulage.trips.find_where(trip => trip.is_parked()) else return
-  plan = dispatcher.propose(@haulage, @orders) else return
+  proposal = dispatcher.propose(@haulage, @orders)
+  @is_held_up = proposal is none
+  plan = proposal else return
   if not @haulage.book(truck, plan.trip) { panic("the dispatcher proposed a trip that isn't safe") }
+
+  legs = plan.trip.legs
+  @last_sent = Departure {
+    village: plan.village,
+    crates: legs[0].load.count(),
+    kilograms: legs[0].kilograms(),
+    weakest_ice: legs.filter_map(leg => @haulage.stretches[leg.stretch].strength()).min(),
+  }
+}
+
+pub fn Game.toggle_favorite(edit self, village: Village) {
+  @orders.favorite = if @orders.favorite == village { none } else { village }
 }
 
 // ## Roads

@@ -17,7 +17,7 @@ pub fn Color.brightness(self) -> Int { (@r + @g + @b) / 3 }
 
 // The game as a page that was opened on that day shows it.
 pub fn game_shown(seed: u16, day: Day = 1) -> Game {
-  var game = Game(seed, day:  day)
+  var game = Game(seed, day: day)
   for _ in 0..ticks_to_open { game.tick() }
   game
 }

@@ -6,7 +6,8 @@ import ./rules/crates { Crates }
 import ./rules/roads { village_count }
 import ./terrain { Terrain }
 
-pub data Site { name: Text, at: Vec2, order: Crates = Crates {} }
+// `sign` leads from its middle to where its name is shown.
+pub data Site { name: Text, at: Vec2, sign: Vec2 = vec2(0, -64), order: Crates = Crates {} }
 
 const names: List<Text> = [
   "Kettle Bay", "Owl Narrows", "Tallow Point", "Little Ember", "Sedge Landing", "Pike's Rest",
@@ -34,7 +35,7 @@ pub fn settle(terrain: Terrain, seed: Int) -> List<Site> {
       lumber: rng.between(18, 36),
     }
 
-    sites.push(Site { name, at, order })
+    sites.push(Site { name, at, sign: inland_side(terrain, at), order })
   }
 
   sites
@@ -57,6 +58,12 @@ fn building_lots(terrain: Terrain) -> List<Lot> {
 fn wet_share(terrain: Terrain, center: Vec2, radius: F32) -> F32 {
   ring = List.filled_by(12, k => center + direction(F32(k) / 12 * tau) * radius)
   F32(ring.count(at => terrain.is_lake(at))) / 12
+}
+
+// North or south, whichever is drier, since the roads mostly come in from the lake.
+fn inland_side(terrain: Terrain, at: Vec2) -> Vec2 {
+  (north, south) = (vec2(0, -74), vec2(0, 70))
+  if wet_share(terrain, at + north, 50) <= wet_share(terrain, at + south, 50) { north } else { south }
 }
 
 fn best(lots: [Lot], score: fn(Lot) -> F32) -> Vec2 {

@@ -20,7 +20,11 @@ pub fn draw(edit pass: RenderPass, etchings: gpu.Buffer<Etching>, chart: Texture
   pass.draw_quads(
     etchings,
     :alpha,
-    crack => Quad { center: crack.at, across: crack.reach, down: crack.reach.perpendicular() * 0.45 },
+    crack => Quad {
+      center: crack.at,
+      across: crack.reach,
+      down: crack.reach.perpendicular() * 0.45,
+    },
     (pixel, crack) => crack.color_at(pixel.uv * 2 - 1, Spot(chart, pixel.position_2d()), scene),
   )
 }
@@ -33,7 +37,8 @@ fn Etching.color_at(self, at: Vec2, spot: Spot, scene: Scene) -> Rgba? {
   (left, right) = (saturate(-0.25 - at.x), saturate(at.x - 0.1))
   fork = trunk + (right - left) * (0.8 + jagged(at.x * 7, seed + 2) * 0.6)
   distance = min(abs(at.y - trunk), abs(at.y - fork) + 0.004) * @reach.length() * 0.45
-  strength = scene.line(distance, 0.85 - abs(at.x) * 0.6) * 0.8 + smoothstep(2.2, 0, distance) * 0.06
+  strength =
+    scene.line(distance, 0.85 - abs(at.x) * 0.6) * 0.8 + smoothstep(2.2, 0, distance) * 0.06
   if strength == 0 { return none }
 
   floes = spot.broken(rgb(0.8, 0.93, 1), scene.tonnes_at(spot.floe_current), scene)

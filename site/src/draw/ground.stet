@@ -34,7 +34,8 @@ pub fn chart(terrain: Terrain) -> Texture {
 }
 
 // What the chart says about one spot. `slope` is the rise in a hundred units. `floe` is the
-// plate of ice that it will be part of in the thaw, and `floe_current` runs under that one's middle.
+// plate of ice that it will be part of in the thaw, and `floe_current` runs under that one's
+// middle.
 pub data Spot { at: Vec2, height: F32, slope: Vec2, current: F32, floe: Plate, floe_current: F32 }
 
 pub fn Spot.new(chart: Texture, at: Vec2) -> Spot {
@@ -43,7 +44,9 @@ pub fn Spot.new(chart: Texture, at: Vec2) -> Spot {
   Spot { at, height: texel.r, slope: texel.gb(), current: texel.a, floe, floe_current }
 }
 
-fn look_up(chart: Texture, at: Vec2) -> Rgba { chart.sample((at - scenery.top_left) / scenery.size) }
+fn look_up(chart: Texture, at: Vec2) -> Rgba {
+  chart.sample((at - scenery.top_left) / scenery.size)
+}
 
 // About how far it is to the shore, which is negative out on the lake.
 pub fn Spot.inland(self) -> F32 { @height * 100 / max(@slope.length(), 0.08) }

@@ -21,7 +21,14 @@ pub fn of_draft(game: Game, pieces: [Piece]) -> List<Marking> {
       some(current) => strength_color(F32(game.open_lake[current].strength) / 1000)
       none => rgb(0.35, 0.17, 0.06)
     }
-    Marking { from: pieces[k].from, to: pieces[k].to, color, radius: 3.5, is_outline: k >= affordable }
+
+    Marking {
+      from: pieces[k].from,
+      to: pieces[k].to,
+      color,
+      radius: 3.5,
+      is_outline: k >= affordable,
+    }
   })
 }
 

@@ -15,14 +15,29 @@ import ./scene { Scene }
 import ./vehicles
 
 // The trees have been felled along the first `cleared` stretches.
-pub type Painter { chart: Texture, forest: Forest, etchings: gpu.Buffer<Etching>, cleared: Size = 0 }
+pub type Painter {
+  chart: Texture,
+  forest: Forest,
+  etchings: gpu.Buffer<Etching>,
+  cleared: Size = 0,
+}
 
 pub fn Painter.new(game: Game) -> Painter {
-  Painter { chart: ground.chart(game.terrain), forest: Forest(game.terrain, game.sites), etchings: gpu.Buffer.of(game.cracks.map(Etching.new)) }
+  Painter {
+    chart: ground.chart(game.terrain),
+    forest: Forest(game.terrain, game.sites),
+    etchings: gpu.Buffer.of(game.cracks.map(Etching.new)),
+  }
 }
 
 // Everything is drawn in its own color, and then multiplied by the light that falls on it.
-pub fn Painter.draw(edit self, canvas: HTMLCanvasElement, game: Game, marks: [Marking], scene: Scene) {
+pub fn Painter.draw(
+  edit self,
+  canvas: HTMLCanvasElement,
+  game: Game,
+  marks: [Marking],
+  scene: Scene,
+) {
   @clear_new_roads(game)
   if @etchings.size != game.cracks.size { @etchings = gpu.Buffer.of(game.cracks.map(Etching.new)) }
   var frame = Frame.new(canvas)

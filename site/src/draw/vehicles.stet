@@ -102,7 +102,11 @@ pub fn lamps(vehicles: [Vehicle], scene: Scene) -> List<Lamp> {
 }
 
 fn Vehicle.quad(self, shift: Vec2) -> Quad {
-  Quad { center: @at + shift, across: @heading * (17 * scale), down: @heading.perpendicular() * (10 * scale) }
+  Quad {
+    center: @at + shift,
+    across: @heading * (17 * scale),
+    down: @heading.perpendicular() * (10 * scale),
+  }
 }
 
 pub fn draw(edit pass: RenderPass, vehicles: gpu.Buffer<Vehicle>, scene: Scene) {

@@ -1,10 +1,11 @@
 // The game that's being played, and how it's being watched.
 import router
-import widgets/toasts
 import shading { Vec2 }
 import extra/gestures { Motion }
+import widgets/toasts
 import ../camera { Camera }
 import ../game { Game }
+import ../rules/roads { Village }
 import ../rules/weather { Day }
 
 const ticks_per_second = 8.0
@@ -13,6 +14,7 @@ const ticks_per_second = 8.0
 pub var game =
   Game(u16.of(number_in_address("winter")) else 1, day: Day.of(number_in_address("day")) else 1)
 
+pub live seed = @game.seed
 pub var camera = Camera()
 
 // The part of the next tick that has gone by, which lets trucks move smoothly between ticks.
@@ -40,3 +42,5 @@ pub fn build(line: [Vec2]) {
 
   @game.build(pieces)
 }
+
+pub fn toggle_favorite(village: Village) { @game.toggle_favorite(village) }

@@ -1,0 +1,73 @@
+// Where the crates are, what each village has had, and what the dispatcher is doing.
+import icons { Icon }
+import ../rules/crates { Good }
+import ../rules/roads { Village, depot, villages }
+import ../wording
+import ./session
+
+pub view Ledger() {
+  live supply = session.game.haulage.supply.count()
+  live delivered = session.game.haulage.all_delivered().count()
+  live aboard = session.game.haulage.all_aboard().count()
+
+  <section class="panel ledger" aria-label="Crates">
+    <dl>
+      <div><dt>"At the depot"</dt><dd>"{session.game.haulage.at_depot.count()}"</dd></div>
+      <div class="aboard"><dt>"Aboard"</dt><dd>"{@aboard}"</dd></div>
+      <div class="delivered"><dt>"Delivered"</dt><dd>"{@delivered}"</dd></div>
+    </dl>
+    <div class="gauge">
+      <span class="delivered" style.width="{100.0 * F64(@delivered) / F64(@supply)}%"></span>
+      <span class="aboard" style.width="{100.0 * F64(@aboard) / F64(@supply)}%"></span>
+    </div>
+    <p class="news">{wording.dispatch_news(session.game)}</p>
+  </section>
+}
+
+// The names on the map, which follow the camera.
+pub view Signs() {
+  live depot_at =
+    session.camera.to_window(session.game.sites[depot].at + session.game.sites[depot].sign)
+
+  <span class="signpost depot" style.left="{@depot_at.x}px" style.top="{@depot_at.y}px">
+    "Depot"
+  </span>
+  for village in villages { <VillageSign village={village}/> }
+}
+
+view VillageSign(village: Village) {
+  live site = session.game.sites[village]
+  live at = session.camera.to_window(@site.at + @site.sign)
+  live had = session.game.haulage.delivered_to(village)
+  live is_favorite = session.game.orders.favorite == village
+  live tally = Good.all
+    .map(good => "{good.title} {@had.count_of(good)} of {@site.order.count_of(good)}")
+    .join(", ")
+
+  <button
+    class="signpost plain"
+    style.left="{@at.x}px"
+    style.top="{@at.y}px"
+    aria-label="Serve {@site.name} first"
+    aria-pressed={@is_favorite}
+    data-tip="{@tally}. Press to serve it first."
+    on.click={session.toggle_favorite(village)}
+  >
+    <span class="name">
+      if @had == @site.order {
+        <Icon name={icons.check}/>
+      } else if @is_favorite {
+        <Icon name={icons.star}/>
+      }
+      {@site.name}
+    </span>
+    for good in Good.all {
+      <span class="gauge">
+        <span
+          class="good-{good.name}"
+          style.width="{100 * @had.count_of(good) / @site.order.count_of(good)}%"
+        ></span>
+      </span>
+    }
+  </button>
+}

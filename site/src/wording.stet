@@ -1,0 +1,43 @@
+// How the page puts the game into words.
+import ./game { Game }
+import ./rules/weather { Weather, day_of, last_tick }
+
+// Strengths are rounded down, so that ice is never said to bear more than it does.
+pub fn tonnes(kilograms: Size) -> Text { "{kilograms / 1000}.{kilograms % 1000 / 100} t" }
+
+pub fn celsius(degrees: Int) -> Text {
+  if degrees < 0 { "−{-degrees} °C" } else { "{degrees} °C" }
+}
+
+// The first day on which it's above freezing.
+pub fn first_thaw(weather: Weather) -> Int {
+  for tick in 0..=last_tick {
+    if weather.degrees_at(tick) > 0 { return day_of(tick) }
+  }
+
+  day_of(last_tick)
+}
+
+pub fn season(game: Game) -> Text {
+  days_left = first_thaw(game.haulage.weather) - day_of(game.haulage.now)
+  if days_left > 0 { return "{days_left.with_noun("day", "days")} until the thaw" }
+  if game.open_lake.all(sheet => sheet.strength == 0) { "Open water" } else { "The thaw has come" }
+}
+
+// What the dispatcher is doing, and why.
+pub fn dispatch_news(game: Game) -> Text {
+  if game.haulage.at_depot.count() == 0 { return "The depot is empty. Every crate has been sent." }
+  if game.is_held_up {
+    waiting =
+      game.haulage.trips.count(trip => trip.is_parked()).with_noun("truck waits", "trucks wait")
+    return "{waiting}. No road to a village in need will bear a load and the trip home."
+  }
+
+  sent = game.last_sent else return "The trucks are being loaded."
+  load = "{sent.crates.with_noun("crate", "crates")} to {game.sites[sent.village].name}"
+  weakest = sent.weakest_ice else return "Sent {load}, all the way by land."
+  "Sent {load}: {tonnes(sent.kilograms)}, over ice that bears {tonnes(weakest)}."
+}
+
+expect [0, 999, 12_399].map(kilograms => tonnes(kilograms)) == ["0.0 t", "0.9 t", "12.3 t"]
+expect celsius(-5) == "−5 °C" and celsius(0) == "0 °C"
