@@ -47,3 +47,28 @@ button.signpost:hover { background: var(--glass); }
 button.signpost[aria-pressed=true] { box-shadow: 0 0 0 2px #ffab52; }
 .signpost .name { grid-column: 1 / -1; display: flex; align-items: center; justify-content: center; gap: 4px; }
 .signpost .gauge { height: 4px; }
+
+.toolbar { bottom: 12px; left: 50%; translate: -50% 0; width: max-content; padding: 7px 10px; display: flex; align-items: center; gap: 20px; font-size: 12.5px; }
+.toolbar label { font: inherit; margin: 0; }
+.crew, .least-load { display: grid; grid-template-rows: 18px 14px; align-items: center; gap: 0; width: 116px; white-space: nowrap; }
+.crew .gauge span { background: #ffd08a; }
+.least-load input { width: 100%; min-width: 0; height: 14px; min-height: 0; margin: 0; }
+.hint { bottom: 68px; left: 50%; translate: -50% 0; width: max-content; max-width: calc(100vw - 24px); margin: 0; padding: 5px 14px; font: italic 15px/1.4 var(--serif); color: #ffd08a; text-align: center; pointer-events: none; }
+.toasts { --toasts-inset: auto 12px 110px auto; }
+
+dialog { background: #101f38; }
+dialog h2 { font: italic 24px/1.3 var(--serif); color: #ffd08a; }
+dialog footer { display: flex; flex-wrap: wrap; justify-content: end; gap: 8px; margin-top: 14px; }
+.help ul { display: grid; gap: 6px; padding-left: 18px; }
+
+@media (max-width: 760px) {
+  .almanac, .ledger { left: 6px; right: 6px; width: auto; padding: 6px 12px; }
+  .almanac { top: 6px; grid-template-columns: auto 1fr; border-radius: 12px 12px 0 0; height: 82px; }
+  .ledger { top: 88px; border-radius: 0 0 12px 12px; padding-top: 0; }
+  .ledger dl div { flex-direction: row; align-items: baseline; gap: 6px; }
+  .ledger dd { font-size: 17px; }
+  .toolbar { bottom: 6px; width: calc(100vw - 12px); flex-wrap: wrap; justify-content: space-between; gap: 4px 12px; }
+  .crew, .least-load { order: 1; width: 46%; }
+  .hint { bottom: 100px; font-size: 14px; }
+  .signpost { font-size: 11px; padding-inline: 5px; }
+}

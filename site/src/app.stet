@@ -1,16 +1,46 @@
 // The page: a map that fills the window, with the panels over it.
+import widgets/shortcuts { Command }
 import widgets/toasts
 import widgets/tooltips
 import ./ui/almanac { Almanac }
+import ./ui/drawing
+import ./ui/help { Help }
 import ./ui/ledger { Ledger, Signs }
 import ./ui/map { MapCanvas }
+import ./ui/session
+import ./ui/toolbar { Hint, Toolbar }
+
+type Shortcut = pause | hurry | cancel | help
+
+const commands: List<Command<Shortcut>> = [
+  Command { id: :pause, label: "Pause, or go on", keys: "p" },
+  Command { id: :hurry, label: "Speed up, or slow down", keys: "f" },
+  Command { id: :cancel, label: "Drop the road that you're drawing", keys: "escape" },
+  Command { id: :help, label: "How to play", keys: "?" },
+]
+
+var listener = shortcuts.Listener()
+
+fn obey(shortcut: Shortcut) {
+  match shortcut {
+    :pause => session.toggle_pace(:paused)
+    :hurry => session.toggle_pace(:fast)
+    :cancel => drawing.drop_draft()
+    :help => session.show_help(true)
+  }
+}
 
 view Page() {
-  <main class="dark">
+  <main class="dark" on.keydown={if @listener.press(event, commands) is some(id) { obey(id) }}>
     <MapCanvas/>
     <Signs/>
     <Almanac/>
     <Ledger/>
+    <Hint/>
+    <Toolbar on.help={session.show_help(true)}/>
+    if session.shows_help {
+      <Help on.close={session.show_help(false)}><shortcuts.Sheet commands={commands}/></Help>
+    }
     <tooltips.Tooltips/>
     <toasts.ToastList/>
   </main>

@@ -36,6 +36,12 @@ pub fn Camera.look_at(edit self, at: Vec2) {
   @center = at.max(scenery.top_left + half).min(scenery.top_left + scenery.size - half)
 }
 
+// Moves no farther than it has to, to bring a spot well into view.
+pub fn Camera.bring_into_view(edit self, at: Vec2) {
+  reach = (@view().size / 2 - 100).max(Vec2.zero())
+  @look_at(@center.max(at - reach).min(at + reach))
+}
+
 // Pans and zooms, so that what was under the gesture stays under it.
 pub fn Camera.follow(edit self, motion: Motion) {
   (now, moved) = (vec2(F32(motion.x), F32(motion.y)), vec2(F32(motion.dx), F32(motion.dy)))
@@ -50,6 +56,14 @@ test "zooming keeps the same spot under the pointer" {
   camera.follow(Motion { x: 400.0, y: 300.0, scale: 2.0 })
   expect (camera.to_window(spot) - vec2(400, 300)).length() < 0.01
   expect camera.view().size == map_size / 2
+}
+
+test "a narrow window moves to show the depot, and a wide one has no need to" {
+  var wide = Camera(), narrow = Camera()
+  narrow.resize(vec2(390, 800))
+  wide.bring_into_view(vec2(200, 800))
+  narrow.bring_into_view(vec2(200, 800))
+  expect wide == Camera() and 30 < narrow.to_window(vec2(200, 800)).x < 60
 }
 
 test "no window or drag shows what's past the scenery" (width: u16, height: u16, dx: i16, dy: i16) {

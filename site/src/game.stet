@@ -124,6 +124,8 @@ pub fn Game.toggle_favorite(edit self, village: Village) {
   @orders.favorite = if @orders.favorite == village { none } else { village }
 }
 
+pub fn Game.set_least_load(edit self, crates: Int) { @orders.least_load = crates }
+
 // ## Roads
 
 // The crew's ticks that a piece takes. Cutting through the bush is three times the work of plowing.

@@ -22,13 +22,14 @@ pub fn game_shown(seed: u16, day: Day = 1) -> Game {
   game
 }
 
-// Opens the page, and waits until it has drawn.
-pub fn open_map(address: Str) -> BrowserTab {
+// Opens the page, and waits until it has drawn. A test that only reads text can skip the drawing.
+pub fn open_map(address: Str, is_drawn: Bool = true) -> BrowserTab {
   tab = open_blank_tab()
   tab.add_gpu()
   tab.resize(window.x.to_int_clamped(), window.y.to_int_clamped())
   tab.set_frame_rate(4)
   tab.visit(address)
+  tab.set_gpu_drawing(is_drawn)
   wait(500ms)
   tab
 }

@@ -60,10 +60,11 @@ fn wet_share(terrain: Terrain, center: Vec2, radius: F32) -> F32 {
   F32(ring.count(at => terrain.is_lake(at))) / 12
 }
 
-// North or south, whichever is drier, since the roads mostly come in from the lake.
+// The driest side, since the roads mostly come in from the lake. The toolbar is in the far south.
 fn inland_side(terrain: Terrain, at: Vec2) -> Vec2 {
-  (north, south) = (vec2(0, -74), vec2(0, 70))
-  if wet_share(terrain, at + north, 50) <= wet_share(terrain, at + south, 50) { north } else { south }
+  sides =
+    [vec2(0, -74), vec2(0, 70), vec2(112, 0), vec2(-112, 0)].filter(side => at.y + side.y <= 850)
+  sides.min_by(side => (wet_share(terrain, at + side, 50) * 4).to_int_clamped()) else vec2(0, -74)
 }
 
 fn best(lots: [Lot], score: fn(Lot) -> F32) -> Vec2 {

@@ -1,6 +1,8 @@
 // How the page puts the game into words.
-import ./game { Game }
-import ./rules/weather { Weather, day_of, last_tick }
+import ./game { Game, cost }
+import ./rules/weather { Weather, day_of, last_tick, ticks_per_hour }
+import ./survey { Piece }
+import ./terrain { units_per_kilometer }
 
 // Strengths are rounded down, so that ice is never said to bear more than it does.
 pub fn tonnes(kilograms: Size) -> Text { "{kilograms / 1000}.{kilograms % 1000 / 100} t" }
@@ -22,6 +24,12 @@ pub fn season(game: Game) -> Text {
   days_left = first_thaw(game.haulage.weather) - day_of(game.haulage.now)
   if days_left > 0 { return "{days_left.with_noun("day", "days")} until the thaw" }
   if game.open_lake.all(sheet => sheet.strength == 0) { "Open water" } else { "The thaw has come" }
+}
+
+pub fn estimate(pieces: [Piece]) -> Text {
+  units = pieces.sum(piece => piece.length().round().to_int_clamped())
+  hours = pieces.sum(cost).ceil_div(ticks_per_hour)
+  "{units.ceil_div(units_per_kilometer)} km, for {hours.with_noun("hour", "hours")} of the crew's work"
 }
 
 // What the dispatcher is doing, and why.

@@ -13,10 +13,12 @@ test "a drag from the depot shows a draft, which is then plowed into a road" {
   point_at(tab, middle)
   point_at(tab, end)
   wait(250ms)
+  expect tab.texts(css(".hint")) == ["12 km, for 19 hours of the crew's work"]
   drafted = color_at(tab, middle)
   expect drafted.r > drafted.b + 60
 
   tab.pointer_up()
+  expect tab.count(css(".hint")) == 0 and tab.texts(css(".crew")) == ["Crew: 71 hours"]
   skip(tab, 18s)
   expect color_at(tab, middle).r < 90 and color_at(tab, middle).g < before.g - 40
 }

@@ -5,7 +5,7 @@ with test_tabs
 
 test "the panels give the date, the crates, the last dispatch and each village's share" {
   set_time_limit(3m)
-  (tab, game) = (open_map("/?day=12"), game_shown(1, day: 12))
+  (tab, game) = (open_map("/?day=12", is_drawn: false), game_shown(1, day: 12))
   expect tab.texts(css(".almanac strong")) == ["Day 12"]
   expect tab.texts(css(".temperature")) == ["−32 °C"]
   expect tab.texts(css(".season")) == ["16 days until the thaw"]

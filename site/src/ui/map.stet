@@ -31,6 +31,8 @@ task find_gpu {
 task play {
   run while @has_gpu == true and @screen is some(canvas)
 
+  fit(canvas)
+  session.show_depot()
   var painter = Painter(session.game)
   var last_frame = await Window.next_frame(), seconds = 0.0
   loop {
@@ -39,12 +41,21 @@ task play {
     (last_frame, seconds) = (now, seconds + passed)
     session.pass_time(passed)
 
-    graphics.resize_to_display(canvas)
-    session.resize(vec2(F32(canvas.client_width), F32(canvas.client_height)))
+    fit(canvas)
     tick = F32(F64(session.game.haulage.now) + session.part_tick)
     scene = Scene(session.game, tick, F32(seconds), session.camera.view(), canvas.width)
     painter.draw(canvas, session.game, drawing.marks(), scene)
   }
+}
+
+fn fit(canvas: HTMLCanvasElement) {
+  graphics.resize_to_display(canvas)
+  session.resize(vec2(F32(canvas.client_width), F32(canvas.client_height)))
+}
+
+fn steer(event: KeyEvent) {
+  (width, height) = Window.size()
+  if gestures.key(event, F64(width), F64(height)) is some(motion) { session.move_camera(motion) }
 }
 
 pub view MapCanvas() {
@@ -52,6 +63,8 @@ pub view MapCanvas() {
     role="img"
     aria-label="A map of frozen lakes. Drag from the depot or from a road to draw another road."
     class.can-draw={drawing.start is not none or not drawing.draft.is_empty()}
+    tabindex="0"
+    on.keydown={steer(event)}
     on.mount={@screen = element}
     on.pointerdown={drawing.press(event)}
     on.pointermove={drawing.move(event)}

@@ -5,10 +5,14 @@ import extra/gestures { Motion }
 import widgets/toasts
 import ../camera { Camera }
 import ../game { Game }
-import ../rules/roads { Village }
+import ../rules/roads { Village, depot }
 import ../rules/weather { Day }
 
-const ticks_per_second = 8.0
+pub table Pace | title: Str | ticks_per_second: F64 {
+  paused | "Pause" | 0.0
+  steady | "Play" | 8.0
+  fast | "Fast forward" | 32.0
+}
 
 // An address such as /?winter=7&day=30 opens that country on that day.
 pub var game =
@@ -16,6 +20,11 @@ pub var game =
 
 pub live seed = @game.seed
 pub var camera = Camera()
+pub var pace = Pace.steady
+pub var shows_help = false
+
+// Whether the player has drawn a road yet.
+pub var has_built = false
 
 // The part of the next tick that has gone by, which lets trucks move smoothly between ticks.
 pub var part_tick = 0.0
@@ -23,14 +32,23 @@ pub var part_tick = 0.0
 fn number_in_address(name: Str) -> Int { router.query(name)?.to_int() else 1 }
 
 pub fn pass_time(seconds: F64) {
-  @part_tick += seconds * ticks_per_second
+  if @shows_help { return }
+  @part_tick += seconds * @pace.ticks_per_second
   while @part_tick >= 1.0 {
     @game.tick()
     @part_tick -= 1.0
   }
 }
 
+pub fn set_pace(chosen: Pace) { @pace = chosen }
+
+pub fn toggle_pace(chosen: Pace) { @pace = if @pace == chosen { :steady } else { chosen } }
+
+pub fn show_help(is_shown: Bool) { @shows_help = is_shown }
+
 pub fn resize(window: Vec2) { @camera.resize(window) }
+
+pub fn show_depot() { @camera.bring_into_view(@game.places[depot]) }
 
 pub fn move_camera(motion: Motion) { @camera.follow(motion) }
 
@@ -41,6 +59,11 @@ pub fn build(line: [Vec2]) {
   }
 
   @game.build(pieces)
+  @has_built = true
 }
 
 pub fn toggle_favorite(village: Village) { @game.toggle_favorite(village) }
+
+pub fn set_least_load(crates: Int) { @game.set_least_load(crates) }
+
+pub fn set_foreman(is_on: Bool) { @game.has_foreman = is_on }

@@ -1,0 +1,26 @@
+// How to play.
+import widgets/dialog { Dialog }
+
+// The children list the keyboard's shortcuts.
+pub view Help(children: view(), on.close) {
+  <Dialog class="help" aria-label="How to play" on.close={on.close()}>
+    <h2>"One winter, seven villages"</h2>
+    <p>
+      "Get the fuel, flour and lumber out before the lakes open. You lay the roads. The dispatcher "
+      "sizes each load for the weakest ice ahead, and saves enough for the trip home."
+    </p>
+    <ul>
+      <li><b>"Drag from a road"</b>" to lay another. Ice is quick. Land is slow, but outlasts the thaw."</li>
+      <li><b>"Keep off dark ice."</b>" A current runs under it, so it's thin, and it melts first."</li>
+      <li>
+        <b>"Watch the pegs."</b>
+        " Green ice bears a full truck, and red ice barely an empty one. Cold nights strengthen "
+        "a road, and each crossing wears it, so a second road can share the strain."
+      </li>
+      <li><b>"Tap a stretch"</b>" to flood it or rest it, and a village's name to serve it first."</li>
+      <li><b>"Scroll or pinch"</b>" to look closer."</li>
+    </ul>
+    children()
+    <footer><button class="primary" on.click={on.close()}>"Back to the ice"</button></footer>
+  </Dialog>
+}

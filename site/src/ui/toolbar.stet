@@ -1,0 +1,71 @@
+// The controls along the bottom of the window, and the hint above them.
+import icons { Icon }
+import ../dispatcher { crates_per_truck }
+import ../game { most_crew_ticks }
+import ../rules/weather { ticks_per_hour }
+import ../wording
+import ./drawing
+import ./session { Pace }
+
+pub view Toolbar(on.help) {
+  <footer class="panel toolbar">
+    <div class="segmented" role="group" aria-label="Pace">
+      <PaceButton pace={:paused}><Icon name={icons.pause}/></PaceButton>
+      <PaceButton pace={:steady}><Icon name={icons.play}/></PaceButton>
+      <PaceButton pace={:fast}><Icon name={icons.fast_forward}/></PaceButton>
+    </div>
+    <Crew/>
+    <label class="least-load" data-tip="Small loads keep trucks busy, but each trip wears the ice.">
+      <span>"Wait for {session.game.orders.least_load.with_noun("crate", "crates")}"</span>
+      <input
+        type="range"
+        aria-label="Least load"
+        min="1"
+        max={crates_per_truck}
+        value={session.game.orders.least_load}
+        on.input={session.set_least_load(value)}
+      />
+    </label>
+    <label class="foreman" data-tip="He spends the crew's hours whenever you let them pile up.">
+      <input
+        type="checkbox"
+        role="switch"
+        checked={session.game.has_foreman}
+        on.change={session.set_foreman(checked)}
+      />
+      "Foreman"
+    </label>
+    <button class="icon ghost" aria-label="How to play" data-tip="How to play" on.click={on.help()}>
+      <Icon name={icons.circle_question_mark}/>
+    </button>
+  </footer>
+}
+
+view PaceButton(pace: Pace, children: view()) {
+  <button
+    class="icon"
+    aria-label={pace.title}
+    aria-pressed={session.pace == pace}
+    data-tip={pace.title}
+    on.click={session.set_pace(pace)}
+  >
+    children()
+  </button>
+}
+
+view Crew() {
+  live ticks = session.game.crew_ticks
+
+  <div class="crew" data-tip="New roads and flooding cost hours, which the crew earns back.">
+    <span>"Crew: {(@ticks / ticks_per_hour).with_noun("hour", "hours")}"</span>
+    <div class="gauge"><span style.width="{100 * @ticks / most_crew_ticks}%"></span></div>
+  </div>
+}
+
+pub view Hint() {
+  if not drawing.draft.is_empty() {
+    <p class="panel hint">{wording.estimate(drawing.draft)}</p>
+  } else if not session.has_built {
+    <p class="panel hint">"Drag from the depot or from any road to lay a new one."</p>
+  }
+}
