@@ -54,6 +54,10 @@ button.signpost[aria-pressed=true] { box-shadow: 0 0 0 2px #ffab52; }
 .crew .gauge span { background: #ffd08a; }
 .least-load input { width: 100%; min-width: 0; height: 14px; min-height: 0; margin: 0; }
 .hint { bottom: 68px; left: 50%; translate: -50% 0; width: max-content; max-width: calc(100vw - 24px); margin: 0; padding: 5px 14px; font: italic 15px/1.4 var(--serif); color: #ffd08a; text-align: center; pointer-events: none; }
+.stretch { bottom: 68px; left: 50%; translate: -50% 0; width: 556px; padding: 8px 8px 8px 14px; display: flex; align-items: center; gap: 6px; }
+.stretch .facts { flex: 1; }
+.stretch strong { font: 17px/1.3 var(--serif); }
+.stretch p { color: var(--faint); font-size: 12.5px; }
 .toasts { --toasts-inset: auto 12px 110px auto; }
 
 dialog { background: #101f38; }
@@ -69,6 +73,8 @@ dialog footer { display: flex; flex-wrap: wrap; justify-content: end; gap: 8px; 
   .ledger dd { font-size: 17px; }
   .toolbar { bottom: 6px; width: calc(100vw - 12px); flex-wrap: wrap; justify-content: space-between; gap: 4px 12px; }
   .crew, .least-load { order: 1; width: 46%; }
+  .stretch { bottom: 100px; width: calc(100vw - 12px); flex-wrap: wrap; }
+  .stretch .facts { flex-basis: 100%; }
   .hint { bottom: 100px; font-size: 14px; }
   .signpost { font-size: 11px; padding-inline: 5px; }
 }

@@ -8,6 +8,7 @@ import ./ui/help { Help }
 import ./ui/ledger { Ledger, Signs }
 import ./ui/map { MapCanvas }
 import ./ui/session
+import ./ui/stretch_card { StretchCard }
 import ./ui/toolbar { Hint, Toolbar }
 
 type Shortcut = pause | hurry | cancel | help
@@ -25,7 +26,10 @@ fn obey(shortcut: Shortcut) {
   match shortcut {
     :pause => session.toggle_pace(:paused)
     :hurry => session.toggle_pace(:fast)
-    :cancel => drawing.drop_draft()
+    :cancel => {
+      drawing.drop_draft()
+      session.pick(none)
+    }
     :help => session.show_help(true)
   }
 }
@@ -36,7 +40,7 @@ view Page() {
     <Signs/>
     <Almanac/>
     <Ledger/>
-    <Hint/>
+    if session.picked is some(id) and drawing.draft.is_empty() { <StretchCard id={id}/> } else { <Hint/> }
     <Toolbar on.help={session.show_help(true)}/>
     if session.shows_help {
       <Help on.close={session.show_help(false)}><shortcuts.Sheet commands={commands}/></Help>

@@ -2,6 +2,7 @@
 import shading { Vec2 }
 import ./cracks { Crack }
 import ./dispatcher { Orders }
+import ./shapes
 import ./foreman
 import ./rules/crates { Crates }
 import ./rules/haulage { Haulage }
@@ -207,4 +208,16 @@ pub fn Game.place_within(self, at: Vec2, reach: F32) -> Vec2? {
   @places
     .filter(place => (place - at).length() < reach)
     .min_by(place => (place - at).length_squared().to_int_clamped())
+}
+
+// The nearest stretch that's within reach.
+pub fn Game.stretch_within(self, at: Vec2, reach: F32) -> Size? {
+  var found: Size? = none, nearest = reach
+  for id, stretch in @haulage.stretches {
+    (from, to) = @ends_of(stretch)
+    distance = shapes.distance_to_segment(at, from, to)
+    if distance < nearest { (found, nearest) = (id, distance) }
+  }
+
+  found
 }

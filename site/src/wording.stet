@@ -1,5 +1,6 @@
 // How the page puts the game into words.
 import ./game { Game, cost }
+import ./rules/ice { Current }
 import ./rules/weather { Weather, day_of, last_tick, ticks_per_hour }
 import ./survey { Piece }
 import ./terrain { units_per_kilometer }
@@ -9,6 +10,12 @@ pub fn tonnes(kilograms: Size) -> Text { "{kilograms / 1000}.{kilograms % 1000 /
 
 pub fn celsius(degrees: Int) -> Text {
   if degrees < 0 { "−{-degrees} °C" } else { "{degrees} °C" }
+}
+
+pub table current(speed: Current) -> Str {
+  0..=1 => "Still water"
+  2..=4 => "A slow current"
+  else => "A swift current"
 }
 
 // The first day on which it's above freezing.

@@ -12,7 +12,7 @@ import ../sites { Site }
 import ./ground { snow, snow_shadow }
 import ./lamps { Lamp, lamplight }
 import ./scene { Scene }
-import ./shapes { box, cast_shadow, distance_to_segment }
+import ../shapes { box, cast_shadow, distance_to_segment }
 
 const first_cabins = 3
 const most_cabins = 9

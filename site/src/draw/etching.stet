@@ -5,7 +5,7 @@ import shading { Quad, Rgba, Vec2, abs, floor, fract, mix, rgb, saturate, smooth
 import ../cracks { Crack }
 import ./ground { Spot }
 import ./scene { Scene }
-import ./shapes { scatter }
+import ../shapes { scatter }
 
 const ringing_ticks = 8
 

@@ -7,7 +7,7 @@ import ../sites { Site }
 import ../terrain { Terrain }
 import ./ground { snow, snow_shadow }
 import ./scene { Scene }
-import ./shapes { cast_shadow, distance_to_segment, scatter }
+import ../shapes { cast_shadow, distance_to_segment, scatter }
 
 const spacing: Vec2 = vec2(12, 8)
 const columns = 200

@@ -4,7 +4,7 @@ import shading { Rgb, Rgba, Vec2, abs, noise, rgb, rgba, saturate, sin, smoothst
 import ../camera { scenery }
 import ../terrain { Terrain, rough }
 import ./scene { Scene }
-import ./shapes { Plate, plate_at }
+import ../shapes { Plate, plate_at }
 
 pub const snow: Rgb = rgb(0.84, 0.88, 0.94)
 pub const snow_shadow: Rgb = rgb(0.4, 0.52, 0.76)

@@ -1,4 +1,4 @@
-// What the player is doing: the road that's being drawn, and the place where one could begin.
+// What the player is doing: the road that's being drawn, and the stretches that are picked or resting.
 import gpu
 import graphics { RenderPass }
 import shading { Quad, Rgb, Vec2, abs, rgb, white }
@@ -6,7 +6,7 @@ import ../game { Game }
 import ../survey { Piece }
 import ./roadways { strength_color }
 import ./scene { Scene }
-import ./shapes { distance_to_segment }
+import ../shapes { distance_to_segment }
 
 // A line with round ends, or just the outline of one.
 pub data Marking { from: Vec2, to: Vec2, color: Rgb, radius: F32, is_outline: Bool = false }
@@ -29,6 +29,15 @@ pub fn of_draft(game: Game, pieces: [Piece]) -> List<Marking> {
       radius: 3.5,
       is_outline: k >= affordable,
     }
+  })
+}
+
+// A red bar lies across each stretch that's resting.
+pub fn barriers(game: Game) -> List<Marking> {
+  game.haulage.stretches.filter(stretch => stretch.is_resting).map(stretch => {
+    (from, to) = game.ends_of(stretch)
+    (middle, across) = (from.mix(to, 0.5), (to - from).normalize_or_zero().perpendicular() * 12)
+    Marking { from: middle - across, to: middle + across, color: rgb(1, 0.06, 0.04), radius: 2.8 }
   })
 }
 

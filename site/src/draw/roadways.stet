@@ -6,14 +6,14 @@ import ../game { Game }
 import ../rules/roads { Stretch }
 import ./ground { Spot, snow, snow_shadow }
 import ./scene { Scene }
-import ./shapes { distance_to_segment }
+import ../shapes { distance_to_segment }
 
 const lane_radius: F32 = 8.5
 const bank_radius: F32 = 12
 const peg_spacing: F32 = 12
 
 // `plowed` runs from 0.0 to 1.0 as the plow goes along it.
-pub data Roadway { from: Vec2, to: Vec2, is_ice: Bool, tonnes: F32, plowed: F32, is_resting: Bool }
+pub data Roadway { from: Vec2, to: Vec2, is_ice: Bool, tonnes: F32, plowed: F32 }
 
 pub fn Roadway.new(game: Game, stretch: Stretch, tick: F32) -> Roadway {
   (from, to) = game.ends_of(stretch)
@@ -23,7 +23,6 @@ pub fn Roadway.new(game: Game, stretch: Stretch, tick: F32) -> Roadway {
     is_ice: stretch.surface is :ice(_),
     tonnes: F32(stretch.strength() else 0) / 1000,
     plowed: saturate(1 - (F32(stretch.opens) - tick) / F32(stretch.ticks)),
-    is_resting: stretch.is_resting,
   }
 }
 

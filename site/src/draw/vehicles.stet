@@ -13,7 +13,7 @@ import ./ground { snow_shadow }
 import ./lamps { Lamp }
 import ./roadways { Roadway }
 import ./scene { Scene }
-import ./shapes { box }
+import ../shapes { box }
 
 // Vehicles are drawn larger than their shapes say, so that their loads can be seen from afar.
 const scale: F32 = 1.2

@@ -6,9 +6,6 @@ import ../draw/markings { Marking }
 import ../survey { Piece }
 import ./session
 
-// How near the pointer has to be to a road, in pixels.
-const reach: F32 = 24
-
 var pointers = gestures.Pointers.new()
 
 // The line that's being drawn, which is empty when there's none, and the road that it would make.
@@ -22,8 +19,11 @@ fn map_point(event: PointerEvent) -> Vec2 {
   session.camera.to_map(vec2(F32(event.x), F32(event.y)))
 }
 
+// How near the pointer has to be to a road. It's never less than a fingertip on the screen.
+fn reach() -> F32 { max(24 / session.camera.pixels_per_unit(), 30) }
+
 fn start_under(event: PointerEvent) -> Vec2? {
-  session.game.place_within(map_point(event), max(reach / session.camera.pixels_per_unit(), 30))
+  session.game.place_within(map_point(event), reach())
 }
 
 pub fn press(event: PointerEvent) {
@@ -46,7 +46,12 @@ pub fn move(event: PointerEvent) {
 }
 
 pub fn lift(event: PointerEvent) {
-  if not @pointers.lift(event) and @line.size > 1 { session.build(@line) }
+  if @pointers.lift(event) {
+    session.pick(session.game.stretch_within(map_point(event), reach()))
+  } else if @line.size > 1 {
+    session.build(@line)
+  }
+
   drop_draft()
 }
 
@@ -58,7 +63,12 @@ pub fn cancel(event: PointerEvent) {
 pub fn drop_draft() { (@line, @draft) = ([], []) }
 
 pub fn marks() -> List<Marking> {
-  var all = markings.of_draft(session.game, @draft)
+  var all = markings.barriers(session.game) + markings.of_draft(session.game, @draft)
+  if session.picked is some(id) {
+    (from, to) = session.game.ends_of(session.game.haulage.stretches[id])
+    all.push(markings.ring(from, to, 15))
+  }
+
   if @start is some(at) { all.push(markings.ring(at, at, 11)) }
   all
 }

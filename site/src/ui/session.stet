@@ -23,6 +23,9 @@ pub var camera = Camera()
 pub var pace = Pace.steady
 pub var shows_help = false
 
+// The stretch that was last tapped.
+pub var picked: Size? = none
+
 // Whether the player has drawn a road yet.
 pub var has_built = false
 
@@ -67,3 +70,9 @@ pub fn toggle_favorite(village: Village) { @game.toggle_favorite(village) }
 pub fn set_least_load(crates: Int) { @game.set_least_load(crates) }
 
 pub fn set_foreman(is_on: Bool) { @game.has_foreman = is_on }
+
+pub fn pick(id: Size?) { @picked = id }
+
+pub fn flood(id: Size) { @game.flood(id) }
+
+pub fn set_resting(id: Size, is_resting: Bool) { @game.set_resting(id, is_resting) }

@@ -1,4 +1,4 @@
-// Patterns and outlines for shaders. An outline is a distance, which is negative inside the shape.
+// Patterns and outlines. An outline is a distance, which is negative inside the shape.
 import shading { Quad, Vec2, Vec3, floor, fract, saturate, vec2, vec3 }
 
 // Two numbers from 0.0 to 1.0 that look random, and are always the same for the same cell.

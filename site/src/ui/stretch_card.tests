@@ -1,0 +1,36 @@
+import shading { Vec2 }
+import test_tabs { BrowserTab, css, wait }
+import ../looking { color_at, game_shown, open_map, point_at }
+
+with test_tabs
+
+fn tap(tab: BrowserTab, at: Vec2) {
+  point_at(tab, at)
+  tab.pointer_down()
+  tab.pointer_up()
+}
+
+test "a stretch that's tapped tells its strength, and can be flooded and rested" {
+  set_time_limit(3m)
+  (tab, game) = (open_map("/", is_drawn: false), game_shown(1))
+  tab.click("Pause")
+  id = game.haulage.stretches.find_where(it => it.strength() is not none and it.ticks >= 7) else 0
+  (from, to) = game.ends_of(game.haulage.stretches[id])
+  strength = game.haulage.stretches[id].strength() else 0
+  wear = booked_wear(game.haulage.trips, id)
+
+  tap(tab, from.mix(to, 0.5))
+  expect tab.is_visible("This ice bears {tonnes(strength)}")
+  expect wear > 0 and tab.has_text(css(".stretch p"), "will take {wear.with_commas()} kg.")
+  tab.click("Flood")
+  expect tab.is_visible("This ice bears {tonnes(strength + 2000)}")
+  expect tab.texts(css(".crew")) == ["Crew: 80 hours"]
+
+  tab.click("Rest")
+  tab.set_gpu_drawing(true)
+  wait(250ms)
+  barrier = color_at(tab, from.mix(to, 0.5))
+  expect tab.is_visible("Reopen") and barrier.r > 200 and barrier.b < 100
+  tap(tab, shading.vec2(1100, 400))
+  expect tab.count(css(".stretch")) == 0
+}
