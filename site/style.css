@@ -49,18 +49,21 @@ button.signpost[aria-pressed=true] { box-shadow: 0 0 0 2px #ffab52; }
 .signpost .gauge { height: 4px; }
 
 .toolbar { bottom: 12px; left: 50%; translate: -50% 0; width: max-content; padding: 7px 10px; display: flex; align-items: center; gap: 20px; font-size: 12.5px; }
+.toolbar > .icon + .icon { margin-left: -18px; }
 .toolbar label { font: inherit; margin: 0; }
 .crew, .least-load { display: grid; grid-template-rows: 18px 14px; align-items: center; gap: 0; width: 116px; white-space: nowrap; }
 .crew .gauge span { background: #ffd08a; }
 .least-load input { width: 100%; min-width: 0; height: 14px; min-height: 0; margin: 0; }
 .hint { bottom: 68px; left: 50%; translate: -50% 0; width: max-content; max-width: calc(100vw - 24px); margin: 0; padding: 5px 14px; font: italic 15px/1.4 var(--serif); color: #ffd08a; text-align: center; pointer-events: none; }
-.stretch { bottom: 68px; left: 50%; translate: -50% 0; width: 556px; padding: 8px 8px 8px 14px; display: flex; align-items: center; gap: 6px; }
+.stretch { bottom: 68px; left: 50%; translate: -50% 0; width: 590px; padding: 8px 8px 8px 14px; display: flex; align-items: center; gap: 6px; }
 .stretch .facts { flex: 1; }
 .stretch strong { font: 17px/1.3 var(--serif); }
 .stretch p { color: var(--faint); font-size: 12.5px; }
 .toasts { --toasts-inset: auto 12px 110px auto; }
 
-dialog { background: #101f38; }
+dialog { --background: #101f38; --card: #101f38; --popover: #101f38; background: #101f38; }
+dialog::backdrop { background: rgb(6 14 32 / 0.3); }
+.report { width: 590px; max-width: calc(100vw - 24px); }
 dialog h2 { font: italic 24px/1.3 var(--serif); color: #ffd08a; }
 dialog footer { display: flex; flex-wrap: wrap; justify-content: end; gap: 8px; margin-top: 14px; }
 .help ul { display: grid; gap: 6px; padding-left: 18px; }

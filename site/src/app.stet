@@ -1,4 +1,5 @@
 // The page: a map that fills the window, with the panels over it.
+import widgets/dialog
 import widgets/shortcuts { Command }
 import widgets/toasts
 import widgets/tooltips
@@ -7,6 +8,7 @@ import ./ui/drawing
 import ./ui/help { Help }
 import ./ui/ledger { Ledger, Signs }
 import ./ui/map { MapCanvas }
+import ./ui/report { Report }
 import ./ui/session
 import ./ui/stretch_card { StretchCard }
 import ./ui/toolbar { Hint, Toolbar }
@@ -45,6 +47,8 @@ view Page() {
     if session.shows_help {
       <Help on.close={session.show_help(false)}><shortcuts.Sheet commands={commands}/></Help>
     }
+    if session.shows_report { <Report/> }
+    <dialog.ConfirmDialog/>
     <tooltips.Tooltips/>
     <toasts.ToastList/>
   </main>

@@ -38,7 +38,7 @@ pub fn Camera.look_at(edit self, at: Vec2) {
 
 // Moves no farther than it has to, to bring a spot well into view.
 pub fn Camera.bring_into_view(edit self, at: Vec2) {
-  reach = (@view().size / 2 - 100).max(Vec2.zero())
+  reach = (@view().size / 2 - 140).max(Vec2.zero())
   @look_at(@center.max(at - reach).min(at + reach))
 }
 
@@ -63,7 +63,7 @@ test "a narrow window moves to show the depot, and a wide one has no need to" {
   narrow.resize(vec2(390, 800))
   wide.bring_into_view(vec2(200, 800))
   narrow.bring_into_view(vec2(200, 800))
-  expect wide == Camera() and 30 < narrow.to_window(vec2(200, 800)).x < 60
+  expect wide == Camera() and 50 < narrow.to_window(vec2(200, 800)).x < 70
 }
 
 test "no window or drag shows what's past the scenery" (width: u16, height: u16, dx: i16, dy: i16) {

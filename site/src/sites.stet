@@ -7,7 +7,7 @@ import ./rules/roads { village_count }
 import ./terrain { Terrain }
 
 // `sign` leads from its middle to where its name is shown.
-pub data Site { name: Text, at: Vec2, sign: Vec2 = vec2(0, -64), order: Crates = Crates {} }
+pub data Site { name: Text, at: Vec2, sign: Vec2 = vec2(-80, 8), order: Crates = Crates {} }
 
 const names: List<Text> = [
   "Kettle Bay", "Owl Narrows", "Tallow Point", "Little Ember", "Sedge Landing", "Pike's Rest",
@@ -60,11 +60,13 @@ fn wet_share(terrain: Terrain, center: Vec2, radius: F32) -> F32 {
   F32(ring.count(at => terrain.is_lake(at))) / 12
 }
 
-// The driest side, since the roads mostly come in from the lake. The toolbar is in the far south.
+// The driest side, since the roads mostly come in from the lake. It keeps clear of the panels.
 fn inland_side(terrain: Terrain, at: Vec2) -> Vec2 {
-  sides =
-    [vec2(0, -74), vec2(0, 70), vec2(112, 0), vec2(-112, 0)].filter(side => at.y + side.y <= 850)
-  sides.min_by(side => (wet_share(terrain, at + side, 50) * 4).to_int_clamped()) else vec2(0, -74)
+  sides = [vec2(0, -74), vec2(0, 70), vec2(112, 0), vec2(-112, 0)]
+  sides
+      .filter(side => 200 <= at.y + side.y <= 850 and 90 < at.x + side.x < 1510)
+      .min_by(side => (wet_share(terrain, at + side, 50) * 4).to_int_clamped())
+    else panic("every lot has room to its north or its south")
 }
 
 fn best(lots: [Lot], score: fn(Lot) -> F32) -> Vec2 {

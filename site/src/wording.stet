@@ -15,7 +15,7 @@ pub fn celsius(degrees: Int) -> Text {
 pub table current(speed: Current) -> Str {
   0..=1 => "Still water"
   2..=4 => "A slow current"
-  else => "A swift current"
+  else  => "A swift current"
 }
 
 // The first day on which it's above freezing.
@@ -54,5 +54,29 @@ pub fn dispatch_news(game: Game) -> Text {
   "Sent {load}: {tonnes(sent.kilograms)}, over ice that bears {tonnes(weakest)}."
 }
 
+// `par` is what the foreman delivers when he's left alone.
+pub fn verdict(delivered: Int, supply: Int, par: Int) -> Text {
+  if delivered == supply {
+    return "All {supply} crates got through. Nobody will go without."
+  }
+
+  margin = (delivered - par).abs()
+  comparison = if margin == 0 {
+    "just what"
+  } else if delivered > par {
+    "{margin} more than"
+  } else {
+    "{margin} fewer than"
+  }
+
+  "{delivered} of {supply} crates got through. That's {comparison} the foreman manages alone."
+}
+
+expect verdict(9, 9, 5) == "All 9 crates got through. Nobody will go without."
+
+expect verdict(7, 9, 5)
+  == "7 of 9 crates got through. That's 2 more than the foreman manages alone."
+
+expect verdict(2, 9, 5).contains("3 fewer than")
 expect [0, 999, 12_399].map(kilograms => tonnes(kilograms)) == ["0.0 t", "0.9 t", "12.3 t"]
 expect celsius(-5) == "−5 °C" and celsius(0) == "0 °C"

@@ -2,7 +2,7 @@
 import math { tau }
 import shading { Camera2d, Rgb, Vec2, cos, mix, rgb, saturate, sin, smoothstep, vec2 }
 import ../game { Game }
-import ../rules/weather { ticks_per_day }
+import ../rules/weather { days, ticks_per_day }
 
 // `pixel` is the width of one in the map's units, and `seconds` runs on while the game is paused.
 // `shadow` is where the top of a thing one unit tall casts its shadow. `night` and `spring` run
@@ -27,8 +27,8 @@ const moonlight: Rgb = rgb(0.075, 0.125, 0.28)
 pub fn Scene.new(game: Game, tick: F32, seconds: F32, view: Camera2d, pixels_across: Int) -> Scene {
   day = tick / F32(ticks_per_day)
 
-  // The sun stays up longer as the winter goes on.
-  sun_height = 0.12 + day * 0.012 - cos(day * tau)
+  // The sun stays up longer as the winter goes on, and by the end it doesn't set.
+  sun_height = 0.25 + (day / F32(days)).powi(6) * 1.2 - cos(day * tau)
   night = smoothstep(0.15, -0.45, sun_height)
   var lake_tonnes: [F32; 8] = [0; 8]
   for sheet in game.open_lake { lake_tonnes[sheet.current] = F32(sheet.strength) / 1000 }

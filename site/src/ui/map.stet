@@ -30,6 +30,7 @@ task find_gpu {
 
 task play {
   run while @has_gpu == true and @screen is some(canvas)
+  restart on session.winters_begun
 
   fit(canvas)
   session.show_depot()

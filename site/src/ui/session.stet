@@ -19,6 +19,16 @@ pub var game =
   Game(u16.of(number_in_address("winter")) else 1, day: Day.of(number_in_address("day")) else 1)
 
 pub live seed = @game.seed
+
+// The same winter, played alongside by the foreman alone, gives a score to beat.
+var rival = copy @game
+pub live par = @rival.haulage.all_delivered().count()
+
+// This changes whenever a winter begins.
+pub var winters_begun = 0
+var has_read_report = false
+pub live shows_report = @game.haulage.is_over() and not @has_read_report
+
 pub var camera = Camera()
 pub var pace = Pace.steady
 pub var shows_help = false
@@ -34,11 +44,24 @@ pub var part_tick = 0.0
 
 fn number_in_address(name: Str) -> Int { router.query(name)?.to_int() else 1 }
 
+pub fn begin(winter: u16) {
+  @game = Game(winter)
+  @rival = @game
+  (@camera, @pace, @picked, @part_tick, @has_read_report) = (Camera(), :steady, none, 0.0, false)
+  @winters_begun += 1
+  router.replace("/?winter={winter}")
+}
+
+pub fn begin_next() { begin(@seed +% 1) }
+
+pub fn close_report() { @has_read_report = true }
+
 pub fn pass_time(seconds: F64) {
   if @shows_help { return }
   @part_tick += seconds * @pace.ticks_per_second
   while @part_tick >= 1.0 {
     @game.tick()
+    @rival.tick()
     @part_tick -= 1.0
   }
 }

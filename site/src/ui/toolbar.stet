@@ -1,11 +1,21 @@
 // The controls along the bottom of the window, and the hint above them.
 import icons { Icon }
+import widgets/dialog
 import ../dispatcher { crates_per_truck }
 import ../game { most_crew_ticks }
 import ../rules/weather { ticks_per_hour }
 import ../wording
 import ./drawing
 import ./session { Pace }
+
+action leave() {
+  skip if running
+
+  if session.game.haulage.is_over()
+    or await dialog.confirm("Leave this winter for a new one?", accept: "Leave", decline: "Stay") {
+    session.begin_next()
+  }
+}
 
 pub view Toolbar(on.help) {
   <footer class="panel toolbar">
@@ -35,6 +45,9 @@ pub view Toolbar(on.help) {
       />
       "Foreman"
     </label>
+    <button class="icon ghost" aria-label="New winter" data-tip="New winter" on.click={leave()}>
+      <Icon name={icons.snowflake}/>
+    </button>
     <button class="icon ghost" aria-label="How to play" data-tip="How to play" on.click={on.help()}>
       <Icon name={icons.circle_question_mark}/>
     </button>
@@ -65,7 +78,7 @@ view Crew() {
 pub view Hint() {
   if not drawing.draft.is_empty() {
     <p class="panel hint">{wording.estimate(drawing.draft)}</p>
-  } else if not session.has_built {
+  } else if not session.has_built and not session.game.haulage.is_over() {
     <p class="panel hint">"Drag from the depot or from any road to lay a new one."</p>
   }
 }
