@@ -42,7 +42,11 @@ view Page() {
     <Signs/>
     <Almanac/>
     <Ledger/>
-    if session.picked is some(id) and drawing.draft.is_empty() { <StretchCard id={id}/> } else { <Hint/> }
+    if session.picked is some(id) and drawing.draft.is_empty() {
+      <StretchCard id={id}/>
+    } else {
+      <Hint/>
+    }
     <Toolbar on.help={session.show_help(true)}/>
     if session.shows_help {
       <Help on.close={session.show_help(false)}><shortcuts.Sheet commands={commands}/></Help>

@@ -1,4 +1,5 @@
-// What the player is doing: the road that's being drawn, and the stretches that are picked or resting.
+// What the player is doing: the road that's being drawn, and the stretches that are picked or
+// resting.
 import gpu
 import graphics { RenderPass }
 import shading { Quad, Rgb, Vec2, abs, rgb, white }

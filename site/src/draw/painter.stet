@@ -12,6 +12,7 @@ import ./lamps
 import ./markings { Marking }
 import ./roadways { Roadway }
 import ./scene { Scene }
+import ./sky { Flake }
 import ./vehicles
 
 // The trees have been felled along the first `cleared` stretches.
@@ -19,6 +20,7 @@ pub type Painter {
   chart: Texture,
   forest: Forest,
   etchings: gpu.Buffer<Etching>,
+  flakes: gpu.Buffer<Flake>,
   cleared: Size = 0,
 }
 
@@ -27,6 +29,7 @@ pub fn Painter.new(game: Game) -> Painter {
     chart: ground.chart(game.terrain),
     forest: Forest(game.terrain, game.sites),
     etchings: gpu.Buffer.of(game.cracks.map(Etching.new)),
+    flakes: sky.flakes(),
   }
 }
 
@@ -38,15 +41,14 @@ pub fn Painter.draw(
   marks: [Marking],
   scene: Scene,
 ) {
-  @clear_new_roads(game)
-  if @etchings.size != game.cracks.size { @etchings = gpu.Buffer.of(game.cracks.map(Etching.new)) }
-  var frame = Frame.new(canvas)
+  @catch_up(game)
   network = game.haulage.stretches.map(stretch => Roadway(game, stretch, scene.tick))
   traffic = vehicles.of_game(game, network, scene.tick)
   lanes = gpu.Buffer.of(network)
   houses = buildings.of_game(game)
   lit = gpu.Buffer.of(buildings.lamps(houses, scene) + vehicles.lamps(traffic, scene))
 
+  var frame = Frame.new(canvas)
   colors = frame.render_to_texture(frame.width, frame.height, black.opaque(), (edit pass) => {
     pass.camera = scene.view
     pass.fill(pixel => Spot(@chart, pixel.position_2d()).color(scene))
@@ -57,12 +59,14 @@ pub fn Painter.draw(
     buildings.draw(edit pass, gpu.Buffer.of(houses), scene)
     vehicles.draw(edit pass, gpu.Buffer.of(traffic), scene)
     buildings.draw_smoke(edit pass, houses, scene)
+    sky.draw_geese(edit pass, scene)
   })
 
   // Light changes gently from place to place, so it can do with fewer pixels.
   (width, height) = (frame.width.ceil_div(2), frame.height.ceil_div(2))
-  light = frame.render_to_texture(width, height, scene.light.opaque(), (edit pass) => {
+  light = frame.render_to_texture(width, height, black.opaque(), (edit pass) => {
     pass.camera = scene.view
+    pass.fill(pixel => sky.light_at(pixel.position_2d(), scene))
     lamps.shine(edit pass, lit)
   })
 
@@ -75,11 +79,14 @@ pub fn Painter.draw(
     roadways.draw_pegs(edit pass, lanes, scene)
     etching.draw_rings(edit pass, game.cracks, scene)
     lamps.glow(edit pass, lit)
+    sky.draw_snow(edit pass, @flakes, scene)
     markings.draw(edit pass, marks, scene)
   })
 }
 
-fn Painter.clear_new_roads(edit self, game: Game) {
+// Etches the cracks and clears the roads that are new since the last frame.
+fn Painter.catch_up(edit self, game: Game) {
+  if @etchings.size != game.cracks.size { @etchings = gpu.Buffer.of(game.cracks.map(Etching.new)) }
   for stretch in game.haulage.stretches[@cleared..] {
     (from, to) = game.ends_of(stretch)
     @forest.fell(from, to, 17)

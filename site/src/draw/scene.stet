@@ -1,12 +1,12 @@
 // The conditions that every shader draws by: the view, the hour and the season.
 import math { tau }
-import shading { Camera2d, Rgb, Vec2, cos, mix, rgb, saturate, sin, smoothstep, vec2 }
+import shading { Camera2d, Rgb, Vec2, cos, mix, noise, rgb, saturate, sin, smoothstep, vec2 }
 import ../game { Game }
-import ../rules/weather { days, ticks_per_day }
+import ../rules/weather { Tick, Weather, days, last_tick, ticks_per_day }
 
 // `pixel` is the width of one in the map's units, and `seconds` runs on while the game is paused.
-// `shadow` is where the top of a thing one unit tall casts its shadow. `night` and `spring` run
-// from 0.0 to 1.0, and `lake_tonnes` is the open lake's strength for each Current.
+// `shadow` is where the top of a thing one unit tall casts its shadow. `night`, `spring`, `aurora`
+// and `snowfall` run from 0.0 to 1.0. `lake_tonnes` is the open lake's strength for each Current.
 pub data Scene {
   view: Camera2d,
   pixel: F32,
@@ -16,6 +16,8 @@ pub data Scene {
   light: Rgb,
   shadow: Vec2,
   spring: F32,
+  aurora: F32,
+  snowfall: F32,
   lake_tonnes: [F32; 8],
 }
 
@@ -30,6 +32,11 @@ pub fn Scene.new(game: Game, tick: F32, seconds: F32, view: Camera2d, pixels_acr
   // The sun stays up longer as the winter goes on, and by the end it doesn't set.
   sun_height = 0.25 + (day / F32(days)).powi(6) * 1.2 - cos(day * tau)
   night = smoothstep(0.15, -0.45, sun_height)
+
+  // Snow comes in spells while it's freezing, and the aurora on the coldest clear nights.
+  chill = degrees_around(game.haulage.weather, game.haulage.now)
+  spell = noise(vec2(day * 0.55, F32(game.seed) + 0.5))
+  snowfall = smoothstep(0.52, 0.72, spell) * smoothstep(-2, -8, chill)
   var lake_tonnes: [F32; 8] = [0; 8]
   for sheet in game.open_lake { lake_tonnes[sheet.current] = F32(sheet.strength) / 1000 }
 
@@ -42,8 +49,15 @@ pub fn Scene.new(game: Game, tick: F32, seconds: F32, view: Camera2d, pixels_acr
     light: sunset.mix(noon, smoothstep(0.05, 0.75, sun_height)).mix(moonlight, night),
     shadow: vec2(0.55 - sin(day * tau) * 0.6, 0.42) * mix(1.5, 1.1, saturate(sun_height)),
     spring: saturate(F32(game.haulage.weather.thaw_between(0, game.haulage.now)) / 6500),
+    aurora: night.powi(5) * smoothstep(-16, -27, chill) * (1 - snowfall),
+    snowfall,
     lake_tonnes,
   }
+}
+
+// The mean of the next few hours, which changes more smoothly than whole degrees do.
+fn degrees_around(weather: Weather, now: Tick) -> F32 {
+  F32(List.filled_by(24, k => weather.degrees_at(min(now + k, last_tick))).sum()) / 24
 }
 
 // How much of a pixel a shape covers, given the distance to its outline, which is negative inside.

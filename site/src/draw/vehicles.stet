@@ -8,6 +8,7 @@ import shading {
 import ../game { Game }
 import ../rules/roads { depot }
 import ../rules/trips { Leg, Trip }
+import ../sites { parking_spot }
 import ./buildings { color_of }
 import ./ground { snow_shadow }
 import ./lamps { Lamp }
@@ -50,7 +51,7 @@ pub fn of_game(game: Game, roadways: [Roadway], tick: F32) -> List<Vehicle> {
 }
 
 fn parked(game: Game, truck: Int) -> Vehicle {
-  at = game.places[depot] + vec2(F32(truck) * 13 - 45, 62)
+  at = game.places[depot] + parking_spot(truck)
   Vehicle { kind: :parked, at, heading: vec2(0, -1) }
 }
 

@@ -10,14 +10,21 @@ pub view Help(children: view(), on.close) {
       "sizes each load for the weakest ice ahead, and saves enough for the trip home."
     </p>
     <ul>
-      <li><b>"Drag from a road"</b>" to lay another. Ice is quick. Land is slow, but outlasts the thaw."</li>
-      <li><b>"Keep off dark ice."</b>" A current runs under it, so it's thin, and it melts first."</li>
+      <li>
+        <b>"Drag from a road"</b>
+        " to lay another. Ice is quick. Land is slow, but outlasts the thaw."
+      </li>
+      <li>
+        <b>"Keep off dark ice."</b>" A current runs under it, so it's thin, and it melts first."
+      </li>
       <li>
         <b>"Watch the pegs."</b>
         " Green ice bears a full truck, and red ice barely an empty one. Cold nights strengthen "
         "a road, and each crossing wears it, so a second road can share the strain."
       </li>
-      <li><b>"Tap a stretch"</b>" to flood it or rest it, and a village's name to serve it first."</li>
+      <li>
+        <b>"Tap a stretch"</b>" to flood it or rest it, and a village's name to serve it first."
+      </li>
       <li><b>"Scroll or pinch"</b>" to look closer."</li>
     </ul>
     children()

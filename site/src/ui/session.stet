@@ -8,10 +8,10 @@ import ../game { Game }
 import ../rules/roads { Village, depot }
 import ../rules/weather { Day }
 
-pub table Pace | title: Str | ticks_per_second: F64 {
-  paused | "Pause" | 0.0
-  steady | "Play" | 8.0
-  fast | "Fast forward" | 32.0
+pub table Pace | title: Str     | ticks_per_second: F64 {
+  paused       | "Pause"        | 0.0
+  steady       | "Play"         | 8.0
+  fast         | "Fast forward" | 32.0
 }
 
 // An address such as /?winter=7&day=30 opens that country on that day.
@@ -68,7 +68,9 @@ pub fn pass_time(seconds: F64) {
 
 pub fn set_pace(chosen: Pace) { @pace = chosen }
 
-pub fn toggle_pace(chosen: Pace) { @pace = if @pace == chosen { :steady } else { chosen } }
+pub fn toggle_pace(chosen: Pace) {
+  @pace = if @pace == chosen { :steady } else { chosen }
+}
 
 pub fn show_help(is_shown: Bool) { @shows_help = is_shown }
 

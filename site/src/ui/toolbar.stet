@@ -3,16 +3,23 @@ import icons { Icon }
 import widgets/dialog
 import ../dispatcher { crates_per_truck }
 import ../game { most_crew_ticks }
-import ../rules/weather { ticks_per_hour }
+import ../rules/weather { day_of, ticks_per_hour }
 import ../wording
 import ./drawing
 import ./session { Pace }
+
+// Someone who has drawn nothing by then is happy to watch.
+const last_day_of_hint = 5
 
 action leave() {
   skip if running
 
   if session.game.haulage.is_over()
-    or await dialog.confirm("Leave this winter for a new one?", accept: "Leave", decline: "Stay") {
+      or await dialog.confirm(
+        "Leave this winter for a new one?",
+        accept: "Leave",
+        decline: "Stay",
+      ) {
     session.begin_next()
   }
 }
@@ -78,7 +85,7 @@ view Crew() {
 pub view Hint() {
   if not drawing.draft.is_empty() {
     <p class="panel hint">{wording.estimate(drawing.draft)}</p>
-  } else if not session.has_built and not session.game.haulage.is_over() {
+  } else if not session.has_built and day_of(session.game.haulage.now) <= last_day_of_hint {
     <p class="panel hint">"Drag from the depot or from any road to lay a new one."</p>
   }
 }
