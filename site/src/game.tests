@@ -63,3 +63,44 @@ test "in spring a road can be built on land, but stops at the water" {
   pieces = game.survey([game.places[0], game.places[nearest_village(game)]])
   expect pieces.size > 0 and pieces.all(piece => piece.current is none)
 }
+
+type Across = Int where -100 <= it <= 1700
+type Move = draw(u8, Across, Across) | flood(u8) | rest(u8) | favor(Village) | wait(u8)
+
+fn play(edit game: Game, move: Move) {
+  stretch_count = game.haulage.stretches.size
+  match move {
+    :draw(place, x, y) => {
+      start = game.places[Int(place) % game.places.size]
+      game.build(game.survey([start, shading.vec2(F32(x), F32(y))]))
+    }
+    :flood(id) => game.flood(Int(id) % stretch_count)
+    :rest(id) => game.set_resting(Int(id) % stretch_count, true)
+    :favor(village) => game.toggle_favorite(village)
+    :wait(hours) => run(edit game, Int(hours) * ticks_per_hour)
+  }
+}
+
+test "whatever the player does, the trucks come home, and no village gets more than it ordered" (
+  seed: u16,
+  moves: [Move; 12],
+) {
+  set_time_limit(5m)
+  var game = Game(seed)
+  for move in moves { play(edit game, move) }
+  while not game.haulage.is_over() { game.tick() }
+  expect game.haulage.trips.all(trip => trip.is_parked())
+  expect roads.villages.all(k => game.sites[k].order.includes(game.haulage.delivered_to(k)))
+}
+
+test "a player who opens the roads sooner and sends fuller trucks beats the foreman" {
+  var alone = Game(1), helped = Game(1)
+  helped.set_least_load(6)
+  while not alone.haulage.is_over() {
+    if helped.crew_ticks > most_crew_ticks / 2 { foreman.build_next_road(edit helped) }
+    alone.tick()
+    helped.tick()
+  }
+
+  expect helped.haulage.all_delivered().count() > alone.haulage.all_delivered().count()
+}

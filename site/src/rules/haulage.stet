@@ -186,6 +186,21 @@ fn Haulage.finish_leg(edit self, truck: Size) {
   require truck < @trips.size and not @trips[truck].is_parked()
   claim @now == old @now and @trips == (old @trips).with_item_at(truck, (old @trips)[truck].rest())
 
+  spec done = (old @trips)[truck].legs[0]
+
+  // The stretch that was crossed loses just the wear that was booked, and no other changes.
+  claim @stretches.size == old @stretches.size and every id, stretch in @stretches {
+    before = (old @stretches)[id]
+    if id == done.stretch and before.strength() is some(strength) {
+      stretch.strength() is some(left) and left == strength - safety.leg_wear(done)
+    } else {
+      stretch == before
+    }
+  }
+
+  // Crates are only delivered to the village that the truck has come to.
+  claim every k, pile in @delivered { k + 1 == done.to or pile == (old @delivered)[k] }
+
   leg = copy @trips[truck].legs[0]
   rest = @trips[truck].rest()
   @stretches[leg.stretch] = @stretches[leg.stretch].worn(ice.wear(leg.kilograms()))
@@ -227,6 +242,17 @@ pub proof fn no_truck_breaks_through(haulage: Haulage) {
       if haulage.stretches[leg.stretch].strength() is some(strength) {
         strength >= safety.weight(leg)
       }
+    }
+  }
+}
+
+// A truck that's out has an unbroken road ahead of it, which ends at the depot.
+pub proof fn no_truck_is_cut_off(haulage: Haulage) {
+  claim every trip in haulage.trips {
+    every k, leg in trip.legs {
+      road = haulage.stretches[leg.stretch]
+      ((road.from, road.to) == (leg.from, leg.to) or (road.to, road.from) == (leg.from, leg.to))
+        and leg.to == (if k + 1 < trip.legs.size { trip.legs[k + 1].from } else { depot })
     }
   }
 }
