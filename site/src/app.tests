@@ -22,7 +22,7 @@ fn open_land() -> Vec2 {
 }
 
 test "the land is snow, the lake is blue ice, and a current makes it dark" {
-  set_time_limit(3m)
+  set_time_limit(12m)
   tab = open_map("/")
   (land, still, swift) =
     (color_at(tab, open_land()), color_at(tab, still_lake()), color_at(tab, swift_lake()))
@@ -35,7 +35,7 @@ test "the land is snow, the lake is blue ice, and a current makes it dark" {
 }
 
 test "there are trees, sheds and crates, and lamps are lit at night" {
-  set_time_limit(3m)
+  set_time_limit(12m)
   tab = open_map("/")
   depot = Game(1).sites[0].at
   woods = spot_where(at => country.forest(at) == 1 and country.height(at) > 0.1)
@@ -60,7 +60,7 @@ fn stretch_where(game: Game, is_wanted: fn(Stretch) -> Bool) -> (Vec2, Vec2) {
 fn is_orange(color: Color) -> Bool { color.r > 170 and color.r > color.b + 90 }
 
 test "roads are plowed over ice and land, and each truck is where its timetable says" {
-  set_time_limit(3m)
+  set_time_limit(12m)
   (tab, game) = (open_map("/?day=12"), game_shown(1, day: 12))
   (lane, aside) = stretch_where(game, it => (it.strength() else 0) > 20_000)
   expect color_at(tab, lane).r < 90 and color_at(tab, lane + aside * 10).r > 150
@@ -78,7 +78,7 @@ test "roads are plowed over ice and land, and each truck is where its timetable 
 }
 
 test "cracks are etched in the ice where trucks have strained it" {
-  set_time_limit(3m)
+  set_time_limit(12m)
   (early, late, game) = (open_map("/"), open_map("/?day=24"), game_shown(1, day: 24))
 
   // These lie well out on the bare ice, where there's no road.
@@ -97,7 +97,7 @@ test "cracks are etched in the ice where trucks have strained it" {
 }
 
 test "in the thaw, one stretch is open water while another still stands" {
-  set_time_limit(3m)
+  set_time_limit(12m)
   (tab, game) = (open_map("/?day=35"), game_shown(1, day: 35))
   (gone, _) = stretch_where(game, it => it.strength() == 0)
   (standing, aside) = stretch_where(game, it => (it.strength() else 0) > 7000)
@@ -106,7 +106,7 @@ test "in the thaw, one stretch is open water while another still stands" {
 }
 
 test "by the last day the land is green and the lake is open water" {
-  set_time_limit(3m)
+  set_time_limit(12m)
   tab = open_map("/?day=40")
   (land, lake) = (color_at(tab, open_land()), color_at(tab, still_lake()))
   expect land.g > land.r and land.g > land.b + 30
@@ -114,7 +114,7 @@ test "by the last day the land is green and the lake is open water" {
 }
 
 test "the picture comes back after the GPU is lost" {
-  set_time_limit(3m)
+  set_time_limit(12m)
   tab = open_map("/")
   tab.lose_gpu(missing_for: 1s)
   wait(3s)

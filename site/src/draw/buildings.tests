@@ -1,3 +1,5 @@
+import test_tabs
+import ../looking { color_at, colors_around, game_shown, open_map }
 import ../sites { Site }
 
 const hamlet = Site {
@@ -17,4 +19,21 @@ test "lumber builds cabins, fuel lights them, and flour sets them smoking" {
   expect signs_of_life(Crates { lumber: 10 }) == (6, 1, 0)
   expect signs_of_life(Crates { fuel: 40 }) == (3, 3, 0)
   expect signs_of_life(hamlet.order) == (9, 9, 9)
+}
+
+test "every cabin is drawn, and smoke rises from those that bake" with test_tabs {
+  set_time_limit(12m)
+  (tab, game) = (open_map("/?day=40"), game_shown(1, day: 40))
+  houses = of_game(game).filter(building => building.kind == :cabin)
+  red = houses.filter(house => house.paint == paints[0])
+  expect houses.size > 40
+  for house in red {
+    wall = colors_around(tab, house.foot + vec2(0, -4), 5)
+    expect wall.any(color => color.r > color.g + 40)
+  }
+
+  // Smoke is gray, and so is bluer than the spring grass behind it.
+  depot_shed = houses.max_by(house => house.size.x.to_int_clamped()) else panic("there are sheds")
+  expect color_at(tab, depot_shed.chimney() + vec2(1, -6)).b
+    > color_at(tab, depot_shed.chimney() + vec2(-16, -6)).b + 20
 }

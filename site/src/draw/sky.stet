@@ -74,7 +74,7 @@ fn geese(scene: Scene) -> List<Goose> {
   skeins = (scene.spring * 12).to_int_clamped(0, skein_count)
   List.filled_by(skeins * geese_per_skein, k => {
     (skein, rank) = (F32(k / geese_per_skein), F32(k % geese_per_skein - geese_per_skein / 2))
-    flown = scene.tick / 330 + skein * 0.29
+    flown = scene.seconds / 40 + skein * 0.29
     lead = vec2(150 + scatter(vec2(floor(flown), skein)).x * 1100, 1500)
       + vec2(400, -2100) * fract(flown)
     Goose {

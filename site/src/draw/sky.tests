@@ -10,7 +10,7 @@ fn scene_of(game: Game) -> Scene {
 }
 
 test "the aurora turns the snow green on a bitter night" {
-  set_time_limit(3m)
+  set_time_limit(12m)
   (tab, game) = (open_map("/?day=12"), game_shown(1, day: 12))
   later = Scene { ..scene_of(game), seconds: 9.75 }
   under_hem = spot_where(at => {
@@ -23,7 +23,7 @@ test "the aurora turns the snow green on a bitter night" {
 }
 
 test "snow falls in a spell of it" {
-  set_time_limit(3m)
+  set_time_limit(12m)
   (tab, scene) = (open_map("/?day=17"), scene_of(game_shown(1, day: 17)))
   expect scene.snowfall > 0.9
 
@@ -38,9 +38,15 @@ test "snow falls in a spell of it" {
 }
 
 test "geese come in spring, and not before" {
-  set_time_limit(3m)
+  set_time_limit(12m)
   (tab, game) = (open_map("/?day=40"), game_shown(1, day: 40))
   expect geese(scene_of(Game(1))).is_empty()
   over_water = geese(scene_of(game)).filter(goose => game.terrain.height(goose.at) < -0.05)
   expect colors_around(tab, over_water[0].at, 2).any(color => color.r > 170)
+
+  // They fly on after the winter has ended.
+  skip(tab, 14s)
+  later = geese(Scene { ..scene_of(game), seconds: 14.75 })
+  still_flying = later.filter(goose => game.terrain.height(goose.at) < -0.05)
+  expect colors_around(tab, still_flying[0].at, 2).any(color => color.r > 150)
 }

@@ -60,6 +60,8 @@ pub fn cancel(event: PointerEvent) {
   drop_draft()
 }
 
+pub fn leave() { @start = none }
+
 pub fn drop_draft() { (@line, @draft) = ([], []) }
 
 pub fn marks() -> List<Marking> {

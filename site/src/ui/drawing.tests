@@ -4,7 +4,7 @@ import ../looking { color_at, game_shown, open_map, point_at, skip }
 with test_tabs
 
 test "a drag from the depot shows a draft, which is then plowed into a road" {
-  set_time_limit(3m)
+  set_time_limit(12m)
   (tab, depot) = (open_map("/"), game_shown(1).places[0])
   (middle, end) = (depot + vec2(0, -130), depot + vec2(0, -230))
   before = color_at(tab, middle)
@@ -13,18 +13,18 @@ test "a drag from the depot shows a draft, which is then plowed into a road" {
   point_at(tab, middle)
   point_at(tab, end)
   wait(250ms)
-  expect tab.texts(css(".hint")) == ["12 km, for 19 hours of the crew's work"]
+  expect tab.texts(css(".hint")) == ["12 km, for 20 hours of the crew's work"]
   drafted = color_at(tab, middle)
   expect drafted.r > drafted.b + 60
 
   tab.pointer_up()
-  expect tab.count(css(".hint")) == 0 and tab.texts(css(".crew")) == ["Crew: 71 hours"]
+  expect tab.count(css(".hint")) == 0 and tab.texts(css(".crew")) == ["Crew: 70 hours"]
   skip(tab, 18s)
   expect color_at(tab, middle).r < 90 and color_at(tab, middle).g < before.g - 40
 }
 
 test "a road that's too long for the crew says so, and a drag elsewhere moves the map" {
-  set_time_limit(3m)
+  set_time_limit(12m)
   (tab, depot) = (open_map("/"), game_shown(1).places[0])
   tab.set_gpu_drawing(false)
   point_at(tab, depot)

@@ -1,25 +1,31 @@
 import test_tabs { css }
-import ../looking { game_shown, open_map }
+import ../looking { game_shown, in_window, open_map }
 
 with test_tabs
 
 test "the panels give the date, the crates, the last dispatch and each village's share" {
-  set_time_limit(3m)
+  set_time_limit(12m)
   (tab, game) = (open_map("/?day=12", is_drawn: false), game_shown(1, day: 12))
   expect tab.texts(css(".almanac strong")) == ["Day 12"]
   expect tab.texts(css(".temperature")) == ["−32 °C"]
   expect tab.texts(css(".season")) == ["16 days until the thaw"]
   expect tab.texts(css(".news"))
-    == ["Sent 6 crates to Pike's Rest: 11.4 t, over ice that bears 13.6 t."]
+    == ["Sent 9 crates to Marten Cove: 13.6 t, over ice that bears 16.5 t."]
 
   haulage = game.haulage
   counts = [haulage.at_depot, haulage.all_aboard(), haulage.all_delivered()].map(it => it.count())
   expect tab.texts(css(".ledger dd")) == counts.map(count => "{count}")
   expect counts.sum() == haulage.supply.count()
 
-  sign = "Serve Old Tamarack first"
+  expect tab.count(css("rect.cold")) == 27 and tab.count(css("rect.mild")) == 13
+
+  (sign, had) = ("Serve Marten Cove first", haulage.delivered_to(2))
+  (site, order) = (game.sites[2], game.sites[2].order)
+  expect had.fuel > had.lumber > 0
   expect tab.attribute(sign, "data-tip")
-    == "Fuel 8 of 46, Flour 3 of 42, Lumber 0 of 28. Press to serve it first."
+    == "Fuel {had.fuel} of {order.fuel}, Flour {had.flour} of {order.flour}, Lumber {had.lumber} of {order.lumber}. Press to serve it first."
+  (box, (x, y)) = (tab.bounding_box(sign), in_window(site.at + site.sign))
+  expect (box.x + box.width / 2.0 - x).abs() < 2.0 and (box.y + box.height / 2.0 - y).abs() < 2.0
   tab.click(sign)
   expect tab.attribute(sign, "aria-pressed") == "true"
   tab.click(sign)

@@ -71,6 +71,7 @@ pub view MapCanvas() {
     on.pointermove={drawing.move(event)}
     on.pointerup={drawing.lift(event)}
     on.pointercancel={drawing.cancel(event)}
+    on.pointerleave={drawing.leave()}
     on.wheel.prevent={session.move_camera(gestures.wheel(event, always_zooms: true))}
   ></canvas>
   if @has_gpu == false { <p class="no-gpu" role="alert">"This page needs WebGPU."</p> }

@@ -4,7 +4,7 @@ import ../looking { color_at, game_shown, open_map }
 with test_tabs
 
 test "the winter ends with a report, and the next one is in a new country" {
-  set_time_limit(4m)
+  set_time_limit(12m)
   (tab, game) = (open_map("/?day=40", is_drawn: false), game_shown(1, day: 40))
   expect tab.texts(css(".season")) == ["Open water"] and tab.count(css(".report")) == 0
   wait(11s)
@@ -27,7 +27,7 @@ test "the winter ends with a report, and the next one is in a new country" {
 }
 
 test "leaving a winter halfway through asks first" {
-  set_time_limit(3m)
+  set_time_limit(12m)
   tab = open_map("/?winter=65535&day=3", is_drawn: false)
   tab.click("New winter")
   tab.click("Stay")

@@ -57,7 +57,7 @@ pub fn begin_next() { begin(@seed +% 1) }
 pub fn close_report() { @has_read_report = true }
 
 pub fn pass_time(seconds: F64) {
-  if @shows_help { return }
+  if @shows_help or @game.haulage.is_over() { return }
   @part_tick += seconds * @pace.ticks_per_second
   while @part_tick >= 1.0 {
     @game.tick()

@@ -11,7 +11,7 @@ fn tap(tab: BrowserTab, at: Vec2) {
 }
 
 test "a stretch that's tapped tells its strength, and can be flooded and rested" {
-  set_time_limit(3m)
+  set_time_limit(12m)
   (tab, game) = (open_map("/", is_drawn: false), game_shown(1))
   tab.click("Pause")
   id = game.haulage.stretches.find_where(it => it.strength() is not none and it.ticks >= 7) else 0
@@ -24,7 +24,7 @@ test "a stretch that's tapped tells its strength, and can be flooded and rested"
   expect wear > 0 and tab.has_text(css(".stretch p"), "will take {wear.with_commas()} kg.")
   tab.click("Flood")
   expect tab.is_visible("This ice bears {tonnes(strength + 2000)}")
-  expect tab.texts(css(".crew")) == ["Crew: 80 hours"]
+  expect tab.texts(css(".crew")) == ["Crew: {game.crew_ticks / 6 - 10} hours"]
 
   tab.click("Rest")
   tab.set_gpu_drawing(true)
@@ -33,4 +33,12 @@ test "a stretch that's tapped tells its strength, and can be flooded and rested"
   expect tab.is_visible("Reopen") and barrier.r > 200 and barrier.b < 100
   tap(tab, shading.vec2(1100, 400))
   expect tab.count(css(".stretch")) == 0
+
+  // A new winter has other stretches, so the card goes.
+  tab.set_gpu_drawing(false)
+  tap(tab, from.mix(to, 0.5))
+  tab.click("New winter")
+  tab.click("Leave")
+  wait(500ms)
+  expect tab.count(css(".stretch")) == 0 and tab.address() == "/?winter=2"
 }

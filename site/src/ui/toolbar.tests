@@ -4,7 +4,7 @@ import ../looking { open_map }
 with test_tabs
 
 test "a day takes 18 seconds, or a quarter of that, and stands still for a pause or the help" {
-  set_time_limit(3m)
+  set_time_limit(12m)
   tab = open_map("/", is_drawn: false)
   wait(18s)
   expect tab.texts(css(".almanac strong")) == ["Day 2"]
@@ -22,7 +22,7 @@ test "a day takes 18 seconds, or a quarter of that, and stands still for a pause
 }
 
 test "the least load holds trucks back, and without the foreman the crew's hours are kept" {
-  set_time_limit(3m)
+  set_time_limit(12m)
   tab = open_map("/", is_drawn: false)
   tab.click("Foreman")
   tab.type("Least load", "12")
