@@ -40,7 +40,7 @@ main { color: var(--ink); font-variant-numeric: tabular-nums; }
 .gauge .delivered { background: #7fe3b0; }
 .ledger .news { min-height: 2.6em; color: var(--faint); font-size: 12.5px; line-height: 1.3; }
 
-.signpost { position: fixed; translate: -50% -50%; width: auto; min-height: 0; padding: 2px 8px; border-radius: 7px; background: rgb(10 22 42 / 0.76); color: var(--ink); font: 13px/1.35 var(--serif); white-space: nowrap; }
+.signpost { position: fixed; translate: -50% -50%; width: max-content; min-height: 0; padding: 2px 8px; border-radius: 7px; background: rgb(10 22 42 / 0.76); color: var(--ink); font: 13px/1.35 var(--serif); white-space: nowrap; }
 .signpost.depot { pointer-events: none; color: #ffd08a; }
 button.signpost { display: grid; grid-template-columns: repeat(3, 1fr); gap: 2px 3px; padding-bottom: 6px; }
 button.signpost:hover { background: var(--glass); }

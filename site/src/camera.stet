@@ -5,7 +5,7 @@ import ./terrain { map_size }
 
 // There's scenery beyond the map on every side, and the window never looks past it.
 pub const scenery: Camera2d = Camera2d { top_left: vec2(-400, -400), size: map_size + 800 }
-const closest_zoom: F32 = 6
+const closest_zoom: F32 = 4
 
 // `window` is in pixels. At a `zoom` of 1 the map just fits in it.
 pub type Camera { window: Vec2 = vec2(1280, 800), center: Vec2 = map_size / 2, zoom: F32 = 1 }

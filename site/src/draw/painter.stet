@@ -55,6 +55,7 @@ pub fn Painter.draw(
     roadways.draw(edit pass, lanes, @chart, scene)
     etching.draw(edit pass, @etchings, @chart, scene)
     roadways.draw_washouts(edit pass, network, @chart, scene)
+    roadways.draw_pegs(edit pass, lanes, scene)
     @forest.draw(edit pass, scene)
     buildings.draw(edit pass, gpu.Buffer.of(houses), scene)
     vehicles.draw(edit pass, gpu.Buffer.of(traffic), scene)
@@ -76,7 +77,6 @@ pub fn Painter.draw(
       develop(pixel.sample(colors, pixel.uv).rgb() * pixel.sample(light, pixel.uv).rgb(), pixel.uv)
     })
 
-    roadways.draw_pegs(edit pass, lanes, scene)
     etching.draw_rings(edit pass, game.cracks, scene)
     lamps.glow(edit pass, lit)
     sky.draw_snow(edit pass, @flakes, scene)

@@ -13,16 +13,18 @@ const bank_radius: F32 = 12
 const peg_spacing: F32 = 12
 
 // `plowed` runs from 0.0 to 1.0 as the plow goes along it.
-pub data Roadway { from: Vec2, to: Vec2, is_ice: Bool, tonnes: F32, plowed: F32 }
+pub data Roadway { from: Vec2, to: Vec2, is_ice: Bool, tonnes: F32, plowed: F32, has_plow: Bool }
 
 pub fn Roadway.new(game: Game, stretch: Stretch, tick: F32) -> Roadway {
   (from, to) = game.ends_of(stretch)
+  plowed = 1 - (F32(stretch.opens) - tick) / F32(stretch.ticks)
   Roadway {
     from,
     to,
     is_ice: stretch.surface is :ice(_),
     tonnes: F32(stretch.strength() else 0) / 1000,
-    plowed: saturate(1 - (F32(stretch.opens) - tick) / F32(stretch.ticks)),
+    plowed: saturate(plowed),
+    has_plow: 0 < plowed <= 1,
   }
 }
 
@@ -99,7 +101,6 @@ pub fn draw_washouts(edit pass: RenderPass, roadways: [Roadway], chart: Texture,
   )
 }
 
-// These are drawn after the lighting, so that they can be read at night.
 pub fn draw_pegs(edit pass: RenderPass, roadways: gpu.Buffer<Roadway>, scene: Scene) {
   pass.draw_quads(
     roadways,
@@ -123,5 +124,8 @@ fn Roadway.peg(self, at: Vec2, scene: Scene) -> Rgba? {
 
   if not @is_ice or @tonnes < 1 { return none }
   distance = vec2(from_peg * 0.55, across - lane_radius + 0.6).length()
-  strength_color(@tonnes).with_alpha(scene.coverage(distance - 1.35) * (1 - scene.night * 0.35))
+
+  // Pegs are reflectors. Dividing by the light cancels it out, so that they can be read at night.
+  color = strength_color(@tonnes) * (1 - scene.night * 0.35) / scene.light
+  color.with_alpha(scene.coverage(distance - 1.35))
 }

@@ -42,7 +42,7 @@ pub fn of_game(game: Game, roadways: [Roadway], tick: F32) -> List<Vehicle> {
   }
 
   for road in roadways {
-    if not (0 < road.plowed < 1) { continue }
+    if not road.has_plow { continue }
     heading = (road.to - road.from).normalize_or_zero()
     vehicles.push(Vehicle { kind: :plow, at: road.plow_at(), heading })
   }

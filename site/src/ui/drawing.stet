@@ -12,8 +12,8 @@ var pointers = gestures.Pointers.new()
 var line: List<Vec2> = []
 pub var draft: List<Piece> = []
 
-// Where a road would begin, if the pointer were pressed now.
-pub var start: Vec2? = none
+// The place under the pointer, where a road would begin or end.
+pub var junction: Vec2? = none
 
 fn map_point(event: PointerEvent) -> Vec2 {
   session.camera.to_map(vec2(F32(event.x), F32(event.y)))
@@ -22,26 +22,31 @@ fn map_point(event: PointerEvent) -> Vec2 {
 // How near the pointer has to be to a road. It's never less than a fingertip on the screen.
 fn reach() -> F32 { max(24 / session.camera.pixels_per_unit(), 30) }
 
-fn start_under(event: PointerEvent) -> Vec2? {
+fn place_under(event: PointerEvent) -> Vec2? {
   session.game.place_within(map_point(event), reach())
+}
+
+// A line that ends near a road is joined to it, so that none looks joined and isn't.
+fn line_to(event: PointerEvent) -> List<Vec2> {
+  if place_under(event) is some(place) { @line + [place] } else { @line }
 }
 
 pub fn press(event: PointerEvent) {
   @pointers.press(event)
   drop_draft()
-  if @pointers.count() == 1 and event.button == 0 and start_under(event) is some(at) {
+  if @pointers.count() == 1 and event.button == 0 and place_under(event) is some(at) {
     @line = [at]
   }
 }
 
 pub fn move(event: PointerEvent) {
-  @start = if event.touch { none } else { start_under(event) }
+  @junction = if event.touch { none } else { place_under(event) }
   motion = @pointers.move(event) else return
   if @line.is_empty() {
     session.move_camera(motion)
   } else {
     @line.push(map_point(event))
-    @draft = session.game.survey(@line)
+    @draft = session.game.survey(line_to(event))
   }
 }
 
@@ -49,7 +54,7 @@ pub fn lift(event: PointerEvent) {
   if @pointers.lift(event) {
     session.pick(session.game.stretch_within(map_point(event), reach()))
   } else if @line.size > 1 {
-    session.build(@line)
+    session.build(line_to(event))
   }
 
   drop_draft()
@@ -60,7 +65,7 @@ pub fn cancel(event: PointerEvent) {
   drop_draft()
 }
 
-pub fn leave() { @start = none }
+pub fn leave() { @junction = none }
 
 pub fn drop_draft() { (@line, @draft) = ([], []) }
 
@@ -71,6 +76,6 @@ pub fn marks() -> List<Marking> {
     all.push(markings.ring(from, to, 15))
   }
 
-  if @start is some(at) { all.push(markings.ring(at, at, 11)) }
+  if @junction is some(at) { all.push(markings.ring(at, at, 11)) }
   all
 }

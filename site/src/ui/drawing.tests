@@ -1,4 +1,5 @@
 import test_tabs { css, wait }
+import ../game { cost }
 import ../looking { color_at, game_shown, open_map, point_at, skip }
 
 with test_tabs
@@ -43,4 +44,23 @@ test "a road that's too long for the crew says so, and a drag elsewhere moves th
   tab.pointer_up()
   wait(250ms)
   expect (color_at(tab, spot + pull).r - before.r).abs() < 15
+}
+
+test "a line that ends beside a road is drawn on to meet it" {
+  set_time_limit(12m)
+  (tab, game) = (open_map("/", is_drawn: false), game_shown(1))
+  tab.click("Pause")
+  stretch = game.haulage.stretches[8]
+  (from, to) = game.ends_of(stretch)
+  beside = to + (to - from).normalize_or_zero().perpendicular() * 27
+  point_at(tab, game.places[0])
+  tab.pointer_down()
+  point_at(tab, beside)
+  tab.pointer_up()
+
+  (joined, loose) = ([game.places[0], beside, to], [game.places[0], beside])
+  hours_left =
+    [joined.list(), loose.list()].map(line => (game.crew_ticks - game.survey(line).sum(cost)) / 6)
+  expect hours_left[0] != hours_left[1]
+  expect tab.texts(css(".crew")) == ["Crew: {hours_left[0]} hours"]
 }

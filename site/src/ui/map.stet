@@ -63,7 +63,7 @@ pub view MapCanvas() {
   <canvas
     role="img"
     aria-label="A map of frozen lakes. Drag from the depot or from a road to draw another road."
-    class.can-draw={drawing.start is not none or not drawing.draft.is_empty()}
+    class.can-draw={drawing.junction is not none or not drawing.draft.is_empty()}
     tabindex="0"
     on.keydown={steer(event)}
     on.mount={@screen = element}
