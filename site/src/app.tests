@@ -96,6 +96,22 @@ test "cracks are etched in the ice where trucks have strained it" {
   expect etched >= 1
 }
 
+fn contrast(colors: [Color]) -> Int {
+  reds = colors.map(color => color.r)
+  (reds.max() else 0) - (reds.min() else 0)
+}
+
+test "a crack that opens while the page is watched stays in the picture" {
+  set_time_limit(12m)
+  (tab, game) = (open_map("/?day=3"), game_shown(1, day: 5))
+  fresh = game.cracks
+    .filter(crack => crack.made > 2 * 144 + 70 and crack.reach.length() > 45)
+    .map(crack => crack.at)
+  smooth = fresh.filter(at => contrast(colors_around(tab, at, 4)) < 12)
+  skip(tab, 36s)
+  expect smooth.any(at => contrast(colors_around(tab, at, 4)) > 30)
+}
+
 test "in the thaw, one stretch is open water while another still stands" {
   set_time_limit(12m)
   (tab, game) = (open_map("/?day=35"), game_shown(1, day: 35))
