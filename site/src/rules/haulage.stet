@@ -64,6 +64,7 @@ pub fn Haulage.lay(edit self, stretch: Stretch) {
 // Trucks that are booked over a resting stretch still cross it, since it's their way home.
 pub fn Haulage.set_resting(edit self, id: Size, is_resting: Bool) {
   require id < @stretches.size
+  claim identical(self, Haulage { ..old self, stretches: @stretches })
 
   @stretches[id].is_resting = is_resting
 }
@@ -77,6 +78,7 @@ pub fn Haulage.can_flood(self, id: Size) -> Bool {
 
 pub fn Haulage.flood(edit self, id: Size) {
   require id < @stretches.size and @can_flood(id)
+  claim identical(self, Haulage { ..old self, stretches: @stretches })
 
   :ice(sheet) = @stretches[id].surface else return
   @stretches[id].surface = :ice(Ice { ..sheet, strength: sheet.strength + flood_kilograms })
@@ -129,6 +131,7 @@ pub fn Haulage.can_book(self, truck: Size, trip: Trip) -> Bool {
 pub fn Haulage.book(edit self, truck: Size, trip: Trip) -> Bool {
   require truck < @trips.size
   claim result == (old self).may_go(truck, trip)
+  claim identical(self, Haulage { ..old self, trips: @trips, at_depot: @at_depot })
   claim if result {
     @trips == (old @trips).with_item_at(truck, trip)
   } else {
@@ -227,6 +230,8 @@ fn Haulage.weather_the_ice(edit self) {
   proved require every trip in @trips {
     every leg in trip.legs { leg.arrives > @now + 1 }
   }
+
+  claim identical(self, Haulage { ..old self, stretches: @stretches, now: @now })
 
   (frost, thaw) = (@weather.frost_at(@now + 1), @weather.thaw_between(@now, @now + 1))
   @stretches = @stretches.map(stretch => stretch.weathered(frost, thaw))
