@@ -1,5 +1,6 @@
 // The roads, the trucks and the crates through one winter. Other modules can only change them
 // through these methods, so the rules here hold whatever the player or the dispatcher does.
+import ./changes
 import ./crates { Crates, Good }
 import ./ice { Ice, flood_kilograms }
 import ./roads { Stretch, Village, depot, village_count }
@@ -26,6 +27,12 @@ pub type Haulage {
   }
   // A Trip always leads home. With this, the ice will bear each truck all the way there.
   claim safety.are_safe(@trips, @stretches, @weather, @now)
+  // The forecast and the supply are fixed, and a road stays what it was laid as.
+  claim every method {
+    @weather == old @weather
+      and @supply == old @supply
+      and changes.roads_last(old @stretches, @stretches)
+  }
 
 pub fn booked_wear(trips: [Trip], stretch: Int) -> Int {
   claim result == safety.booked_wear(trips, stretch)
@@ -65,6 +72,8 @@ pub fn Haulage.lay(edit self, stretch: Stretch) {
 pub fn Haulage.set_resting(edit self, id: Size, is_resting: Bool) {
   require id < @stretches.size
   claim identical(self, Haulage { ..old self, stretches: @stretches })
+  claim @stretches
+    == (old @stretches).with_item_at(id, Stretch { ..(old @stretches)[id], is_resting })
 
   @stretches[id].is_resting = is_resting
 }
@@ -72,13 +81,24 @@ pub fn Haulage.set_resting(edit self, id: Size, is_resting: Bool) {
 pub fn Haulage.can_flood(self, id: Size) -> Bool {
   require id < @stretches.size
 
+  // It takes a hard frost, and ice that's there and could be thicker.
+  claim result
+    == (@weather.degrees_at(@now) <= -8
+      and @stretches[id].surface is :ice(was)
+      and 0 < was.strength <= 28_000)
+
   :ice(sheet) = @stretches[id].surface else return false
   sheet.can_be_flooded(@weather.degrees_at(@now))
 }
 
 pub fn Haulage.flood(edit self, id: Size) {
   require id < @stretches.size and @can_flood(id)
-  claim identical(self, Haulage { ..old self, stretches: @stretches })
+  claim identical(self, Haulage {
+    ..old self,
+    stretches: (old @stretches).with_item_at(id, @stretches[id]),
+  })
+
+  claim changes.has_gained((old @stretches)[id], @stretches[id], 2000)
 
   :ice(sheet) = @stretches[id].surface else return
   @stretches[id].surface = :ice(Ice { ..sheet, strength: sheet.strength + flood_kilograms })
@@ -149,16 +169,28 @@ pub fn Haulage.book(edit self, truck: Size, trip: Trip) -> Bool {
 // Moves on by one tick, and returns the legs that were finished.
 pub fn Haulage.tick(edit self) -> List<Leg> {
   require not @is_over()
-  claim @now == old @now + 1 and @supply == old @supply and @at_depot == old @at_depot
-  claim @trips.size == old @trips.size
+  claim @now == old @now + 1 and @at_depot == old @at_depot
+  claim @trips.size == old @trips.size and @stretches.size == old @stretches.size
 
   // Each truck keeps to its timetable.
   claim every truck, trip in @trips { trip.legs == legs_after((old @trips)[truck], @now) }
 
+  // Each stretch loses just the wear that was booked for the crossings that are now done, and then
+  // takes the weather.
+  claim every id, stretch in @stretches {
+    wear = safety.booked_wear(old @trips, id) - safety.booked_wear(@trips, id)
+    changes.has_aged((old @stretches)[id], stretch, wear, @weather.degrees_at(@now), @now)
+  }
+
   var finished = List<Leg>()
   for truck in 0..@trips.size {
     invariant @now == old @now and @trips.size == old @trips.size
-    invariant @supply == old @supply and @at_depot == old @at_depot
+    invariant @supply == old @supply and @at_depot == old @at_depot and @weather == old @weather
+    invariant @stretches.size == old @stretches.size and every id, stretch in @stretches {
+      gain = safety.booked_wear(@trips, id) - safety.booked_wear(old @trips, id)
+      changes.has_gained((old @stretches)[id], stretch, gain)
+    }
+
     invariant every k, trip in @trips {
       if k < truck {
         trip.legs == legs_after((old @trips)[k], @now + 1)
@@ -193,12 +225,9 @@ fn Haulage.finish_leg(edit self, truck: Size) {
 
   // The stretch that was crossed loses just the wear that was booked, and no other changes.
   claim @stretches.size == old @stretches.size and every id, stretch in @stretches {
-    before = (old @stretches)[id]
-    if id == done.stretch and before.strength() is some(strength) {
-      stretch.strength() is some(left) and left == strength - safety.leg_wear(done)
-    } else {
-      stretch == before
-    }
+    wear = if id == done.stretch { safety.leg_wear(done) } else { 0 }
+    changes.has_gained((old @stretches)[id], stretch, -wear)
+      and safety.booked_wear(@trips, id) == safety.booked_wear(old @trips, id) - wear
   }
 
   // Crates are only delivered to the village that the truck has come to.
@@ -232,6 +261,10 @@ fn Haulage.weather_the_ice(edit self) {
   }
 
   claim identical(self, Haulage { ..old self, stretches: @stretches, now: @now })
+  claim @now == old @now + 1 and @stretches.size == old @stretches.size
+  claim every id, stretch in @stretches {
+    changes.has_aged((old @stretches)[id], stretch, 0, @weather.degrees_at(@now), @now)
+  }
 
   (frost, thaw) = (@weather.frost_at(@now + 1), @weather.thaw_between(@now, @now + 1))
   @stretches = @stretches.map(stretch => stretch.weathered(frost, thaw))

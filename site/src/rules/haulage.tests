@@ -1,4 +1,5 @@
 import ./ice { Ice }
+import ./roads { Surface }
 import ./weather { ticks_per_day }
 
 const supply = Crates { fuel: 20, flour: 5, lumber: 5 }
@@ -90,4 +91,31 @@ test "flooding needs a hard frost, and ice that's there and could be thicker" {
   expect not one_lake(10_000, degrees: -7).can_flood(0)
   expect not one_lake(0, degrees: -30).can_flood(0)
     and not one_lake(28_001, degrees: -30).can_flood(0)
+}
+
+test "a resting road is the same ice, and stays shut until it's reopened" {
+  var haulage = one_lake(20_000)
+  before = copy haulage.stretches[0]
+  haulage.set_resting(0, true)
+  run(edit haulage, 5)
+  expect haulage.stretches == [Stretch { ..before, is_resting: true }]
+  haulage.set_resting(0, false)
+  expect haulage.stretches == [before]
+}
+
+test "a flooded road keeps its current, and melts the faster for it" {
+  cold_then_mild =
+    Weather.of(List.filled_by(last_tick + 1, tick => if tick == 0 { -8 } else { 10 }))
+  var haulage = Haulage(cold_then_mild, 1, supply)
+  for surface in [
+    Surface.ice(Ice { strength: 8000, current: 5 }),
+    :ice(Ice { strength: 10_000, current: 0 }),
+    :land,
+  ] {
+    haulage.lay(Stretch { from: 0, to: 1, surface, ticks: 10 })
+  }
+
+  haulage.flood(0)
+  run(edit haulage, 10)
+  expect haulage.stretches.map(stretch => stretch.strength()) == [some(9100), some(9600), none]
 }

@@ -17,10 +17,13 @@ pub type Weather { degrees: List<Int>, thaw: List<Size> }
   claim every later in 0..@thaw.size {
     every earlier in 0..later { @thaw[earlier] <= @thaw[later] }
   }
+  // Each tick adds its own degrees above freezing, and no others.
+  claim every tick in 1..@thaw.size { @thaw[tick] == @thaw[tick - 1] + max(@degrees[tick], 0) }
 
 // The weather that has these temperatures, in Celsius, with one for each tick.
 pub fn Weather.of(degrees: List<Int>) -> Weather {
   require degrees.size == last_tick + 1
+  claim every tick: Tick { result.degrees_at(tick) == degrees[tick] }
 
   var thaw = List<Size>(), total: Size = 0
   for degree in degrees {
@@ -63,6 +66,7 @@ pub fn Weather.frost_at(self, tick: Tick) -> Size {
 // The degrees of thaw in the ticks after `from`, up to and including `to`.
 pub fn Weather.thaw_between(self, from: Tick, to: Tick) -> Int {
   claim if from <= to { result >= 0 }
+  claim if to == from + 1 { result == max(@degrees_at(to), 0) }
 
   @thaw[to] - @thaw[from]
 }

@@ -1,0 +1,52 @@
+// How a stretch may change once it's laid. Like safety.stet, none of this runs, and it repeats the
+// figures on purpose.
+import ./roads { Stretch }
+
+// It has the same ends and takes as long. Land is still land, and ice has the same current.
+pub spec fn is_same_road(before: Stretch, after: Stretch) -> Bool {
+  (after.from, after.to, after.ticks, after.opens)
+      == (before.from, before.to, before.ticks, before.opens)
+    and match before.surface {
+      :land => after.surface is :land
+      :ice(was) => after.surface is :ice(sheet) and sheet.current == was.current
+    }
+}
+
+// No road is removed or rebuilt.
+pub spec fn roads_last(before: [Stretch], after: [Stretch]) -> Bool {
+  after.size >= before.size and every id, stretch in before { is_same_road(stretch, after[id]) }
+}
+
+// The strength of ice after one tick at this temperature. Above freezing it melts, and the faster
+// for a current. On a cold night it gains a share of what it lacks of `most`.
+pub spec fn weathered(strength: Int, current: Int, most: Int, degrees: Int, tick: Int) -> Int {
+  is_night = tick % 144 < 36 or tick % 144 >= 108
+  room = max(most - 2000 * current - strength, 0)
+  if degrees > 0 {
+    max(strength - degrees * (4 + current), 0)
+  } else if is_night {
+    strength + -degrees * room / 20_000
+  } else {
+    strength
+  }
+}
+
+// Only the strength of its ice has changed, and that by this much.
+pub spec fn has_gained(before: Stretch, after: Stretch, kilograms: Int) -> Bool {
+  is_same_road(before, after)
+    and after.is_resting == before.is_resting
+    and if before.surface is :ice(was) {
+      after.surface is :ice(sheet) and sheet.strength == was.strength + kilograms
+    }
+}
+
+// It has taken this wear, and then the weather of one tick.
+pub spec fn has_aged(before: Stretch, after: Stretch, wear: Int, degrees: Int, tick: Int) -> Bool {
+  match before.surface {
+    :land => after == before
+    :ice(was) => {
+      left = weathered(was.strength - wear, was.current, 30_000, degrees, tick)
+      has_gained(before, after, left - was.strength)
+    }
+  }
+}
