@@ -112,6 +112,7 @@ fn Haulage.is_safe(self, leg: Leg, trips: [Trip]) -> Bool {
   stretch = @stretches.get(leg.stretch) else return false
   thaw = @weather.thaw_between(@now, leg.arrives)
   stretch.joins(leg.from, leg.to)
+    and leg.arrives - leg.leaves == stretch.ticks
     and leg.arrives > @now
     and stretch.bears(leg.kilograms(), booked_wear(trips, leg.stretch), thaw)
 }
@@ -280,6 +281,24 @@ pub proof fn no_truck_breaks_through(haulage: Haulage) {
       if haulage.stretches[leg.stretch].strength() is some(strength) {
         strength >= safety.weight(leg)
       }
+    }
+  }
+}
+
+// The thaw can't catch a truck partway over. The ice outlasts the time that the stretch really
+// takes, counted from when the truck drives onto it.
+pub proof fn no_truck_is_caught_by_the_thaw(haulage: Haulage) {
+  claim every trip in haulage.trips {
+    every leg in trip.legs {
+      road = haulage.stretches[leg.stretch]
+      across = leg.leaves + road.ticks
+      across <= last_tick
+        and if road.surface is :ice(sheet) {
+          every tick in haulage.now..=across {
+            melted = haulage.weather.thaw_between(haulage.now, tick) * (4 + sheet.current)
+            sheet.strength - melted >= safety.weight(leg)
+          }
+        }
     }
   }
 }

@@ -12,10 +12,22 @@ fn one_lake(strength: Size, degrees: Int = 0) -> Haulage {
 }
 
 // Five crates of fuel make a truck of 10 t, which wears away 250 kg. Coming back it takes 62 more.
-fn round_trip(load: Crates = Crates { fuel: 5 }, stay: Size = 0) -> Trip {
+fn round_trip(
+  load: Crates = Crates { fuel: 5 },
+  stay: Size = 0,
+  out: Size = 10,
+  back: Size = 10,
+) -> Trip {
   Trip.of([
-    Leg { stretch: 0, from: 0, to: 1, leaves: 0, arrives: 10, load },
-    Leg { stretch: 0, from: 1, to: 0, leaves: 10 + stay, arrives: 20 + stay, load: Crates {} },
+    Leg { stretch: 0, from: 0, to: 1, leaves: 0, arrives: out, load },
+    Leg {
+      stretch: 0,
+      from: 1,
+      to: 0,
+      leaves: out + stay,
+      arrives: out + stay + back,
+      load: Crates {},
+    },
   ]) else panic("it leads home")
 }
 
@@ -118,4 +130,21 @@ test "a flooded road keeps its current, and melts the faster for it" {
   haulage.flood(0)
   run(edit haulage, 10)
   expect haulage.stretches.map(stretch => stretch.strength()) == [some(9100), some(9600), none]
+}
+
+test "each crossing takes just as long as its stretch does, so a timetable can't outrun the thaw" {
+  var haulage = Haulage(Weather.of(List.filled(last_tick + 1, 10)), 1, supply)
+  haulage.lay(Stretch {
+    from: 0,
+    to: 1,
+    surface: :ice(Ice { strength: 12_000, current: 0 }),
+    ticks: 200,
+  })
+
+  expect not haulage.can_book(0, round_trip(out: 1, back: 1))
+  expect not haulage.can_book(0, round_trip(out: 200, back: 200))
+
+  (out, back) = (each(9, 10, 11), each(9, 10, 11))
+  expect one_lake(20_000).can_book(0, round_trip(out: out, back: back))
+    == (out == 10 and back == 10)
 }

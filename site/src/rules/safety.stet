@@ -38,8 +38,8 @@ pub spec fn bears(stretch: Stretch, leg: Leg, wear: Int, thaw: Int) -> Bool {
   }
 }
 
-// The leg is on a real stretch, and isn't overdue. That stretch will bear it even if every booked
-// crossing comes first, and after all of the thaw until it's across.
+// The leg is on a real stretch, takes as long as that does, and isn't overdue. The stretch will
+// bear it even if every booked crossing comes first, and after all of the thaw until it's across.
 pub spec fn is_safe(
   leg: Leg,
   trips: [Trip],
@@ -49,6 +49,7 @@ pub spec fn is_safe(
 ) -> Bool {
   leg.stretch < stretches.size
     and stretches[leg.stretch].joins(leg.from, leg.to)
+    and leg.arrives == leg.leaves + stretches[leg.stretch].ticks
     and leg.arrives > now
     and bears(
       stretches[leg.stretch],
