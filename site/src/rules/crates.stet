@@ -17,12 +17,25 @@ pub fn Crates.one(good: Good) -> Crates {
 }
 
 pub fn Crates.total(piles: [Crates]) -> Crates {
+  claim every good: Good {
+    result.count_of(good) == piles.sum(pile => pile.count_of(good))
+  }
+
   var sum = Crates {}
-  for pile in piles { sum = sum.with_more(pile) }
+  for at, pile in piles {
+    invariant every good: Good {
+      sum.count_of(good) == piles[..at].sum(it => it.count_of(good))
+    }
+
+    sum = sum.with_more(pile)
+  }
+
   sum
 }
 
 pub fn Crates.count_of(self, good: Good) -> Size {
+  claim result == [@fuel, @flour, @lumber][Int(good)]
+
   match good {
     :fuel => @fuel
     :flour => @flour

@@ -41,6 +41,9 @@ pub fn booked_wear(trips: [Trip], stretch: Int) -> Int {
 }
 
 pub fn Haulage.new(weather: Weather, trucks: Size, supply: Crates) -> Haulage {
+  claim result.now == 0 and result.weather == weather and result.stretches.is_empty()
+  claim result.supply == supply and result.at_depot == supply and result.trips.size == trucks
+
   Haulage {
     weather,
     now: 0,
@@ -54,9 +57,21 @@ pub fn Haulage.new(weather: Weather, trucks: Size, supply: Crates) -> Haulage {
 
 pub fn Haulage.delivered_to(self, village: Village) -> Crates { @delivered[village - 1] }
 
-pub fn Haulage.all_delivered(self) -> Crates { Crates.total(@delivered) }
+pub fn Haulage.all_delivered(self) -> Crates {
+  claim every good: Good {
+    result.count_of(good) == @delivered.sum(pile => pile.count_of(good))
+  }
 
-pub fn Haulage.all_aboard(self) -> Crates { Crates.total(@trips.map(trip => trip.aboard())) }
+  Crates.total(@delivered)
+}
+
+pub fn Haulage.all_aboard(self) -> Crates {
+  claim every good: Good {
+    result.count_of(good) == @trips.sum(trip => trip.aboard().count_of(good))
+  }
+
+  Crates.total(@trips.map(trip => trip.aboard()))
+}
 
 pub fn Haulage.is_over(self) -> Bool { @now == last_tick }
 
@@ -127,11 +142,13 @@ fn Haulage.are_safe(self, trips: [Trip]) -> Bool {
 // roads that take bookings. It has to be safe, and leave every other trip safe too.
 spec fn Haulage.may_go(self, truck: Size, trip: Trip) -> Bool {
   @trips[truck].is_parked()
-    and trip.place() == depot
-    and trip.legs.first()?.leaves == @now
-    and @at_depot.includes(trip.aboard())
+    and trip.legs.first() is some(first)
+    and (first.from, first.leaves) == (depot, @now)
+    and @at_depot.includes(first.load)
     and safety.are_safe(@trips.with_item_at(truck, trip), @stretches, @weather, @now)
-    and every leg in trip.legs { @stretches[leg.stretch].takes_bookings(@now) }
+    and every leg in trip.legs {
+      @stretches[leg.stretch].opens <= @now and not @stretches[leg.stretch].is_resting
+    }
 }
 
 pub fn Haulage.can_book(self, truck: Size, trip: Trip) -> Bool {
@@ -176,6 +193,17 @@ pub fn Haulage.tick(edit self) -> List<Leg> {
   // Each truck keeps to its timetable.
   claim every truck, trip in @trips { trip.legs == legs_after((old @trips)[truck], @now) }
 
+  claim result == (old @trips).flat_map(trip => leg_ending(trip, @now))
+
+  // A village gets what comes off the trucks that have just reached it, and nothing else.
+  claim every village: Village {
+    every good: Good {
+      arrived = (old @trips).sum(trip => unloaded(trip, @now, village, good))
+      @delivered_to(village).count_of(good)
+        == (old self).delivered_to(village).count_of(good) + arrived
+    }
+  }
+
   // Each stretch loses just the wear that was booked for the crossings that are now done, and then
   // takes the weather.
   claim every id, stretch in @stretches {
@@ -200,6 +228,14 @@ pub fn Haulage.tick(edit self) -> List<Leg> {
       }
     }
 
+    invariant finished == (old @trips)[..truck].flat_map(trip => leg_ending(trip, @now + 1))
+    invariant every k, pile in @delivered {
+      every good: Good {
+        arrived = (old @trips)[..truck].sum(trip => unloaded(trip, @now + 1, k + 1, good))
+        pile.count_of(good) == (old @delivered)[k].count_of(good) + arrived
+      }
+    }
+
     invariant every done in 0..truck {
       every leg in @trips[done].legs { leg.arrives > @now + 1 }
     }
@@ -218,6 +254,19 @@ spec fn legs_after(trip: Trip, tick: Int) -> [Leg] {
   if trip.legs.first()?.arrives == tick { trip.legs[1..] } else { trip.legs }
 }
 
+spec fn leg_ending(trip: Trip, tick: Int) -> [Leg] {
+  if trip.legs.first()?.arrives == tick { trip.legs[..1] } else { trip.legs[..0] }
+}
+
+// The crates of one good that come off a truck, in this village and at this tick.
+spec fn unloaded(trip: Trip, tick: Int, village: Int, good: Good) -> Int {
+  if trip.legs.size > 1 and trip.legs[0].arrives == tick and trip.legs[0].to == village {
+    trip.legs[0].load.count_of(good) - trip.legs[1].load.count_of(good)
+  } else {
+    0
+  }
+}
+
 fn Haulage.finish_leg(edit self, truck: Size) {
   require truck < @trips.size and not @trips[truck].is_parked()
   claim @now == old @now and @trips == (old @trips).with_item_at(truck, (old @trips)[truck].rest())
@@ -232,7 +281,12 @@ fn Haulage.finish_leg(edit self, truck: Size) {
   }
 
   // Crates are only delivered to the village that the truck has come to.
-  claim every k, pile in @delivered { k + 1 == done.to or pile == (old @delivered)[k] }
+  claim every k, pile in @delivered {
+    every good: Good {
+      arrived = unloaded((old @trips)[truck], done.arrives, k + 1, good)
+      pile.count_of(good) == (old @delivered)[k].count_of(good) + arrived
+    }
+  }
 
   leg = copy @trips[truck].legs[0]
   rest = @trips[truck].rest()
@@ -310,6 +364,19 @@ pub proof fn no_truck_is_cut_off(haulage: Haulage) {
       road = haulage.stretches[leg.stretch]
       ((road.from, road.to) == (leg.from, leg.to) or (road.to, road.from) == (leg.from, leg.to))
         and leg.to == (if k + 1 < trip.legs.size { trip.legs[k + 1].from } else { depot })
+    }
+  }
+}
+
+// A truck never waits out on the road, or leaves crates there, and it never gains any on the way.
+pub proof fn no_truck_stops_short_of_a_village(trip: Trip) {
+  claim every k in 1..trip.legs.size {
+    (leg, next) = (trip.legs[k - 1], trip.legs[k])
+    if 1 <= leg.to <= 7 {
+      next.leaves >= leg.arrives
+        and every good: Good { next.load.count_of(good) <= leg.load.count_of(good) }
+    } else {
+      next.leaves == leg.arrives and next.load == leg.load
     }
   }
 }

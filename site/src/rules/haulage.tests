@@ -148,3 +148,23 @@ test "each crossing takes just as long as its stretch does, so a timetable can't
   expect one_lake(20_000).can_book(0, round_trip(out: out, back: back))
     == (out == 10 and back == 10)
 }
+
+test "trucks that arrive together each wear the ice, and unload in their own villages" {
+  var haulage = one_lake(20_000)
+  haulage.lay(Stretch { from: 1, to: 2, surface: :land, ticks: 3 })
+  mixed = Crates { fuel: 2, lumber: 1 }
+  two_stops = Trip.of([
+    Leg { stretch: 0, from: 0, to: 1, leaves: 0, arrives: 10, load: mixed },
+    Leg { stretch: 1, from: 1, to: 2, leaves: 10, arrives: 13, load: Crates { lumber: 1 } },
+    Leg { stretch: 1, from: 2, to: 1, leaves: 13, arrives: 16, load: Crates {} },
+    Leg { stretch: 0, from: 1, to: 0, leaves: 16, arrives: 26, load: Crates {} },
+  ]) else panic("it leads home")
+  expect haulage.book(0, round_trip()) and haulage.book(2, two_stops)
+
+  run(edit haulage, 9)
+  expect haulage.tick().map(leg => leg.load) == [Crates { fuel: 5 }, mixed]
+  expect haulage.stretches[0].strength() == 20_000 - 250 - 176
+  run(edit haulage, 3)
+  expect haulage.delivered_to(1) == Crates { fuel: 7 }
+  expect haulage.delivered_to(2) == Crates { lumber: 1 }
+}
