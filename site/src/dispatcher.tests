@@ -1,4 +1,5 @@
 import ./rules/ice { Current, Ice }
+import ./rules/lake { Lake }
 import ./rules/roads { Stretch, village_count }
 import ./rules/weather { Weather }
 
@@ -10,7 +11,8 @@ fn ice_road(from: Size, to: Size, strength: Size, ticks: Size = 10) -> Stretch {
 }
 
 fn network(stretches: [Stretch], degrees: Int = 0, wanted: [Crates] = orders.wanted) -> Haulage {
-  var haulage = Haulage(Weather.of(List.filled(last_tick + 1, degrees)), 4, Crates.total(wanted))
+  steady = Weather.of(List.filled(last_tick + 1, degrees))
+  var haulage = Haulage(steady, 4, Crates.total(wanted), lake: Lake.even(30_000))
   for stretch in stretches { haulage.lay(stretch) }
   haulage
 }

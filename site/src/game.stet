@@ -6,7 +6,6 @@ import ./shapes
 import ./foreman
 import ./rules/crates { Crates }
 import ./rules/haulage { Haulage }
-import ./rules/ice { Current, Ice, swiftest_current }
 import ./rules/roads { Place, Stretch, Surface, Village }
 import ./rules/trips { Leg, empty_truck_kilograms }
 import ./rules/weather { Day, Weather, ticks_per_day, ticks_per_hour }
@@ -32,8 +31,8 @@ pub const flood_cost = 10 * ticks_per_hour
 // A truck as it left the depot. `weakest_ice` is none if its route is all on land.
 pub data Departure { village: Village, crates: Int, kilograms: Int, weakest_ice: Size? }
 
-// `places` says where each Place is. `open_lake` is the ice away from any road, with an entry for
-// each Current. `is_held_up` is true while a truck is free and there's nowhere to send it.
+// `places` says where each Place is. `is_held_up` is true while a truck is free and there's nowhere
+// to send it.
 pub type Game {
   pub readonly seed: u16,
   pub readonly terrain: Terrain,
@@ -41,7 +40,6 @@ pub type Game {
   pub readonly places: List<Vec2>,
   pub readonly haulage: Haulage,
   pub readonly orders: Orders,
-  pub readonly open_lake: List<Ice>,
   pub readonly cracks: List<Crack> = [],
   pub readonly crew_ticks: Size = most_crew_ticks,
   pub readonly last_sent: Departure? = none,
@@ -67,10 +65,6 @@ pub fn Game.new(
     haulage: Haulage(Weather(Int(seed)), truck_count, Crates.total(wanted)),
     orders: Orders { wanted },
     has_foreman,
-    open_lake: List.filled_by(swiftest_current + 1, k => Ice {
-      strength: 12_500 - 700 * k,
-      current: Current(k),
-    }),
   }
 
   for _ in 0..roads {
@@ -87,7 +81,6 @@ pub fn Game.new(
 pub fn Game.tick(edit self) {
   if @haulage.is_over() { return }
   for leg in @haulage.tick() { @mark_the_ice(leg) }
-  @weather_the_lake()
   @crew_ticks = min(@crew_ticks + 1, most_crew_ticks)
   if @haulage.now % ticks_between_trucks == 0 { @dispatch() }
   if @has_foreman and @haulage.now % ticks_between_jobs == 0 { foreman.work(edit self) }
@@ -97,12 +90,6 @@ fn Game.mark_the_ice(edit self, leg: Leg) {
   strength = @haulage.stretches[leg.stretch].strength() else return
   crack = cracks.left_by(leg, @places[leg.from], @places[leg.to], strength) else return
   @cracks.push(crack)
-}
-
-fn Game.weather_the_lake(edit self) {
-  now = @haulage.now
-  (frost, thaw) = (@haulage.weather.frost_at(now), @haulage.weather.thaw_between(now - 1, now))
-  for edit sheet in @open_lake { sheet = sheet.weathered(:snow, frost, thaw) }
 }
 
 fn Game.dispatch(edit self) {
@@ -137,7 +124,8 @@ pub fn cost(piece: Piece) -> Size { 2 * piece.ticks() }
 pub fn Game.survey(self, line: [Vec2]) -> List<Piece> {
   var pieces = List<Piece>()
   for piece in survey.survey(@terrain, @places, line) {
-    if piece.current is some(current) and @open_lake[current].strength < empty_truck_kilograms {
+    if piece.current is some(current)
+        and @haulage.lake.ice_over(current).strength < empty_truck_kilograms {
       break
     }
 
@@ -152,8 +140,13 @@ pub fn Game.survey(self, line: [Vec2]) -> List<Piece> {
 
 // How many of these pieces, counting from the first, the crew can manage now.
 pub fn Game.affordable(self, pieces: [Piece]) -> Size {
+  claim result <= pieces.size and pieces[..result].sum(cost) <= @crew_ticks
+  claim result == pieces.size or pieces[..result + 1].sum(cost) > @crew_ticks
+
   var total = 0
   for k, piece in pieces {
+    invariant total == pieces[..k].sum(cost) and total <= @crew_ticks
+
     total += cost(piece)
     if total > @crew_ticks { return k }
   }
@@ -161,15 +154,43 @@ pub fn Game.affordable(self, pieces: [Piece]) -> Size {
   pieces.size
 }
 
+// The stretch is just what was surveyed. On the lake, it has the ice that lies over its own
+// current.
+spec fn Game.is_built_as(self, stretch: Stretch, piece: Piece) -> Bool {
+  @is_at(stretch.from, piece.from)
+    and @is_at(stretch.to, piece.to)
+    and stretch.ticks == piece.ticks()
+    and not stretch.is_resting
+    and match piece.current {
+      none => stretch.surface is :land
+      some(current) => stretch.surface == :ice(@haulage.lake.ice_over(current))
+    }
+}
+
+spec fn Game.is_at(self, place: Place, at: Vec2) -> Bool {
+  place < @places.size
+    and (identical(@places[place], at) or survey.is_same_spot(@places[place], at))
+}
+
 // Lays as many of the pieces as the crew can manage. The plow opens them one after another,
 // unless the winter hasn't begun.
 pub fn Game.build(edit self, pieces: [Piece]) {
+  spec laid = old @haulage.stretches.size
+  spec count = (old self).affordable(pieces)
+  claim @haulage.stretches.size == laid + count and @haulage.lake == old @haulage.lake
+  claim every k in 0..count { @is_built_as(@haulage.stretches[laid + k], pieces[k]) }
+  claim @crew_ticks == old @crew_ticks - pieces[..count].sum(cost)
+
   var opens: Size = @haulage.now
-  for piece in pieces[..@affordable(pieces)] {
+  for done, piece in pieces[..@affordable(pieces)] {
+    invariant @haulage.stretches.size == laid + done and @haulage.lake == old @haulage.lake
+    invariant every k in 0..done { @is_built_as(@haulage.stretches[laid + k], pieces[k]) }
+    invariant @crew_ticks == old @crew_ticks - pieces[..done].sum(cost)
+
     @crew_ticks -= cost(piece)
     if @haulage.now > 0 { opens += piece.ticks() }
     surface: Surface = if piece.current is some(current) {
-      :ice(@open_lake[current])
+      :ice(@haulage.lake.ice_over(current))
     } else {
       :land
     }

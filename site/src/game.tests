@@ -1,3 +1,5 @@
+import shading { vec2 }
+
 fn run(edit game: Game, ticks: Int) {
   for _ in 0..ticks { game.tick() }
 }
@@ -20,6 +22,23 @@ test "a road that's drawn to a village is plowed, and then trucks deliver along 
   expect game.haulage.delivered_to(village) == game.haulage.all_delivered()
 }
 
+test "a new road has the ice of its own current, as the lake is that day" {
+  var game = Game(1, day: 12, has_foreman: false, roads: 0)
+  (a, b, c, d) = (vec2(10, 10), vec2(58, 10), vec2(106, 10), vec2(154, 10))
+  game.build([
+    Piece { from: a, to: b, current: 0 },
+    Piece { from: b, to: c, current: 6 },
+    Piece { from: c, to: d, current: none },
+  ])
+
+  [still, swift, land] = game.haulage.stretches[..] else panic("three were laid")
+  expect still.surface == :ice(game.haulage.lake.ice_over(0)) and (still.strength() else 0) > 15_000
+  expect swift.surface == :ice(game.haulage.lake.ice_over(6)) and (swift.strength() else 0) < 10_000
+  expect land.surface == :land
+  expect game.haulage.stretches.map(stretch => game.ends_of(stretch)) == [(a, b), (b, c), (c, d)]
+  expect game.haulage.stretches.map(stretch => stretch.opens - game.haulage.now) == [8, 16, 40]
+}
+
 test "drawing over a road lays nothing twice" {
   var game = Game(1, has_foreman: false, roads: 0)
   line = [game.places[0], game.places[nearest_village(game)]]
@@ -29,7 +48,7 @@ test "drawing over a road lays nothing twice" {
 
 test "a road stops where the crew's time runs out" {
   var game = Game(1, has_foreman: false, roads: 0)
-  pieces = game.survey([shading.vec2(0, 990), shading.vec2(1600, 990)])
+  pieces = game.survey([vec2(0, 990), vec2(1600, 990)])
   game.build(pieces)
   laid = game.haulage.stretches.size
   expect 0 < laid < pieces.size and game.crew_ticks < cost(pieces[laid])
@@ -72,7 +91,7 @@ fn play(edit game: Game, move: Move) {
   match move {
     :draw(place, x, y) => {
       start = game.places[Int(place) % game.places.size]
-      game.build(game.survey([start, shading.vec2(F32(x), F32(y))]))
+      game.build(game.survey([start, vec2(F32(x), F32(y))]))
     }
     :flood(id) => game.flood(Int(id) % stretch_count)
     :rest(id) => game.set_resting(Int(id) % stretch_count, true)

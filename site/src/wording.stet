@@ -30,7 +30,7 @@ pub fn first_thaw(weather: Weather) -> Int {
 pub fn season(game: Game) -> Text {
   days_left = first_thaw(game.haulage.weather) - day_of(game.haulage.now)
   if days_left > 0 { return "{days_left.with_noun("day", "days")} until the thaw" }
-  if game.open_lake.all(sheet => sheet.strength == 0) { "Open water" } else { "The thaw has come" }
+  if game.haulage.lake.is_open_water() { "Open water" } else { "The thaw has come" }
 }
 
 pub fn estimate(pieces: [Piece]) -> Text {

@@ -19,7 +19,7 @@ pub fn of_draft(game: Game, pieces: [Piece]) -> List<Marking> {
   affordable = game.affordable(pieces)
   List.filled_by(pieces.size, k => {
     color = match pieces[k].current {
-      some(current) => strength_color(F32(game.open_lake[current].strength) / 1000)
+      some(current) => strength_color(F32(game.haulage.lake.ice_over(current).strength) / 1000)
       none => rgb(0.35, 0.17, 0.06)
     }
 

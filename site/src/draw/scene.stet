@@ -2,6 +2,7 @@
 import math { tau }
 import shading { Camera2d, Rgb, Vec2, cos, mix, noise, rgb, saturate, sin, smoothstep, vec2 }
 import ../game { Game }
+import ../rules/ice { swiftest_current }
 import ../rules/weather { Tick, Weather, days, last_tick, ticks_per_day }
 
 // `pixel` is the width of one in the map's units, and `seconds` runs on while the game is paused.
@@ -38,7 +39,9 @@ pub fn Scene.new(game: Game, tick: F32, seconds: F32, view: Camera2d, pixels_acr
   spell = noise(vec2(day * 0.55, F32(game.seed) + 0.5))
   snowfall = smoothstep(0.52, 0.72, spell) * smoothstep(-2, -8, chill)
   var lake_tonnes: [F32; 8] = [0; 8]
-  for sheet in game.open_lake { lake_tonnes[sheet.current] = F32(sheet.strength) / 1000 }
+  for current in 0..=swiftest_current {
+    lake_tonnes[current] = F32(game.haulage.lake.ice_over(current).strength) / 1000
+  }
 
   Scene {
     view,

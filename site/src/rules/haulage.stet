@@ -3,6 +3,7 @@
 import ./changes
 import ./crates { Crates, Good }
 import ./ice { Ice, flood_kilograms }
+import ./lake { Lake }
 import ./roads { Stretch, Village, depot, village_count }
 import ./safety
 import ./trips { Leg, Trip }
@@ -12,6 +13,7 @@ import ./weather { Tick, Weather, last_tick }
 pub type Haulage {
   pub readonly weather: Weather,
   pub readonly now: Tick,
+  pub readonly lake: Lake,
   pub readonly stretches: List<Stretch>,
   pub readonly trips: List<Trip>,
   pub readonly supply: Crates,
@@ -40,13 +42,17 @@ pub fn booked_wear(trips: [Trip], stretch: Int) -> Int {
   trips.sum(trip => trip.wear_on(stretch))
 }
 
-pub fn Haulage.new(weather: Weather, trucks: Size, supply: Crates) -> Haulage {
-  claim result.now == 0 and result.weather == weather and result.stretches.is_empty()
+pub fn Haulage.new(weather: Weather, trucks: Size, supply: Crates, lake: Lake = Lake()) -> Haulage {
+  claim result.now == 0
+    and result.weather == weather
+    and result.lake == lake
+    and result.stretches.is_empty()
   claim result.supply == supply and result.at_depot == supply and result.trips.size == trucks
 
   Haulage {
     weather,
     now: 0,
+    lake,
     stretches: [],
     trips: List.filled(trucks, Trip.parked()),
     supply,
@@ -77,7 +83,12 @@ pub fn Haulage.is_over(self) -> Bool { @now == last_tick }
 
 // ## Roads
 
+// A new road is no stronger than the lake that it's plowed on.
 pub fn Haulage.lay(edit self, stretch: Stretch) {
+  proved require if stretch.surface is :ice(sheet) {
+    sheet.strength <= @lake.ice_over(sheet.current).strength
+  }
+
   claim identical(self, Haulage { ..old self, stretches: old @stretches + [stretch] })
 
   @stretches.push(stretch)
@@ -195,6 +206,8 @@ pub fn Haulage.tick(edit self) -> List<Leg> {
 
   claim result == (old @trips).flat_map(trip => leg_ending(trip, @now))
 
+  claim @lake == (old @lake).weathered(@weather, @now)
+
   // A village gets what comes off the trucks that have just reached it, and nothing else.
   claim every village: Village {
     every good: Good {
@@ -215,6 +228,7 @@ pub fn Haulage.tick(edit self) -> List<Leg> {
   for truck in 0..@trips.size {
     invariant @now == old @now and @trips.size == old @trips.size
     invariant @supply == old @supply and @at_depot == old @at_depot and @weather == old @weather
+    invariant @lake == old @lake
     invariant @stretches.size == old @stretches.size and every id, stretch in @stretches {
       gain = safety.booked_wear(@trips, id) - safety.booked_wear(old @trips, id)
       changes.has_gained((old @stretches)[id], stretch, gain)
@@ -315,7 +329,8 @@ fn Haulage.weather_the_ice(edit self) {
     every leg in trip.legs { leg.arrives > @now + 1 }
   }
 
-  claim identical(self, Haulage { ..old self, stretches: @stretches, now: @now })
+  claim identical(self, Haulage { ..old self, lake: @lake, stretches: @stretches, now: @now })
+  claim @lake == (old @lake).weathered(@weather, @now)
   claim @now == old @now + 1 and @stretches.size == old @stretches.size
   claim every id, stretch in @stretches {
     changes.has_aged((old @stretches)[id], stretch, 0, @weather.degrees_at(@now), @now)
@@ -323,6 +338,7 @@ fn Haulage.weather_the_ice(edit self) {
 
   (frost, thaw) = (@weather.frost_at(@now + 1), @weather.thaw_between(@now, @now + 1))
   @stretches = @stretches.map(stretch => stretch.weathered(frost, thaw))
+  @lake = @lake.weathered(@weather, @now + 1)
   @now += 1
 }
 

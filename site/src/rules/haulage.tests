@@ -6,7 +6,8 @@ const supply = Crates { fuel: 20, flour: 5, lumber: 5 }
 
 // One stretch of ice, which takes ten ticks to cross, runs from the depot to the first village.
 fn one_lake(strength: Size, degrees: Int = 0) -> Haulage {
-  var haulage = Haulage(Weather.of(List.filled(last_tick + 1, degrees)), 3, supply)
+  var haulage =
+    Haulage(Weather.of(List.filled(last_tick + 1, degrees)), 3, supply, lake: Lake.even(strength))
   haulage.lay(Stretch { from: 0, to: 1, surface: :ice(Ice { strength, current: 0 }), ticks: 10 })
   haulage
 }
@@ -118,7 +119,7 @@ test "a resting road is the same ice, and stays shut until it's reopened" {
 test "a flooded road keeps its current, and melts the faster for it" {
   cold_then_mild =
     Weather.of(List.filled_by(last_tick + 1, tick => if tick == 0 { -8 } else { 10 }))
-  var haulage = Haulage(cold_then_mild, 1, supply)
+  var haulage = Haulage(cold_then_mild, 1, supply, lake: Lake.even(10_000))
   for surface in [
     Surface.ice(Ice { strength: 8000, current: 5 }),
     :ice(Ice { strength: 10_000, current: 0 }),
