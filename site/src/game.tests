@@ -8,6 +8,15 @@ fn nearest_village(game: Game) -> Size {
   roads.villages.min_by(k => (game.places[k] - game.places[0]).length().to_int_clamped()) else 1
 }
 
+// The stretches whose surface isn't what the map has between their ends.
+fn misjudged(game: Game) -> List<Stretch> {
+  game.haulage.stretches.filter(stretch => {
+    (from, to) = game.ends_of(stretch)
+    current = if stretch.surface is :ice(sheet) { some(sheet.current) } else { none }
+    not survey.suits(Piece { from, to, current }, game.terrain)
+  })
+}
+
 test "a road that's drawn to a village is plowed, and then trucks deliver along it" {
   var game = Game(1, has_foreman: false, roads: 0)
   village = nearest_village(game)
@@ -39,6 +48,11 @@ test "a new road has the ice of its own current, as the lake is that day" {
   expect game.haulage.stretches.map(stretch => stretch.opens - game.haulage.now) == [8, 16, 40]
 }
 
+// In these countries, one of the foreman's pieces has water at its very end and nowhere else.
+test "a road that only touches the lake has a real stretch of ice there" {
+  expect misjudged(Game(u16(each(0, 103, 230, 234)), roads: 7)).is_empty()
+}
+
 test "drawing over a road lays nothing twice" {
   var game = Game(1, has_foreman: false, roads: 0)
   line = [game.places[0], game.places[nearest_village(game)]]
@@ -66,6 +80,7 @@ test "left to the foreman, every village is served, and the thaw then takes ever
   expect roads.villages.all(village => game.haulage.delivered_to(village).count() > 0)
   expect game.haulage.all_delivered().count() > game.haulage.supply.count() / 2
   expect game.haulage.stretches.all(stretch => (stretch.strength() else 0) == 0)
+  expect misjudged(game).is_empty()
 }
 
 test "flooding costs the crew ten hours, and stops when they have none" {
@@ -110,6 +125,7 @@ test "whatever the player does, the trucks come home, and no village gets more t
   while not game.haulage.is_over() { game.tick() }
   expect game.haulage.trips.all(trip => trip.is_parked())
   expect roads.villages.all(k => game.sites[k].order.includes(game.haulage.delivered_to(k)))
+  expect misjudged(game).is_empty()
 }
 
 test "a player who opens the roads sooner and sends fuller trucks beats the foreman" {

@@ -77,19 +77,37 @@ fn evenly_spaced(line: [Vec2]) -> List<Vec2> {
   points + [end]
 }
 
+// The spots that the survey looks at, which are about a unit apart.
+fn looks_between(from: Vec2, to: Vec2) -> List<Vec2> {
+  steps = (to - from).length().to_int_clamped(1, 1000)
+  List.filled_by(steps + 1, k => from.mix(to, F32(k) / F32(steps)))
+}
+
+fn current_at(terrain: Terrain, at: Vec2) -> Current {
+  terrain.current(at).round().to_int_clamped(0, swiftest_current)
+}
+
 // Everything from the first water to the last counts as ice, so no land road ever crosses water.
 fn split_at_shore(terrain: Terrain, from: Vec2, to: Vec2) -> List<Piece> {
-  steps = (to - from).length().to_int_clamped(1, 1000)
-  path = List.filled_by(steps + 1, k => from.mix(to, F32(k) / F32(steps)))
+  // None of the water that was seen runs faster than the ice is rated for.
+  claim every piece in result {
+    if piece.current is some(rated) {
+      every at in looks_between(from, to) {
+        if terrain.is_lake(at) { current_at(terrain, at) <= rated }
+      }
+    }
+  }
+
+  path = looks_between(from, to)
+  steps = path.size - 1
   wet = path.map(at => terrain.is_lake(at))
   (some(first), some(last)) =
     (wet.find(true), wet.find_last_where(it => it)) else return [Piece { from, to, current: none }]
 
-  enters = if F32(first) > shortest_landing { path[first - 1] } else { from }
-  leaves = if F32(steps - last) > shortest_landing { path[last + 1] } else { to }
-  swiftest = path[first..=last]
-    .map(at => terrain.current(at).round().to_int_clamped(0, swiftest_current))
-    .max()
+  // The ice spans at least two steps, since the ends of a single one could count as the same spot.
+  enters = if F32(first) > shortest_landing { path[min(first - 1, steps - 2)] } else { from }
+  leaves = if F32(steps - last) > shortest_landing { path[max(last + 1, 2)] } else { to }
+  swiftest = path[first..=last].map(at => current_at(terrain, at)).max()
   pieces = [
     Piece { from, to: enters, current: none },
     Piece { from: enters, to: leaves, current: Current(swiftest else 0) },

@@ -17,6 +17,29 @@ test "pieces follow on from each other, and those on land never cross water" (
   }
 }
 
+// Whether a piece is rated for the country that it crosses. This looks more closely than the survey
+// does, and an end can move a little to join a place. So a road may graze the shore from either
+// side, and a current may be out by less than a step of its scale.
+pub fn suits(piece: Piece, terrain: Terrain) -> Bool {
+  if is_same_spot(piece.from, piece.to) { return false }
+  spots = List.filled_by(201, k => piece.from.mix(piece.to, F32(k) / 200))
+  rated = piece.current else return spots.all(at => terrain.height(at) > -0.002)
+  spots.any(at => terrain.height(at) < 0.002)
+    and spots.all(at => not terrain.is_lake(at) or terrain.current(at) < F32(rated) + 1)
+    and spots.any(at => terrain.current(at) > F32(rated) - 1)
+}
+
+test "in any country, ice is rated for the swiftest current that it crosses" (
+  seed: u16,
+  corners: [(Coordinate, Coordinate); 2],
+) {
+  terrain = Terrain(seed)
+
+  // Going by the middle of the map, where there's always water, makes sure of some ice.
+  line = [corners[0], (800, 500), corners[1]].map(((x, y)) => vec2(F32(x), F32(y)))
+  for piece in survey(terrain, [], line) { expect suits(piece, terrain) }
+}
+
 test "a line that passes near a place goes through it" {
   places = List.filled(village_count + 1, vec2(100, 100)) + [vec2(400, 315)]
   pieces = survey(Terrain(1), places, [vec2(130, 100), vec2(400, 100), vec2(400, 500)])
