@@ -46,6 +46,7 @@ pub type Game {
   pub readonly is_held_up: Bool = false,
   pub has_foreman: Bool = true,
 }
+  claim @haulage.weather.clears_the_lakes()
 
 // The game as it stands late in the morning of the given day.
 pub fn Game.new(
@@ -241,4 +242,14 @@ pub fn Game.stretch_within(self, at: Vec2, reach: F32) -> Size? {
   }
 
   found
+}
+
+// ## What always happens
+
+// In every winter, and whatever the player does, no ice is left at the end, on a road or off it.
+pub proof fn the_thaw_takes_all_the_ice(game: Game) {
+  claim if game.haulage.is_over() {
+    game.haulage.lake.is_open_water()
+      and every stretch in game.haulage.stretches { (stretch.strength() else 0) == 0 }
+  }
 }

@@ -75,7 +75,7 @@ test "trucks are on the road when the game opens" {
 // This also tries the dispatcher on real roads, since a trip that the rules refuse is a panic.
 test "left to the foreman, every village is served, and the thaw then takes every ice road" {
   set_time_limit(2m)
-  var game = Game(u16(each(1..=6)))
+  var game = Game(u16(each(1, 2, 3, 4, 5, 6, 36)))  // Winter 36 has a very cold spring.
   while not game.haulage.is_over() { game.tick() }
   expect roads.villages.all(village => game.haulage.delivered_to(village).count() > 0)
   expect game.haulage.all_delivered().count() > game.haulage.supply.count() / 2
@@ -124,6 +124,7 @@ test "whatever the player does, the trucks come home, and no village gets more t
   for move in moves { play(edit game, move) }
   while not game.haulage.is_over() { game.tick() }
   expect game.haulage.trips.all(trip => trip.is_parked())
+  expect game.haulage.stretches.all(stretch => (stretch.strength() else 0) == 0)
   expect roads.villages.all(k => game.sites[k].order.includes(game.haulage.delivered_to(k)))
   expect misjudged(game).is_empty()
 }

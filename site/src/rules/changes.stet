@@ -1,6 +1,7 @@
 // How a stretch may change once it's laid. Like safety.stet, none of this runs, and it repeats the
 // figures on purpose.
 import ./roads { Stretch }
+import ./weather { Tick, Weather }
 
 // It has the same ends and takes as long. Land is still land, and ice has the same current.
 pub spec fn is_same_road(before: Stretch, after: Stretch) -> Bool {
@@ -25,7 +26,7 @@ pub spec fn weathered(strength: Int, current: Int, most: Int, degrees: Int, tick
   if degrees > 0 {
     max(strength - degrees * (4 + current), 0)
   } else if is_night {
-    strength + -degrees * room / 20_000
+    strength + min(-degrees * room / 20_000, room)
   } else {
     strength
   }
@@ -48,5 +49,14 @@ pub spec fn has_aged(before: Stretch, after: Stretch, wear: Int, degrees: Int, t
       left = weathered(was.strength - wear, was.current, 30_000, degrees, tick)
       has_gained(before, after, left - was.strength)
     }
+  }
+}
+
+// The most that any ice can bear by now. Once the last frost is past, it only falls.
+pub spec fn strongest_ice(weather: Weather, now: Tick) -> Int {
+  if now <= weather.last_frost {
+    30_000
+  } else {
+    max(30_000 - 4 * weather.thaw_between(weather.last_frost, now), 0)
   }
 }

@@ -2,7 +2,7 @@
 // through these methods, so the rules here hold whatever the player or the dispatcher does.
 import ./changes
 import ./crates { Crates, Good }
-import ./ice { Ice, flood_kilograms }
+import ./ice { Current, Ice, flood_kilograms }
 import ./lake { Lake }
 import ./roads { Stretch, Village, depot, village_count }
 import ./safety
@@ -29,6 +29,13 @@ pub type Haulage {
   }
   // A Trip always leads home. With this, the ice will bear each truck all the way there.
   claim safety.are_safe(@trips, @stretches, @weather, @now)
+  // No plowing or flooding keeps any ice from the thaw.
+  claim every current: Current {
+    @lake.ice_over(current).strength <= changes.strongest_ice(@weather, @now)
+  }
+  claim every stretch in @stretches {
+    (stretch.strength() else 0) <= changes.strongest_ice(@weather, @now)
+  }
   // The forecast and the supply are fixed, and a road stays what it was laid as.
   claim every method {
     @weather == old @weather
@@ -43,6 +50,7 @@ pub fn booked_wear(trips: [Trip], stretch: Int) -> Int {
 }
 
 pub fn Haulage.new(weather: Weather, trucks: Size, supply: Crates, lake: Lake = Lake()) -> Haulage {
+  proved require every current: Current { lake.ice_over(current).strength <= 30_000 }
   claim result.now == 0
     and result.weather == weather
     and result.lake == lake

@@ -33,7 +33,8 @@ pub fn Ice.weathered(self, cover: Cover, frost: Size, thaw: Size) -> Ice {
   claim if frost == 0 { result.strength == max(@strength - @melt(thaw), 0) }
 
   room = max(cover.most_strength - 2000 * @current - @strength, 0)
-  Ice { ..self, strength: max(@strength + frost * room / 20_000 - @melt(thaw), 0) }
+  growth = min(frost * room / 20_000, room)
+  Ice { ..self, strength: max(@strength + growth - @melt(thaw), 0) }
 }
 
 expect wear(10_000) == 250 and wear(20_000) == 1000

@@ -1,6 +1,7 @@
 // The calendar, and one winter's weather. It's all settled at the start, so the forecast is exact.
 import math { tau }
 import random
+import ./ice { Cover, Ice }
 
 // A tick is ten minutes, and the winter begins at midnight.
 pub const ticks_per_hour = 6
@@ -11,14 +12,20 @@ pub const last_tick = days * ticks_per_day
 pub type Tick = Int where 0 <= it <= last_tick
 pub type Day = Int where 1 <= it <= days
 
+// A spring that's too cold is warmed from here on. The warmth takes a day to come in, and stops at
+// what the mildest spring reaches by itself.
+const last_days = last_tick - 4 * ticks_per_day
+const warmest = 27
+
 // `thaw` is a running total of the degrees above freezing, with an entry for each tick.
-pub type Weather { degrees: List<Int>, thaw: List<Size> }
+pub type Weather { degrees: List<Int>, thaw: List<Size>, pub readonly last_frost: Tick }
   where degrees.size == last_tick + 1 and thaw.size == last_tick + 1
   claim every later in 0..@thaw.size {
     every earlier in 0..later { @thaw[earlier] <= @thaw[later] }
   }
   // Each tick adds its own degrees above freezing, and no others.
   claim every tick in 1..@thaw.size { @thaw[tick] == @thaw[tick - 1] + max(@degrees[tick], 0) }
+  claim every tick in @last_frost + 1..@degrees.size { @degrees[tick] >= 0 }
 
 // The weather that has these temperatures, in Celsius, with one for each tick.
 pub fn Weather.of(degrees: List<Int>) -> Weather {
@@ -31,18 +38,36 @@ pub fn Weather.of(degrees: List<Int>) -> Weather {
     thaw.push(total)
   }
 
-  Weather { degrees, thaw }
+  last_frost = degrees.find_last_where(degree => degree < 0) else 0
+  Weather { degrees, thaw, last_frost }
 }
 
+// About one spring in twenty would leave some ice, so its last days are warmed until it doesn't.
 pub fn Weather.new(seed: Int) -> Weather {
+  claim result.clears_the_lakes()
+
+  degrees = temperatures(seed)
+  var weather = Weather.of(degrees), warmth = 0
+  while not weather.clears_the_lakes() {
+    warmth += 1
+    weather = Weather.of(List.filled_by(last_tick + 1, tick => {
+      added = warmth * (tick - last_days).clamp(0, ticks_per_day) / ticks_per_day
+      min(degrees[tick] + added, warmest)
+    }))
+  }
+
+  weather
+}
+
+fn temperatures(seed: Int) -> List<Int> {
   var rng = random.new(seed)
   spells = List.filled_by(days, _ => rng.float() * 2.0 - 1.0)
-  Weather.of(List.filled_by(last_tick + 1, tick => {
+  List.filled_by(last_tick + 1, tick => {
     day = F64(tick) / F64(ticks_per_day)
     sunshine = -5.0 * (day * tau - 0.5).cos()
     (between(seasons, day / 4.0) + 7.0 * between(spells, day / 2.0) + sunshine).round()
       .to_int_clamped()
-  }))
+  })
 }
 
 // The usual temperature on every fourth day.
@@ -69,6 +94,12 @@ pub fn Weather.thaw_between(self, from: Tick, to: Tick) -> Int {
   claim if to == from + 1 { result == max(@degrees_at(to), 0) }
 
   @thaw[to] - @thaw[from]
+}
+
+// Whether the thaw after the last frost would melt even the thickest ice, on the stillest water.
+pub fn Weather.clears_the_lakes(self) -> Bool {
+  thickest = Ice { strength: Cover.plowed.most_strength, current: 0 }
+  thickest.melt(@thaw_between(@last_frost, last_tick)) >= thickest.strength
 }
 
 pub fn hour_of(tick: Tick) -> Int { tick % ticks_per_day / ticks_per_hour }
