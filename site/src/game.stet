@@ -4,6 +4,7 @@ import ./cracks { Crack }
 import ./dispatcher { Orders }
 import ./shapes
 import ./foreman
+import ./rules/changes
 import ./rules/crates { Crates }
 import ./rules/haulage { Haulage }
 import ./rules/roads { Place, Stretch, Surface, Village }
@@ -47,6 +48,15 @@ pub type Game {
   pub has_foreman: Bool = true,
 }
   claim @haulage.weather.clears_the_lakes()
+  claim @crew_ticks <= most_crew_ticks
+  // Cracks stay where they were etched, and places where they were put.
+  claim every method {
+    begins_with(@cracks, old @cracks) and begins_with(@places, old @places)
+  }
+
+spec fn begins_with<T>(items: [T], first: [T]) -> Bool {
+  items.size >= first.size and identical(items[..first.size], first)
+}
 
 // The game as it stands late in the morning of the given day.
 pub fn Game.new(
@@ -202,16 +212,33 @@ pub fn Game.build(edit self, pieces: [Piece]) {
 }
 
 pub fn Game.can_flood(self, id: Size) -> Bool {
+  require id < @haulage.stretches.size
+
   @crew_ticks >= flood_cost and @haulage.can_flood(id)
 }
 
 pub fn Game.flood(edit self, id: Size) {
+  require id < @haulage.stretches.size
+  claim if (old self).can_flood(id) {
+    @crew_ticks == old @crew_ticks - flood_cost
+      and @haulage.stretches == (old @haulage.stretches).with_item_at(id, @haulage.stretches[id])
+      and changes.has_gained((old @haulage.stretches)[id], @haulage.stretches[id], 2000)
+  } else {
+    identical(self, old self)
+  }
+
   if not @can_flood(id) { return }
   @crew_ticks -= flood_cost
   @haulage.flood(id)
 }
 
 pub fn Game.set_resting(edit self, id: Size, is_resting: Bool) {
+  require id < @haulage.stretches.size
+  claim @haulage.stretches == (old @haulage.stretches).with_item_at(id, Stretch {
+    ..(old @haulage.stretches)[id],
+    is_resting,
+  })
+
   @haulage.set_resting(id, is_resting)
 }
 

@@ -60,12 +60,59 @@ test "drawing over a road lays nothing twice" {
   expect game.survey(line).is_empty()
 }
 
+test "a line that doubles back, or is drawn again from its other end, lays nothing twice" {
+  var game = Game(1, has_foreman: false, roads: 0)
+  (start, turn) = (vec2(10, 10), vec2(102, 10))
+  expect game.survey([start, turn]).size == 2
+  expect game.survey([start, turn, start]) == game.survey([start, turn])
+  game.build(game.survey([start, turn]))
+  expect game.survey([turn, start]).is_empty()
+}
+
 test "a road stops where the crew's time runs out" {
   var game = Game(1, has_foreman: false, roads: 0)
   pieces = game.survey([vec2(0, 990), vec2(1600, 990)])
   game.build(pieces)
   laid = game.haulage.stretches.size
   expect 0 < laid < pieces.size and game.crew_ticks < cost(pieces[laid])
+}
+
+test "the crew earns an hour for each that passes, up to 120" {
+  var game = Game(1, has_foreman: false, roads: 0)
+  game.build(game.survey([vec2(0, 990), vec2(1600, 990)]))
+  left = game.crew_ticks
+  run(edit game, 60)
+  expect game.crew_ticks == left + 60
+  run(edit game, 720)
+  expect game.crew_ticks == 720
+}
+
+test "the depot is stocked with just what the villages ordered" {
+  game = Game(1)
+  expect game.orders.wanted == roads.villages.map(village => game.sites[village].order)
+  expect game.haulage.supply == Crates.total(game.orders.wanted)
+}
+
+test "heavy trucks crack the ice beside the stretch that they've just crossed" {
+  var game = Game(1, day: 12)
+  earlier = game.cracks.size
+  for _ in 0..ticks_per_day {
+    ending = game.haulage.trips
+      .filter_map(trip => trip.legs.first())
+      .filter(leg => leg.arrives == game.haulage.now + 1)
+    ice_roads =
+      ending.map(leg => game.haulage.stretches[leg.stretch]).filter(it => it.surface != :land)
+    known = game.cracks.size
+    game.tick()
+    for crack in game.cracks[known..] {
+      start = crack.at - crack.reach * 0.5
+      expect ice_roads.any(
+        it => shapes.distance_to_segment(start, game.places[it.from], game.places[it.to]) < 0.1
+      )
+    }
+  }
+
+  expect game.cracks.size > earlier
 }
 
 test "trucks are on the road when the game opens" {
@@ -98,8 +145,28 @@ test "in spring a road can be built on land, but stops at the water" {
   expect pieces.size > 0 and pieces.all(piece => piece.current is none)
 }
 
+test "in the thaw a new road crosses still water, but stops where a current has thinned the ice" {
+  game = Game(1, day: 35, has_foreman: false, roads: 0)
+  line = [vec2(1400, 500), vec2(400, 500)]
+  whole = survey.survey(game.terrain, game.places, line)
+  strengths = whole.map(piece => piece.current.map(it => game.haulage.lake.ice_over(it).strength))
+  thin =
+    strengths.find_where(strength => (strength else 5000) < 5000) else panic("some ice is thin")
+  expect strengths[..thin].any(strength => strength is not none) and (strengths[thin] else 0) > 1000
+  expect game.survey(line) == whole[..thin]
+  expect not game.haulage.lake.is_open_water()
+}
+
 type Across = Int where -100 <= it <= 1700
-type Move = draw(u8, Across, Across) | flood(u8) | rest(u8) | favor(Village) | wait(u8)
+
+type Move =
+  | draw(u8, Across, Across)
+  | flood(u8)
+  | rest(u8)
+  | reopen(u8)
+  | least_load(u8)
+  | favor(Village)
+  | wait(u8)
 
 fn play(edit game: Game, move: Move) {
   stretch_count = game.haulage.stretches.size
@@ -110,6 +177,8 @@ fn play(edit game: Game, move: Move) {
     }
     :flood(id) => game.flood(Int(id) % stretch_count)
     :rest(id) => game.set_resting(Int(id) % stretch_count, true)
+    :reopen(id) => game.set_resting(Int(id) % stretch_count, false)
+    :least_load(crates) => game.set_least_load(1 + Int(crates) % dispatcher.crates_per_truck)
     :favor(village) => game.toggle_favorite(village)
     :wait(hours) => run(edit game, Int(hours) * ticks_per_hour)
   }

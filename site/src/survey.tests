@@ -54,3 +54,14 @@ test "land is three times as slow as ice" {
   by_land = Piece { from: vec2(0, 0), to: vec2(48, 0), current: none }
   expect by_land.ticks() == 24 and Piece { ..by_land, current: 0 }.ticks() == 8
 }
+
+// The proof about currents only covers the spots that are looked at.
+test "the survey looks at both ends of a piece, and at least every two units between them" (
+  ends: (Coordinate, u8, u8),
+) {
+  from = vec2(F32(ends.0), 500)
+  to = from + vec2(F32(ends.1), F32(ends.2))
+  looks = looks_between(from, to)
+  expect is_same_spot(looks[0], from) and is_same_spot(looks[looks.size - 1], to)
+  for k in 1..looks.size { expect (looks[k] - looks[k - 1]).length() < 2 }
+}
