@@ -38,6 +38,19 @@ test "a truck waits for ice that will take the least load" {
   expect load_of(propose(haulage, Orders { ..orders, least_load: 1 })) == 2
 }
 
+test "a village's last crates are sent even if they're less than the least load, and then no more" {
+  few = Orders { wanted: List.filled(village_count, Crates { flour: 2 }), least_load: 5 }
+  var haulage = network([ice_road(0, 1, 25_000)], wanted: few.wanted)
+  plan = propose(haulage, few) else panic("the village lacks two crates")
+  expect plan.trip.aboard() == Crates { flour: 2 } and haulage.book(0, plan.trip)
+  for _ in 0..40 {
+    expect propose(haulage, few) is none
+    _ = haulage.tick()
+  }
+
+  expect haulage.delivered_to(1) == Crates { flour: 2 }
+}
+
 test "the village that lacks most is next, unless another is the favorite" {
   var haulage = network([ice_road(0, 1, 29_000), ice_road(0, 2, 29_000)])
   first = propose(haulage, orders) else panic("both roads are strong")

@@ -115,6 +115,24 @@ test "heavy trucks crack the ice beside the stretch that they've just crossed" {
   expect game.cracks.size > earlier
 }
 
+test "the news of a departure gives its load, and the weakest ice on its way" {
+  var game = Game(1, day: 12)
+  while game.haulage.trips.all(
+    trip => trip.legs.first()?.leaves != game.haulage.now or trip.place() != 0
+  ) {
+    game.tick()
+  }
+
+  trip = game.haulage.trips.first_where(
+    it => it.legs.first()?.leaves == game.haulage.now and it.place() == 0
+  ) else panic("one has just left")
+  strengths = trip.legs.filter_map(leg => game.haulage.stretches[leg.stretch].strength()).sorted()
+  sent = game.last_sent else panic("one has just left")
+  expect sent.village == trip.destination() and sent.crates == trip.aboard().count()
+  expect sent.kilograms == 5000 + trip.aboard().kilograms()
+  expect sent.weakest_ice == strengths[0] and strengths[0] < strengths[strengths.size - 1]
+}
+
 test "trucks are on the road when the game opens" {
   expect Game(1).haulage.all_aboard().count() > 0
 }

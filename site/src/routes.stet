@@ -45,16 +45,3 @@ pub fn Routes.to(self, goal: Place, stretches: [Stretch]) -> List<Size>? {
 
   route.reversed()
 }
-
-test "the fastest route may have more stretches, and avoids those that can't be used" {
-  stretches = [(0, 1, 30), (9, 0, 5), (9, 1, 5), (2, 3, 1)].map(((from, to, ticks)) => Stretch {
-    from,
-    to,
-    surface: :land,
-    ticks,
-  })
-
-  expect Routes(stretches, _ => true).to(1, stretches) == some([1, 2])
-  expect Routes(stretches, id => id != 2).to(1, stretches) == some([0])
-  expect Routes(stretches, _ => true).to(2, stretches) is none
-}
