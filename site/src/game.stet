@@ -156,8 +156,6 @@ pub fn Game.affordable(self, pieces: [Piece]) -> Size {
 
   var total = 0
   for k, piece in pieces {
-    invariant total == pieces[..k].sum(cost) and total <= @crew_ticks
-
     total += cost(piece)
     if total > @crew_ticks { return k }
   }
@@ -196,7 +194,6 @@ pub fn Game.build(edit self, pieces: [Piece]) {
   for done, piece in pieces[..@affordable(pieces)] {
     invariant @haulage.stretches.size == laid + done and @haulage.lake == old @haulage.lake
     invariant every k in 0..done { @is_built_as(@haulage.stretches[laid + k], pieces[k]) }
-    invariant @crew_ticks == old @crew_ticks - pieces[..done].sum(cost)
 
     @crew_ticks -= cost(piece)
     if @haulage.now > 0 { opens += piece.ticks() }

@@ -32,7 +32,10 @@ fn plain_times(stretches: [Stretch]) -> List<Int?> {
 test "every place that can be reached has a route, and there's none faster" (
   roads: [(Corner, Corner, Ticks, Bool); 12],
 ) {
-  stretches = roads.map(((from, to, ticks, is_resting)) => Stretch { from, to, surface: :land, ticks, is_resting })
+  stretches = roads.map(((from, to, ticks, is_resting)) => {
+    Stretch { from, to, surface: :land, ticks, is_resting }
+  })
+
   network = Routes(stretches, id => not stretches[id].is_resting)
   for place, time in plain_times(stretches.filter(stretch => not stretch.is_resting)) {
     expect network.to(place, stretches).map(route => route.sum(id => stretches[id].ticks)) == time

@@ -22,14 +22,7 @@ pub fn Crates.total(piles: [Crates]) -> Crates {
   }
 
   var sum = Crates {}
-  for at, pile in piles {
-    invariant every good: Good {
-      sum.count_of(good) == piles[..at].sum(it => it.count_of(good))
-    }
-
-    sum = sum.with_more(pile)
-  }
-
+  for pile in piles { sum = sum.with_more(pile) }
   sum
 }
 

@@ -213,7 +213,6 @@ pub fn Haulage.tick(edit self) -> List<Leg> {
   claim every truck, trip in @trips { trip.legs == legs_after((old @trips)[truck], @now) }
 
   claim result == (old @trips).flat_map(trip => leg_ending(trip, @now))
-
   claim @lake == (old @lake).weathered(@weather, @now)
 
   // A village gets what comes off the trucks that have just reached it, and nothing else.
