@@ -47,5 +47,6 @@ pub fn Lake.weathered(self, weather: Weather, tick: Tick) -> Lake {
 
 expect [0, 1, 7].map(current => Lake().ice_over(Current(current)).strength)
   == [12_500, 11_800, 7600]
+
 expect Lake.even(0).is_open_water()
 expect not Lake { strengths: [1, 0, 0, 0, 0, 0, 0, 0] }.is_open_water()
