@@ -1,4 +1,5 @@
 import shading { vec2 }
+import ./routes { Routes }
 
 fn run(edit game: Game, ticks: Int) {
   for _ in 0..ticks { game.tick() }
@@ -67,6 +68,29 @@ test "a line that doubles back, or is drawn again from its other end, lays nothi
   expect game.survey([start, turn, start]) == game.survey([start, turn])
   game.build(game.survey([start, turn]))
   expect game.survey([turn, start]).is_empty()
+}
+
+// A line along the roads from the depot to a place, which is empty if they don't go there.
+fn tracing(game: Game, goal: Place) -> List<Vec2> {
+  stretches = game.haulage.stretches
+  route = Routes(stretches, _ => true).to(goal, stretches) else return []
+  var place: Place = roads.depot, line: List<Vec2> = [game.places[place]]
+  for id in route {
+    place = stretches[id].other_end(place)
+    line.push(game.places[place])
+  }
+
+  line
+}
+
+test "tracing the road to a village lays no second road on its ice" {
+  game = Game(1, roads: 7)
+  for village in roads.villages {
+    line = tracing(game, village)
+    expect line.size > 1
+      and game.survey(line).is_empty()
+      and game.survey(line.reversed()).is_empty()
+  }
 }
 
 test "a road stops where the crew's time runs out" {
