@@ -18,6 +18,27 @@ fn misjudged(game: Game) -> List<Stretch> {
   })
 }
 
+// The stretches that are laid on earlier ones: between the same places, or along them for more than
+// two roads share where they fork or cross.
+fn doubled(game: Game) -> List<Stretch> {
+  stretches = game.haulage.stretches
+  var found = List<Stretch>()
+  for id, stretch in stretches {
+    (from, to) = game.ends_of(stretch)
+    is_covered = every step in 0..=10 {
+      stretches[..id].any(other => {
+        at = from.mix(to, F32(step) / 10)
+        shapes.distance_to_segment(at, game.places[other.from], game.places[other.to]) < 3
+      })
+    }
+
+    is_twin = stretches[..id].any(other => other.joins(stretch.from, stretch.to))
+    if is_twin or (is_covered and (to - from).length() > 30) { found.push(stretch) }
+  }
+
+  found
+}
+
 test "a road that's drawn to a village is plowed, and then trucks deliver along it" {
   var game = Game(1, has_foreman: false, roads: 0)
   village = nearest_village(game)
@@ -91,6 +112,32 @@ test "tracing the road to a village lays no second road on its ice" {
       and game.survey(line).is_empty()
       and game.survey(line.reversed()).is_empty()
   }
+}
+
+type Stroke = trace(u8, i8, i8) | scribble(u8, [(i8, i8); 3])
+
+// A trace follows a road, but may be a few units to one side of it.
+fn line_of(game: Game, stroke: Stroke) -> List<Vec2> {
+  match stroke {
+    :trace(place, dx, dy) => {
+      tracing(game, Int(place) % game.places.size).map(at => at + vec2(F32(dx), F32(dy)) / 10)
+    }
+    :scribble(place, corners) => {
+      start = game.places[Int(place) % game.places.size]
+      [start] + corners.map(((x, y)) => start + vec2(F32(x), F32(y))).list()
+    }
+  }
+}
+
+test "however lines are drawn, no road is laid along another" (seed: u16, strokes: [Stroke; 6]) {
+  set_time_limit(5m)
+  var game = Game(seed, has_foreman: false, roads: 7)
+  for stroke in strokes {
+    game.build(game.survey(line_of(game, stroke)))
+    game.crew_ticks = most_crew_ticks
+  }
+
+  expect doubled(game).is_empty()
 }
 
 test "a road stops where the crew's time runs out" {
@@ -169,7 +216,7 @@ test "left to the foreman, every village is served, and the thaw then takes ever
   expect roads.villages.all(village => game.haulage.delivered_to(village).count() > 0)
   expect game.haulage.all_delivered().count() > game.haulage.supply.count() / 2
   expect game.haulage.stretches.all(stretch => (stretch.strength() else 0) == 0)
-  expect misjudged(game).is_empty()
+  expect misjudged(game).is_empty() and doubled(game).is_empty()
 }
 
 test "flooding costs the crew ten hours, and stops when they have none" {
@@ -237,7 +284,7 @@ test "whatever the player does, the trucks come home, and no village gets more t
   expect game.haulage.trips.all(trip => trip.is_parked())
   expect game.haulage.stretches.all(stretch => (stretch.strength() else 0) == 0)
   expect roads.villages.all(k => game.sites[k].order.includes(game.haulage.delivered_to(k)))
-  expect misjudged(game).is_empty()
+  expect misjudged(game).is_empty() and doubled(game).is_empty()
 }
 
 test "a player who opens the roads sooner and sends fuller trucks beats the foreman" {
