@@ -4,6 +4,7 @@ import ./cracks { Crack }
 import ./dispatcher { Orders }
 import ./shapes
 import ./foreman
+import ./network { Network, is_same_spot }
 import ./rules/changes
 import ./rules/crates { Crates }
 import ./rules/haulage { Haulage }
@@ -134,16 +135,13 @@ pub fn cost(piece: Piece) -> Size { 2 * piece.ticks() }
 // that wouldn't bear an empty truck.
 pub fn Game.survey(self, line: [Vec2]) -> List<Piece> {
   var pieces = List<Piece>()
-  for piece in survey.survey(@terrain, @places, line) {
+  for piece in survey.survey(@terrain, @network(), line) {
     if piece.current is some(current)
         and @haulage.lake.ice_over(current).strength < empty_truck_kilograms {
       break
     }
 
-    is_laid = @haulage.stretches.any(stretch => piece.joins(@ends_of(stretch)))
-    if not is_laid and not pieces.any(other => piece.joins((other.from, other.to))) {
-      pieces.push(piece)
-    }
+    pieces.push(piece)
   }
 
   pieces
@@ -177,8 +175,7 @@ spec fn Game.is_built_as(self, stretch: Stretch, piece: Piece) -> Bool {
 }
 
 spec fn Game.is_at(self, place: Place, at: Vec2) -> Bool {
-  place < @places.size
-    and (identical(@places[place], at) or survey.is_same_spot(@places[place], at))
+  place < @places.size and (identical(@places[place], at) or is_same_spot(@places[place], at))
 }
 
 // Lays as many of the pieces as the crew can manage. The plow opens them one after another,
@@ -240,9 +237,16 @@ pub fn Game.set_resting(edit self, id: Size, is_resting: Bool) {
 }
 
 fn Game.place_at(edit self, at: Vec2) -> Place {
-  if @places.find_where(place => survey.is_same_spot(place, at)) is some(place) { return place }
+  if @places.find_where(place => is_same_spot(place, at)) is some(place) { return place }
   @places.push(at)
   @places.size - 1
+}
+
+fn Game.network(self) -> Network {
+  Network {
+    sites: @sites.map(site => site.at),
+    roads: @haulage.stretches.map(stretch => @ends_of(stretch)),
+  }
 }
 
 pub fn Game.ends_of(self, stretch: Stretch) -> (Vec2, Vec2) {

@@ -237,7 +237,7 @@ test "in spring a road can be built on land, but stops at the water" {
 test "in the thaw a new road crosses still water, but stops where a current has thinned the ice" {
   game = Game(1, day: 35, has_foreman: false, roads: 0)
   line = [vec2(1400, 500), vec2(400, 500)]
-  whole = survey.survey(game.terrain, game.places, line)
+  whole = survey.survey(game.terrain, game.network(), line)
   strengths = whole.map(piece => piece.current.map(it => game.haulage.lake.ice_over(it).strength))
   thin =
     strengths.find_where(strength => (strength else 5000) < 5000) else panic("some ice is thin")

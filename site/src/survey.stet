@@ -1,7 +1,7 @@
 // Turns a line that was drawn on the map into pieces of road, each all on land or all on ice.
 import shading { Vec2, vec2 }
+import ./network { Network }
 import ./rules/ice { Current, swiftest_current }
-import ./rules/roads { village_count }
 import ./terrain { Terrain, map_size }
 
 // These are in units for each tick.
@@ -9,10 +9,6 @@ pub const speed_on_ice: F32 = 6
 const speed_on_land: F32 = 2
 
 const piece_length: F32 = 46
-
-// A line that passes this near a place goes through it, which is how roads join.
-const junction_reach: F32 = 24
-const site_reach: F32 = 40
 
 // Less land than this at the end of a piece isn't worth a piece of its own.
 const shortest_landing: F32 = 8
@@ -22,41 +18,28 @@ pub data Piece { from: Vec2, to: Vec2, current: Current? }
 
 pub fn Piece.length(self) -> F32 { (@to - @from).length() }
 
-pub fn Piece.joins(self, ends: (Vec2, Vec2)) -> Bool {
-  (is_same_spot(@from, ends.0) and is_same_spot(@to, ends.1))
-    or (is_same_spot(@from, ends.1) and is_same_spot(@to, ends.0))
-}
-
-pub fn is_same_spot(one: Vec2, other: Vec2) -> Bool { (one - other).length_squared() < 1 }
-
 // How long a truck takes over it.
 pub fn Piece.ticks(self) -> Size {
   speed = if @current is none { speed_on_land } else { speed_on_ice }
   (@length() / speed).round().to_int_clamped(1, 1000)
 }
 
-// `places` are those that the roads have already, with the depot and the villages first.
-pub fn survey(terrain: Terrain, places: [Vec2], line: [Vec2]) -> List<Piece> {
-  var pieces = List<Piece>()
-  stops = evenly_spaced(line).map(at => place_near(places, at).map(k => places[k]) else at)
-  for k in 1..stops.size {
-    if is_same_spot(stops[k - 1], stops[k]) { continue }
-    pieces.append(split_at_shore(terrain, stops[k - 1], stops[k]))
+// The pieces that a line adds to the roads. It joins its own earlier pieces as it does any others.
+pub fn survey(terrain: Terrain, take network: Network, line: [Vec2]) -> List<Piece> {
+  var pieces = List<Piece>(), last: Vec2? = none
+  for at in evenly_spaced(line) {
+    stop = network.place_near(at) else at
+    for (from, to) in network.gaps_between(last else stop, stop) {
+      for piece in split_at_shore(terrain, from, to) {
+        network.roads.push((piece.from, piece.to))
+        pieces.push(piece)
+      }
+    }
+
+    last = stop
   }
 
   pieces
-}
-
-// The place that a road here would join. The depot and the villages come before other places.
-pub fn place_near(places: [Vec2], at: Vec2) -> Size? {
-  var found: Size? = none, nearest = junction_reach
-  for k, place in places {
-    distance = (place - at).length()
-    if k <= village_count and distance < site_reach { return k }
-    if distance < nearest { (found, nearest) = (k, distance) }
-  }
-
-  found
 }
 
 // Points along the line, from its start to its end, all of them on the map.

@@ -1,13 +1,32 @@
+import ./network { is_same_spot }
+
 type Coordinate = Int where -200 <= it <= 1800
+
+// Whether three corners, once they're on the map, turn by more than a right angle.
+fn doubles_back(corners: [Vec2]) -> Bool {
+  on_map = corners.map(at => at.max(vec2(0, 0)).min(map_size))
+  (on_map[1] - on_map[0]).dot(on_map[2] - on_map[1]) < 0
+}
 
 test "pieces follow on from each other, and those on land never cross water" (
   corners: [(Coordinate, Coordinate); 3],
 ) {
   terrain = Terrain(1)
-  pieces = survey(terrain, [], corners.map(((x, y)) => vec2(F32(x), F32(y))))
+  line = corners.map(((x, y)) => vec2(F32(x), F32(y)))
+  pieces = survey(terrain, Network {}, line)
   for k, piece in pieces {
-    expect k == 0 or (piece.from - pieces[k - 1].to).length() < 2
-    expect piece.length() < 1.4 * piece_length
+    if doubles_back(line) {
+      // It joins its own road, so an end may move to the nearest place on that.
+      expect k == 0
+        or pieces[..k].any(
+          it => is_same_spot(it.from, piece.from) or is_same_spot(it.to, piece.from)
+        )
+      expect piece.length() < 2.5 * piece_length
+    } else {
+      expect k == 0 or (piece.from - pieces[k - 1].to).length() < 2
+      expect piece.length() < 1.4 * piece_length
+    }
+
     if piece.current is not none { continue }
 
     // The survey looks at every unit, so a road may graze the shore between two looks.
@@ -37,17 +56,18 @@ test "in any country, ice is rated for the swiftest current that it crosses" (
 
   // Going by the middle of the map, where there's always water, makes sure of some ice.
   line = [corners[0], (800, 500), corners[1]].map(((x, y)) => vec2(F32(x), F32(y)))
-  for piece in survey(terrain, [], line) { expect suits(piece, terrain) }
+  for piece in survey(terrain, Network {}, line) { expect suits(piece, terrain) }
 }
 
 test "a line that passes near a place goes through it" {
-  places = List.filled(village_count + 1, vec2(100, 100)) + [vec2(400, 315)]
-  pieces = survey(Terrain(1), places, [vec2(130, 100), vec2(400, 100), vec2(400, 500)])
-  expect pieces[0].from == places[0] and pieces.any(piece => piece.to == vec2(400, 315))
+  nearby = Network { sites: [vec2(100, 100)], roads: [(vec2(400, 315), vec2(446, 315))] }
+  pieces = survey(Terrain(1), nearby, [vec2(130, 100), vec2(400, 100), vec2(400, 500)])
+  expect pieces[0].from == nearby.sites[0] and pieces.any(piece => piece.to == vec2(400, 315))
 }
 
 test "a dot isn't a road" {
-  expect survey(Terrain(1), [], []).is_empty() and survey(Terrain(1), [], [vec2(5, 5)]).is_empty()
+  expect survey(Terrain(1), Network {}, []).is_empty()
+    and survey(Terrain(1), Network {}, [vec2(5, 5)]).is_empty()
 }
 
 test "land is three times as slow as ice" {

@@ -1,0 +1,52 @@
+// The roads as they lie on the map, and where a new one joins them. Each stretch has ice of its
+// own, so one that lay along another would bear trucks as if the other's had never worn it.
+import shading { Vec2 }
+import ./shapes { distance_to_segment }
+
+// A line that passes this near a road or a site goes through it, which is how roads join. Any nearer,
+// and the banks of two roads would overlap.
+const junction_reach: F32 = 24
+const site_reach: F32 = 40
+
+// `sites` are the depot and the villages, and `roads` has the two ends of each stretch.
+pub data Network { sites: List<Vec2> = [], roads: List<(Vec2, Vec2)> = [] }
+
+pub fn is_same_spot(one: Vec2, other: Vec2) -> Bool { (one - other).length_squared() < 1 }
+
+// The place that a road here would join. The depot and the villages come before other places.
+pub fn Network.place_near(self, at: Vec2) -> Vec2? {
+  if @sites.first_where(site => (site - at).length() < site_reach) is some(site) { return site }
+  passed = @roads.filter(((from, to)) => distance_to_segment(at, from, to) < junction_reach)
+  nearest_to(at, ends(passed))
+}
+
+// The straight runs of new road that would join two spots. They go through each place that's in the
+// way, and leave out any road that's there already.
+pub fn Network.gaps_between(self, from: Vec2, to: Vec2) -> List<(Vec2, Vec2)> {
+  if is_same_spot(from, to) or @has_road(from, to) { return [] }
+
+  // Both halves are shorter than the whole, so this comes to an end.
+  span = (to - from).length()
+  in_the_way = @places().filter(place => {
+    distance_to_segment(place, from, to) < junction_reach
+      and max((place - from).length(), (to - place).length()) < span
+  })
+
+  place = nearest_to(from, in_the_way) else return [(from, to)]
+  @gaps_between(from, place) + @gaps_between(place, to)
+}
+
+fn Network.places(self) -> List<Vec2> { copy @sites + ends(@roads) }
+
+fn Network.has_road(self, one: Vec2, other: Vec2) -> Bool {
+  @roads.any(((from, to)) => {
+    (is_same_spot(from, one) and is_same_spot(to, other))
+      or (is_same_spot(from, other) and is_same_spot(to, one))
+  })
+}
+
+fn ends(roads: [(Vec2, Vec2)]) -> List<Vec2> { roads.flat_map(((from, to)) => [from, to].list()) }
+
+fn nearest_to(at: Vec2, places: [Vec2]) -> Vec2? {
+  places.min_by(place => (place - at).length_squared().to_int_clamped())
+}
