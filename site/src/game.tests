@@ -148,6 +148,20 @@ test "a road stops where the crew's time runs out" {
   expect 0 < laid < pieces.size and game.crew_ticks < cost(pieces[laid])
 }
 
+test "a road that stopped at the shore beside a village can be carried on to it" {
+  var game = Game(3, has_foreman: false, roads: 0)
+  pieces = game.survey([game.places[0], game.places[3]])
+  last = pieces[pieces.size - 1]
+  game.build(pieces[..pieces.size - 1])
+  expect last.length() < 40 and game.survey([last.from, game.places[3]]) == [last]
+}
+
+test "a road can be begun from the middle of a long stretch" {
+  var game = Game(1, has_foreman: false, roads: 0)
+  game.build([Piece { from: vec2(10, 10), to: vec2(80, 10), current: none }])
+  expect game.place_within(vec2(44, 10), 30) == vec2(10, 10)
+}
+
 test "the crew earns an hour for each that passes, up to 120" {
   var game = Game(1, has_foreman: false, roads: 0)
   game.build(game.survey([vec2(0, 990), vec2(1600, 990)]))
