@@ -5,6 +5,12 @@ fn run(edit game: Game, ticks: Int) {
   for _ in 0..ticks { game.tick() }
 }
 
+// Builds with a crew that has all its hours.
+fn build_rested(edit game: Game, pieces: [Piece]) {
+  game.crew_ticks = most_crew_ticks
+  game.build(pieces)
+}
+
 fn nearest_village(game: Game) -> Size {
   roads.villages.min_by(k => (game.places[k] - game.places[0]).length().to_int_clamped()) else 1
 }
@@ -132,11 +138,7 @@ fn line_of(game: Game, stroke: Stroke) -> List<Vec2> {
 test "however lines are drawn, no road is laid along another" (seed: u16, strokes: [Stroke; 6]) {
   set_time_limit(5m)
   var game = Game(seed, has_foreman: false, roads: 7)
-  for stroke in strokes {
-    game.build(game.survey(line_of(game, stroke)))
-    game.crew_ticks = most_crew_ticks
-  }
-
+  for stroke in strokes { build_rested(edit game, game.survey(line_of(game, stroke))) }
   expect doubled(game).is_empty()
 }
 
@@ -160,6 +162,32 @@ test "a road can be begun from the middle of a long stretch" {
   var game = Game(1, has_foreman: false, roads: 0)
   game.build([Piece { from: vec2(10, 10), to: vec2(80, 10), current: none }])
   expect game.place_within(vec2(44, 10), 30) == vec2(10, 10)
+}
+
+test "wherever a road stops, a line from its end to a village completes it" (
+  seed: u16,
+  village: Village,
+) {
+  set_time_limit(5m)
+  bare = Game(seed, has_foreman: false, roads: 0)
+  pieces = bare.survey([bare.places[0], bare.places[village]])
+  for k, next in pieces {
+    var game = copy bare
+    for piece in pieces[..k] { build_rested(edit game, [piece]) }
+    for piece in game.survey([next.from, game.places[village]]) { build_rested(edit game, [piece]) }
+    expect not tracing(game, village).is_empty()
+  }
+}
+
+test "a road can be begun from any spot on another" (seed: u16) {
+  set_time_limit(5m)
+  game = Game(seed, has_foreman: false, roads: 7)
+  for stretch in game.haulage.stretches {
+    (from, to) = game.ends_of(stretch)
+    for step in 0..=4 {
+      expect game.place_within(from.mix(to, F32(step) / 4), 30) is not none
+    }
+  }
 }
 
 test "the crew earns an hour for each that passes, up to 120" {
