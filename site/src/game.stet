@@ -253,12 +253,8 @@ pub fn Game.ends_of(self, stretch: Stretch) -> (Vec2, Vec2) {
   (@places[stretch.from], @places[stretch.to])
 }
 
-// The nearest place that's within reach.
-pub fn Game.place_within(self, at: Vec2, reach: F32) -> Vec2? {
-  @places
-    .filter(place => (place - at).length() < reach)
-    .min_by(place => (place - at).length_squared().to_int_clamped())
-}
+// The nearest place on any site or stretch that's within reach.
+pub fn Game.place_within(self, at: Vec2, reach: F32) -> Vec2? { @network().place_within(at, reach) }
 
 // The nearest stretch that's within reach.
 pub fn Game.stretch_within(self, at: Vec2, reach: F32) -> Size? {

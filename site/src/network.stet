@@ -3,8 +3,8 @@
 import shading { Vec2 }
 import ./shapes { distance_to_segment }
 
-// A line that passes this near a road or a site goes through it, which is how roads join. Any nearer,
-// and the banks of two roads would overlap.
+// A line that passes this near a road or a site goes through it, which is how roads join. Any
+// nearer, and the banks of two roads would overlap.
 const junction_reach: F32 = 24
 const site_reach: F32 = 40
 
@@ -13,11 +13,19 @@ pub data Network { sites: List<Vec2> = [], roads: List<(Vec2, Vec2)> = [] }
 
 pub fn is_same_spot(one: Vec2, other: Vec2) -> Bool { (one - other).length_squared() < 1 }
 
-// The place that a road here would join. The depot and the villages come before other places.
+// The place that a road here would join. The depot and the villages come before other places,
+// unless it's right on one.
 pub fn Network.place_near(self, at: Vec2) -> Vec2? {
+  if @places().first_where(place => is_same_spot(place, at)) is some(place) { return place }
   if @sites.first_where(site => (site - at).length() < site_reach) is some(site) { return site }
-  passed = @roads.filter(((from, to)) => distance_to_segment(at, from, to) < junction_reach)
-  nearest_to(at, ends(passed))
+  @place_within(at, junction_reach)
+}
+
+// The nearest place on any site or stretch that's within reach.
+pub fn Network.place_within(self, at: Vec2, reach: F32) -> Vec2? {
+  sites = @sites.filter(site => (site - at).length() < reach)
+  roads = @roads.filter(((from, to)) => distance_to_segment(at, from, to) < reach)
+  nearest_to(at, sites + ends(roads))
 }
 
 // The straight runs of new road that would join two spots. They go through each place that's in the
@@ -45,7 +53,7 @@ fn Network.has_road(self, one: Vec2, other: Vec2) -> Bool {
   })
 }
 
-fn ends(roads: [(Vec2, Vec2)]) -> List<Vec2> { roads.flat_map(((from, to)) => [from, to].list()) }
+fn ends(roads: [(Vec2, Vec2)]) -> List<Vec2> { roads.map(road => road.0) + roads.map(road => road.1) }
 
 fn nearest_to(at: Vec2, places: [Vec2]) -> Vec2? {
   places.min_by(place => (place - at).length_squared().to_int_clamped())
