@@ -288,6 +288,18 @@ test "in the thaw a new road crosses still water, but stops where a current has 
   expect not game.haulage.lake.is_open_water()
 }
 
+test "a plow isn't sent to ice that will have melted by the time it gets there" {
+  var game = Game(2, day: 32, has_foreman: false)
+  pieces = game.survey([game.places[1], game.places[3]])
+  expect pieces.any(piece => piece.current is not none)
+  game.build(pieces)
+  while not game.haulage.is_over() {
+    unplowed = game.haulage.stretches.filter(stretch => stretch.opens >= game.haulage.now)
+    expect unplowed.all(stretch => (stretch.strength() else 5000) >= 5000)
+    game.tick()
+  }
+}
+
 type Across = Int where -100 <= it <= 1700
 
 type Move =
