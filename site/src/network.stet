@@ -53,7 +53,9 @@ fn Network.has_road(self, one: Vec2, other: Vec2) -> Bool {
   })
 }
 
-fn ends(roads: [(Vec2, Vec2)]) -> List<Vec2> { roads.map(road => road.0) + roads.map(road => road.1) }
+fn ends(roads: [(Vec2, Vec2)]) -> List<Vec2> {
+  roads.map(road => road.0) + roads.map(road => road.1)
+}
 
 fn nearest_to(at: Vec2, places: [Vec2]) -> Vec2? {
   places.min_by(place => (place - at).length_squared().to_int_clamped())

@@ -29,6 +29,11 @@ pub type Haulage {
   }
   // A Trip always leads home. With this, the ice will bear each truck all the way there.
   claim safety.are_safe(@trips, @stretches, @weather, @now)
+  // The ice will bear each plow too, and no truck is on a stretch before its plow is across.
+  claim every stretch in @stretches { safety.bears_its_plow(stretch, @weather, @now) }
+  claim every trip in @trips {
+    every leg in trip.legs { @stretches[leg.stretch].opens <= @now }
+  }
   // No plowing or flooding keeps any ice from the thaw.
   claim every current: Current {
     @lake.ice_over(current).strength <= changes.strongest_ice(@weather, @now)
@@ -91,12 +96,13 @@ pub fn Haulage.is_over(self) -> Bool { @now == last_tick }
 
 // ## Roads
 
-// A new road is no stronger than the lake that it's plowed on.
+// A new road is no stronger than the lake that it's plowed on, and bears the plow.
 pub fn Haulage.lay(edit self, stretch: Stretch) {
   proved require if stretch.surface is :ice(sheet) {
     sheet.strength <= @lake.ice_over(sheet.current).strength
   }
 
+  proved require safety.bears_its_plow(stretch, @weather, @now)
   claim identical(self, Haulage { ..old self, stretches: old @stretches + [stretch] })
 
   @stretches.push(stretch)

@@ -2,7 +2,7 @@
 // It repeats the weights and the formulas on purpose, so that a slip in the code can't change it.
 import ./roads { Stretch }
 import ./trips { Leg, Trip }
-import ./weather { Tick, Weather }
+import ./weather { Tick, Weather, last_tick }
 
 // The truck and its load, in kilograms.
 pub spec fn weight(leg: Leg) -> Int {
@@ -62,5 +62,16 @@ pub spec fn is_safe(
 pub spec fn are_safe(trips: [Trip], stretches: [Stretch], weather: Weather, now: Tick) -> Bool {
   every trip in trips {
     every leg in trip.legs { is_safe(leg, trips, stretches, weather, now) }
+  }
+}
+
+// A plow weighs as much as an empty truck. Ice that it has yet to clear will bear it until it's
+// across, after all of the thaw until then.
+pub spec fn bears_its_plow(stretch: Stretch, weather: Weather, now: Tick) -> Bool {
+  if stretch.opens > now and stretch.surface is :ice(sheet) {
+    thaw = weather.thaw_between(now, min(stretch.opens, last_tick))
+    5000 + thaw * (4 + sheet.current) <= sheet.strength
+  } else {
+    true
   }
 }
