@@ -9,7 +9,7 @@ import ./rules/changes
 import ./rules/crates { Crates }
 import ./rules/haulage { Haulage }
 import ./rules/roads { Place, Stretch, Surface, Village }
-import ./rules/trips { Leg, empty_truck_kilograms }
+import ./rules/trips { Leg }
 import ./rules/weather { Day, Weather, ticks_per_day, ticks_per_hour }
 import ./sites { Site }
 import ./survey { Piece }
@@ -132,19 +132,35 @@ pub fn Game.set_least_load(edit self, crates: Int) { @orders.least_load = crates
 pub fn cost(piece: Piece) -> Size { 2 * piece.ticks() }
 
 // The pieces of road along a line, apart from those that are there already. It stops short of ice
-// that wouldn't bear an empty truck.
+// that wouldn't bear the plow.
 pub fn Game.survey(self, line: [Vec2]) -> List<Piece> {
-  var pieces = List<Piece>()
-  for piece in survey.survey(@terrain, @network(), line) {
-    if piece.current is some(current)
-        and @haulage.lake.ice_over(current).strength < empty_truck_kilograms {
-      break
-    }
+  pieces = survey.survey(@terrain, @network(), line)
+  pieces[..@plowable(pieces)].list()
+}
 
-    pieces.push(piece)
+// When a plow that sets out now will have cleared these pieces. Those that are laid before the
+// winter begins are open at once.
+fn Game.plowed_by(self, pieces: [Piece]) -> Size {
+  if @haulage.now == 0 { 0 } else { @haulage.now + pieces.sum(piece => piece.ticks()) }
+}
+
+// How many of these pieces come before the first that the plow would break through.
+fn Game.plowable(self, pieces: [Piece]) -> Size {
+  claim result <= pieces.size and every k in 0..result { @can_plow(pieces, k) }
+  claim result == pieces.size or not @can_plow(pieces, result)
+
+  for k in 0..pieces.size {
+    if not @can_plow(pieces, k) { return k }
   }
 
-  pieces
+  pieces.size
+}
+
+fn Game.can_plow(self, pieces: [Piece], k: Size) -> Bool {
+  require k < pieces.size
+
+  current = pieces[k].current else return true
+  @haulage.bears_plow(current, @plowed_by(pieces[..k + 1]))
 }
 
 // How many of these pieces, counting from the first, the crew can manage now.
@@ -178,22 +194,22 @@ spec fn Game.is_at(self, place: Place, at: Vec2) -> Bool {
   place < @places.size and (identical(@places[place], at) or is_same_spot(@places[place], at))
 }
 
-// Lays as many of the pieces as the crew can manage. The plow opens them one after another,
-// unless the winter hasn't begun.
+// Lays as many of the pieces as the crew can manage and the ice will bear. The plow opens them one
+// after another.
 pub fn Game.build(edit self, pieces: [Piece]) {
   spec laid = old @haulage.stretches.size
-  spec count = (old self).affordable(pieces)
+  spec count = min((old self).affordable(pieces), (old self).plowable(pieces))
   claim @haulage.stretches.size == laid + count and @haulage.lake == old @haulage.lake
   claim every k in 0..count { @is_built_as(@haulage.stretches[laid + k], pieces[k]) }
   claim @crew_ticks == old @crew_ticks - pieces[..count].sum(cost)
 
-  var opens: Size = @haulage.now
-  for done, piece in pieces[..@affordable(pieces)] {
+  for done, piece in pieces[..min(@affordable(pieces), @plowable(pieces))] {
+    invariant @haulage.now == old @haulage.now and @haulage.weather == old @haulage.weather
     invariant @haulage.stretches.size == laid + done and @haulage.lake == old @haulage.lake
     invariant every k in 0..done { @is_built_as(@haulage.stretches[laid + k], pieces[k]) }
 
     @crew_ticks -= cost(piece)
-    if @haulage.now > 0 { opens += piece.ticks() }
+    opens = @plowed_by(pieces[..done + 1])
     surface: Surface = if piece.current is some(current) {
       :ice(@haulage.lake.ice_over(current))
     } else {

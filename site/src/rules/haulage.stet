@@ -6,7 +6,7 @@ import ./ice { Current, Ice, flood_kilograms }
 import ./lake { Lake }
 import ./roads { Stretch, Village, depot, village_count }
 import ./safety
-import ./trips { Leg, Trip }
+import ./trips { Leg, Trip, empty_truck_kilograms }
 import ./weather { Tick, Weather, last_tick }
 
 // `trips` has an entry for each truck, and `delivered` has one for each village.
@@ -95,6 +95,13 @@ pub fn Haulage.all_aboard(self) -> Crates {
 pub fn Haulage.is_over(self) -> Bool { @now == last_tick }
 
 // ## Roads
+
+// Whether the open lake will bear a plow over this current, from now until then.
+pub fn Haulage.bears_plow(self, current: Current, until: Size) -> Bool {
+  sheet = @lake.ice_over(current)
+  thaw = @weather.thaw_between(@now, min(until, last_tick))
+  empty_truck_kilograms <= sheet.strength - sheet.melt(thaw)
+}
 
 // A new road is no stronger than the lake that it's plowed on, and bears the plow.
 pub fn Haulage.lay(edit self, stretch: Stretch) {
