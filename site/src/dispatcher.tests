@@ -38,6 +38,19 @@ test "a truck waits for ice that will take the least load" {
   expect load_of(propose(haulage, Orders { ..orders, least_load: 1 })) == 2
 }
 
+test "a truck takes lighter goods if that's the only way to make up the least load" {
+  mixed = Orders { wanted: List.filled(village_count, Crates { fuel: 30, flour: 20 }) }
+  plan = propose(network([ice_road(0, 1, 7500)], wanted: mixed.wanted), mixed)
+  expect plan.map(found => found.trip.aboard()) == Crates { fuel: 1, flour: 2 }
+}
+
+test "a truck goes by land if the quicker ice wouldn't last until it was home" {
+  by_ice = ice_road(0, 1, 25_000, ticks: 200)
+  by_land = Stretch { from: 0, to: 1, surface: :land, ticks: 300 }
+  expect propose(network([by_ice], degrees: 15), orders) is none
+  expect load_of(propose(network([by_ice, by_land], degrees: 15), orders)) == crates_per_truck
+}
+
 test "a village's last crates are sent even if they're less than the least load, and then no more" {
   few = Orders { wanted: List.filled(village_count, Crates { flour: 2 }), least_load: 5 }
   var haulage = network([ice_road(0, 1, 25_000)], wanted: few.wanted)
