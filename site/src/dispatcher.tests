@@ -122,3 +122,49 @@ test "each proposal can be booked, and couldn't with one more crate" (
     expect haulage.book(truck, plan.trip)
   }
 }
+
+type Count = Int where 0 <= it <= 8
+type LeastLoad = Int where 1 <= it <= 12
+type Hundredweight = Int where 100 <= it <= 500
+type Ticks = Int where 1 <= it <= 400
+
+// Whether the rules would let any load of this many crates go to the first village on one stretch.
+fn could_send(haulage: Haulage, id: Size, count: Int, wanted: Crates) -> Bool {
+  ticks = haulage.stretches[id].ticks
+  for fuel in 0..=count {
+    for flour in 0..=count - fuel {
+      load = Crates { fuel, flour, lumber: count - fuel - flour }
+      back = ticks + unloading_ticks
+      trip = Trip.of([
+        Leg { stretch: id, from: 0, to: 1, leaves: 0, arrives: ticks, load },
+        Leg { stretch: id, from: 1, to: 0, leaves: back, arrives: back + ticks, load: Crates {} },
+      ]) else panic("it leads home")
+      if wanted.includes(load) and haulage.can_book(0, trip) { return true }
+    }
+  }
+
+  false
+}
+
+test "with a road over ice, and maybe one by land, a truck only waits if neither takes the least load" (
+  lake: (Hundredweight, Current, Ticks),
+  land_ticks: Ticks?,
+  degrees: Degrees,
+  needs: (Count, Count, Count),
+  least_load: LeastLoad,
+) {
+  (hundredweight, current, ticks) = lake
+  surface = roads.Surface.ice(Ice { strength: hundredweight * 50, current })
+  var stretches: List<Stretch> = [Stretch { from: 0, to: 1, surface, ticks }]
+  if land_ticks is some(slow) {
+    stretches.push(Stretch { from: 0, to: 1, surface: :land, ticks: slow })
+  }
+
+  need = Crates { fuel: needs.0 + 1, flour: needs.1, lumber: needs.2 }
+  asked = Orders { wanted: List.filled(village_count, need), least_load }
+  haulage = network(stretches, degrees: degrees, wanted: asked.wanted)
+  least = min(least_load, need.count())
+  could_go = any id in 0..stretches.size { could_send(haulage, id, least, need) }
+  expect (propose(haulage, asked) is not none) == could_go
+  expect (load_of(propose(haulage, asked)) else least) >= least
+}
