@@ -10,6 +10,7 @@ import ./rules/weather { Tick, last_tick, ticks_per_day }
 
 pub const crates_per_truck = 12
 const unloading_ticks = 10
+const lightest_first: List<Good> = Good.all.sorted_by(good => good.kilograms)
 
 // The fastest route is often the weakest, so routes are sought for trucks of several weights.
 const trial_kilograms: [Int; _] = [6000, 9000, 12_000, 15_000, 18_000]
@@ -36,13 +37,14 @@ fn Orders.worth(self, haulage: Haulage, plan: Plan) -> (Bool, Int) {
 // The next trip to make, or none if no village can be sent a load that's worth the wear.
 pub fn propose(haulage: Haulage, orders: Orders) -> Plan? {
   outlook = Outlook(haulage)
-  networks = trial_kilograms.map(kilograms => outlook.routes_for(kilograms))
+  networks =
+    trial_kilograms.map(kilograms => outlook.routes_for(kilograms)).list() + outlook.last_resorts()
   plans = villages.filter_map(village => {
     lacking = orders.lacking(haulage, village)
     least = max(min(orders.least_load, lacking.count()), 1)
     networks
       .filter_map(network => network.to(village, haulage.stretches))
-      .filter_map(route => outlook.fullest_trip(route, lacking))
+      .filter_map(route => outlook.fullest_trip(route, lacking, least))
       .filter(trip => trip.aboard().count() >= least)
       .max_by(trip => crates_per_tick(trip, haulage.now))
       .map(trip => Plan { village, trip })
@@ -85,27 +87,54 @@ fn round_trip_wear(kilograms: Int) -> Int { wear(kilograms) + wear(empty_truck_k
 // The routes that look strong enough for this weight over the next few hours.
 fn Outlook.routes_for(self, kilograms: Int) -> Routes {
   soon = min(@haulage.now + ticks_per_day / 4, last_tick)
-  Routes(@haulage.stretches, id => {
-    @haulage.stretches[id].takes_bookings(@haulage.now)
-      and @bears(id, kilograms, round_trip_wear(kilograms), soon)
-  })
+  @routes_over(id => @bears(id, kilograms, round_trip_wear(kilograms), soon))
 }
 
-// Loads the truck a crate at a time, with whatever is most lacking, while the route will take it.
-fn Outlook.fullest_trip(self, route: [Size], lacking: Crates) -> Trip? {
+// A few hours may be too long or too short to judge by. So routes are also sought over any ice that
+// bears a truck now, and over land alone.
+fn Outlook.last_resorts(self) -> List<Routes> {
+  [
+    @routes_over(id => @bears(id, empty_truck_kilograms, 0, @haulage.now)),
+    @routes_over(id => @haulage.stretches[id].surface is :land),
+  ]
+}
+
+fn Outlook.routes_over(self, is_usable: fn(Size) -> Bool) -> Routes {
+  Routes(
+    @haulage.stretches,
+    id => @haulage.stretches[id].takes_bookings(@haulage.now) and is_usable(id),
+  )
+}
+
+// Loads the truck a crate at a time, with whatever is most lacking, while the route will take that
+// and enough light crates to make up the least load.
+fn Outlook.fullest_trip(self, route: [Size], lacking: Crates, least: Int) -> Trip? {
   var legs = try @timetable(route), load = Crates {}
   while load.count() < crates_per_truck {
     left = lacking.less(load)
     good = Good.all
         .filter(good => left.count_of(good) > 0)
         .sorted_by(good => -left.count_of(good))
-        .first_where(good => @can_carry(legs, load.with_more(Crates.one(good))))
+        .first_where(
+          good => @can_carry(legs, made_up(load.with_more(Crates.one(good)), lacking, least))
+        )
       else break
     load = load.with_more(Crates.one(good))
   }
 
   for edit leg in legs[..route.size] { leg.load = load }
   Trip.of(legs)
+}
+
+// The load, with the lightest of the other crates that are lacking added until it has `least`.
+fn made_up(take load: Crates, lacking: Crates, least: Int) -> Crates {
+  for good in lightest_first {
+    while load.count() < least and load.count_of(good) < lacking.count_of(good) {
+      load = load.with_more(Crates.one(good))
+    }
+  }
+
+  load
 }
 
 // Whether the ice will bear this load on the first half of the legs, and the empty truck after.

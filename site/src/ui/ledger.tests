@@ -10,7 +10,7 @@ test "the panels give the date, the crates, the last dispatch and each village's
   expect tab.texts(css(".temperature")) == ["−32 °C"]
   expect tab.texts(css(".season")) == ["16 days until the thaw"]
   expect tab.texts(css(".news"))
-    == ["Sent 9 crates to Marten Cove: 13.6 t, over ice that bears 16.5 t."]
+    == ["Sent 10 crates to Loon's End: 14.6 t, over ice that bears 16.8 t."]
 
   haulage = game.haulage
   counts = [haulage.at_depot, haulage.all_aboard(), haulage.all_delivered()].map(it => it.count())
