@@ -33,8 +33,8 @@ pub const flood_cost = 10 * ticks_per_hour
 // A truck as it left the depot. `weakest_ice` is none if its route is all on land.
 pub data Departure { village: Village, crates: Int, kilograms: Int, weakest_ice: Size? }
 
-// `places` says where each Place is. `is_held_up` is true while a truck is free and there's nowhere
-// to send it.
+// `places` says where each Place is. While a truck is free and there's nowhere to send it,
+// `held_for` is the least load that was sought.
 pub type Game {
   pub readonly seed: u16,
   pub readonly terrain: Terrain,
@@ -45,7 +45,7 @@ pub type Game {
   pub readonly cracks: List<Crack> = [],
   pub readonly crew_ticks: Size = most_crew_ticks,
   pub readonly last_sent: Departure? = none,
-  pub readonly is_held_up: Bool = false,
+  pub readonly held_for: Int? = none,
   pub has_foreman: Bool = true,
 }
   claim @haulage.weather.clears_the_lakes()
@@ -107,7 +107,7 @@ fn Game.mark_the_ice(edit self, leg: Leg) {
 fn Game.dispatch(edit self) {
   truck = @haulage.trips.find_where(trip => trip.is_parked()) else return
   proposal = dispatcher.propose(@haulage, @orders)
-  @is_held_up = proposal is none
+  @held_for = if proposal is none { @orders.least_load } else { none }
   plan = proposal else return
   if not @haulage.book(truck, plan.trip) { panic("the dispatcher proposed a trip that isn't safe") }
 

@@ -42,10 +42,11 @@ pub fn estimate(pieces: [Piece]) -> Text {
 // What the dispatcher is doing, and why.
 pub fn dispatch_news(game: Game) -> Text {
   if game.haulage.at_depot.count() == 0 { return "The depot is empty. Every crate has been sent." }
-  if game.is_held_up {
+  if game.held_for is some(least) {
     waiting =
       game.haulage.trips.count(trip => trip.is_parked()).with_noun("truck waits", "trucks wait")
-    return "{waiting}. No road to a village in need will bear a load and the trip home."
+    sought = least.with_noun("crate", "crates")
+    return "{waiting}. No road was found that will bear {sought} and the trip home."
   }
 
   sent = game.last_sent else return "The trucks are being loaded."

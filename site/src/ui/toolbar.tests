@@ -29,6 +29,6 @@ test "the least load holds trucks back, and without the foreman the crew's hours
   expect tab.is_visible("Wait for 12 crates")
   tab.click("Fast forward")
   wait(18s)
-  expect tab.has_text(css(".news"), "No road to a village in need will bear a load")
+  expect tab.has_text(css(".news"), "No road was found that will bear 12 crates")
   expect tab.texts(css(".crew")) == ["Crew: 120 hours"]
 }
