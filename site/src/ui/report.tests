@@ -1,4 +1,4 @@
-import test_tabs { css, wait }
+import test_tabs { css, open_tab, wait }
 import ../looking { color_at, game_shown, open_map }
 
 with test_tabs
@@ -35,4 +35,11 @@ test "leaving a winter halfway through asks first" {
   tab.click("New winter")
   tab.click("Leave")
   expect tab.texts(css(".almanac strong")) == ["Day 1"] and tab.address() == "/?winter=0"
+}
+
+test "a reload asks first while a winter is being played" {
+  tab = open_tab("/")
+  tab.click("Pause")
+  tab.reload()
+  expect tab.browser_messages() == ["Leave site?"]
 }
