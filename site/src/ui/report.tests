@@ -43,3 +43,12 @@ test "a reload asks first while a winter is being played" {
   tab.reload()
   expect tab.browser_messages() == ["Leave site?"]
 }
+
+test "a reload doesn't ask once the winter is over" {
+  set_time_limit(12m)
+  tab = open_map("/?day=40", is_drawn: false)
+  wait(11s)
+  tab.click("Look around")
+  tab.reload()
+  expect tab.browser_messages().is_empty()
+}

@@ -42,6 +42,13 @@ pub var has_built = false
 // The part of the next tick that has gone by, which lets trucks move smoothly between ticks.
 pub var part_tick = 0.0
 
+// Nothing is saved, so leaving the page loses the winter.
+task keep_the_winter {
+  run while not @game.haulage.is_over()
+
+  await router.ask_before_leaving("Leave this winter? Its roads will be lost.")
+}
+
 fn number_in_address(name: Str) -> Int { router.query(name)?.to_int() else 1 }
 
 pub fn begin(winter: u16) {
