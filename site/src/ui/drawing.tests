@@ -1,6 +1,7 @@
-import test_tabs { css, wait }
-import ../game { cost }
+import test_tabs { BrowserTab, css, open_tab, wait }
+import ../game { Game, cost }
 import ../looking { color_at, game_shown, open_map, point_at, skip }
+import ../wording
 
 with test_tabs
 
@@ -63,4 +64,28 @@ test "a line that ends beside a road is drawn on to meet it" {
     [joined.list(), loose.list()].map(line => (game.crew_ticks - game.survey(line).sum(cost)) / 6)
   expect hours_left[0] != hours_left[1]
   expect tab.texts(css(".crew")) == ["Crew: {hours_left[0]} hours"]
+}
+
+fn press_keys(tab: BrowserTab, key: Str, times: Int) {
+  for _ in 0..times { tab.press_in(css("canvas"), key) }
+}
+
+test "a road can be laid, picked and rested with the keyboard alone" {
+  var game = Game(1)
+  tab = open_tab("/")
+  pieces = game.survey([game.places[0], game.places[0] + vec2(-20, -200)])
+
+  press_keys(tab, "enter", 1)
+  press_keys(tab, "up", 10)
+  press_keys(tab, "left", 1)
+  expect tab.texts(css(".hint")) == [wording.estimate(pieces)]
+  press_keys(tab, "enter", 1)
+  game.build(pieces)
+  expect pieces.size > 3 and tab.texts(css(".crew")) == ["Crew: {game.crew_ticks / 6} hours"]
+
+  press_keys(tab, "space", 1)
+  strength = game.haulage.stretches.last()?.strength() else panic("it ends on the lake")
+  expect tab.is_visible("This ice bears {wording.tonnes(strength)}")
+  tab.press_in("Rest", "enter")
+  expect tab.is_visible("Reopen")
 }
