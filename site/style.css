@@ -3,6 +3,7 @@
 
 html, body { margin: 0; height: 100%; overflow: hidden; background: #0b1526; }
 canvas { position: fixed; inset: 0; width: 100%; height: 100%; touch-action: none; cursor: grab; }
+canvas:focus-visible { outline: 3px solid #ffd08a; outline-offset: -3px; }
 canvas.can-draw { cursor: crosshair; }
 .no-gpu { position: fixed; inset: 45% 0 auto; text-align: center; }
 
@@ -63,7 +64,7 @@ button.signpost[aria-pressed=true] { box-shadow: 0 0 0 2px #ffab52; }
 
 dialog { --background: #101f38; --card: #101f38; --popover: #101f38; background: #101f38; }
 dialog::backdrop { background: rgb(6 14 32 / 0.3); }
-.report { width: 590px; max-width: calc(100vw - 24px); }
+.report, .help { width: 590px; max-width: calc(100vw - 24px); }
 dialog h2 { font: italic 24px/1.3 var(--serif); color: #ffd08a; }
 dialog footer { display: flex; flex-wrap: wrap; justify-content: end; gap: 8px; margin-top: 14px; }
 .help ul { display: grid; gap: 6px; padding-left: 18px; }

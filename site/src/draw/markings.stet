@@ -2,7 +2,7 @@
 // resting.
 import gpu
 import graphics { RenderPass }
-import shading { Quad, Rgb, Vec2, abs, rgb, white }
+import shading { Quad, Rgb, Vec2, abs, rgb, vec2, white }
 import ../game { Game }
 import ../survey { Piece }
 import ./roadways { strength_color }
@@ -44,6 +44,10 @@ pub fn barriers(game: Game) -> List<Marking> {
 
 pub fn ring(from: Vec2, to: Vec2, radius: F32) -> Marking {
   Marking { from, to, color: white, radius, is_outline: true }
+}
+
+pub fn crosshair(at: Vec2) -> List<Marking> {
+  [vec2(16, 0), vec2(0, 16)].list().map(arm => Marking { from: at - arm, to: at + arm, color: white, radius: 1.5 })
 }
 
 pub fn draw(edit pass: RenderPass, markings: [Marking], scene: Scene) {

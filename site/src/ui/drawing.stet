@@ -1,10 +1,15 @@
 // What the pointer does on the map. A drag from a road draws another, any other drag moves the map,
-// and a tap picks a stretch.
+// and a tap picks a stretch. The keyboard does the same with a cursor of its own.
 import shading { Vec2, vec2 }
 import extra/gestures
 import ../draw/markings { Marking }
+import ../rules/roads
 import ../survey { Piece }
+import ../terrain { map_size }
 import ./session
+
+// How far an arrow key moves the cursor, in the map's units. It can't step over a road.
+const cursor_step: F32 = 20
 
 var pointers = gestures.Pointers.new()
 
@@ -15,6 +20,16 @@ pub var draft: List<Piece> = []
 // The place under the pointer, where a road would begin or end.
 pub var junction: Vec2? = none
 
+// Where the keyboard is pointing, if it has been used since the pointer was last pressed.
+pub var cursor: Vec2? = none
+
+task forget_the_last_country {
+  restart on session.winters_begun
+
+  drop_draft()
+  (@junction, @cursor) = (none, none)
+}
+
 fn map_point(event: PointerEvent) -> Vec2 {
   session.camera.to_map(vec2(F32(event.x), F32(event.y)))
 }
@@ -22,42 +37,81 @@ fn map_point(event: PointerEvent) -> Vec2 {
 // How near the pointer has to be to a road. It's never less than a fingertip on the screen.
 fn reach() -> F32 { max(24 / session.camera.pixels_per_unit(), 30) }
 
-fn place_under(event: PointerEvent) -> Vec2? {
-  session.game.place_within(map_point(event), reach())
-}
+fn place_under(at: Vec2) -> Vec2? { session.game.place_within(at, reach()) }
 
 // A line that ends near a road is joined to it, so that none looks joined and isn't.
-fn line_to(event: PointerEvent) -> List<Vec2> {
-  if place_under(event) is some(place) { @line + [place] } else { @line }
+fn line_to(at: Vec2) -> List<Vec2> {
+  if place_under(at) is some(place) { @line + [place] } else { @line }
+}
+
+fn begin_line(at: Vec2) {
+  if place_under(at) is some(place) { @line = [place] }
+}
+
+fn extend_line(to: Vec2) {
+  @line.push(to)
+  @draft = session.game.survey(line_to(to))
+}
+
+fn end_line(at: Vec2) {
+  if @line.size > 1 { session.build(line_to(at)) }
+  drop_draft()
+}
+
+fn pick(at: Vec2) {
+  session.pick(session.game.stretch_within(at, reach()))
+  drop_draft()
 }
 
 pub fn press(event: PointerEvent) {
   @pointers.press(event)
+  @cursor = none
   drop_draft()
-  if @pointers.count() == 1 and event.button == 0 and place_under(event) is some(at) {
-    @line = [at]
-  }
+  if @pointers.count() == 1 and event.button == 0 { begin_line(map_point(event)) }
 }
 
 pub fn move(event: PointerEvent) {
-  @junction = if event.touch { none } else { place_under(event) }
+  @junction = if event.touch { none } else { place_under(map_point(event)) }
   motion = @pointers.move(event) else return
-  if @line.is_empty() {
-    session.move_camera(motion)
-  } else {
-    @line.push(map_point(event))
-    @draft = session.game.survey(line_to(event))
-  }
+  if @line.is_empty() { session.move_camera(motion) } else { extend_line(map_point(event)) }
 }
 
 pub fn lift(event: PointerEvent) {
-  if @pointers.lift(event) {
-    session.pick(session.game.stretch_within(map_point(event), reach()))
-  } else if @line.size > 1 {
-    session.build(line_to(event))
+  if @pointers.lift(event) { pick(map_point(event)) } else { end_line(map_point(event)) }
+}
+
+// Returns false for a key that has nothing to do with the cursor, which starts at the depot.
+pub fn key(event: KeyEvent) -> Bool {
+  if event.ctrl or event.alt or event.meta { return false }
+  at = @cursor else session.game.places[roads.depot]
+  match event.key {
+    "ArrowLeft" => move_cursor(at + vec2(-cursor_step, 0))
+    "ArrowRight" => move_cursor(at + vec2(cursor_step, 0))
+    "ArrowUp" => move_cursor(at + vec2(0, -cursor_step))
+    "ArrowDown" => move_cursor(at + vec2(0, cursor_step))
+    "Enter" => {
+      move_cursor(at)
+      if @line.is_empty() { begin_line(at) } else { end_line(at) }
+    }
+    " " => {
+      move_cursor(at)
+      pick(at)
+    }
+    else => return false
   }
 
-  drop_draft()
+  event.prevent_default()
+  true
+}
+
+// The keyboard's line runs straight from where it began, since arrows would only draw stairs.
+fn move_cursor(to: Vec2) {
+  at = to.max(Vec2.zero()).min(map_size)
+  (@cursor, @junction) = (at, place_under(at))
+  session.bring_into_view(at)
+  if @line.is_empty() { return }
+  @line.truncate(1)
+  extend_line(at)
 }
 
 pub fn cancel(event: PointerEvent) {
@@ -77,5 +131,6 @@ pub fn marks() -> List<Marking> {
   }
 
   if @junction is some(at) { all.push(markings.ring(at, at, 11)) }
+  if @cursor is some(at) { all.append(markings.crosshair(at)) }
   all
 }

@@ -89,3 +89,21 @@ test "a road can be laid, picked and rested with the keyboard alone" {
   tab.press_in("Rest", "enter")
   expect tab.is_visible("Reopen")
 }
+
+test "a line that the keyboard began is dropped by Escape, and by a new winter" {
+  tab = open_tab("/")
+  press_keys(tab, "enter", 1)
+  press_keys(tab, "up", 10)
+  expect tab.has_text(css(".hint"), "of the crew's work")
+  if each(true, false) {
+    press_keys(tab, "escape", 1)
+  } else {
+    tab.click("New winter")
+    tab.click("Leave")
+  }
+
+  hours = tab.texts(css(".crew"))
+  expect not tab.has_text(css(".hint"), "of the crew's work")
+  press_keys(tab, "enter", 1)
+  expect tab.texts(css(".crew")) == hours
+}

@@ -23,9 +23,16 @@ pub view Help(children: view(), on.close) {
         "a road, and each crossing wears it, so a second road can share the strain."
       </li>
       <li>
-        <b>"Tap a stretch"</b>" to flood it or rest it, and a village's name to serve it first."
+        <b>"Tap a stretch"</b>
+        " to rest it or, in a hard frost, to flood it. Roads and flooding cost the crew's "
+        "hours, which come back with time. Tap a village's name to serve it first."
       </li>
       <li><b>"Scroll or pinch"</b>" to look closer."</li>
+      <li>
+        <b>"Or Tab to the map."</b>
+        " The arrows move a cursor, Enter begins a road and then lays it, Space picks a stretch, "
+        "and + and − zoom."
+      </li>
     </ul>
     children()
     <footer><button class="primary" on.click={on.close()}>"Back to the ice"</button></footer>

@@ -55,6 +55,7 @@ fn fit(canvas: HTMLCanvasElement) {
 }
 
 fn steer(event: KeyEvent) {
+  if drawing.key(event) { return }
   (width, height) = Window.size()
   if gestures.key(event, F64(width), F64(height)) is some(motion) { session.move_camera(motion) }
 }
@@ -62,7 +63,7 @@ fn steer(event: KeyEvent) {
 pub view MapCanvas() {
   <canvas
     role="img"
-    aria-label="A map of frozen lakes. Drag from the depot or from a road to draw another road."
+    aria-label="A map of frozen lakes. Drag from a road to draw another, or use the arrows and Enter."
     class.can-draw={drawing.junction is not none or not drawing.draft.is_empty()}
     tabindex="0"
     on.keydown={steer(event)}

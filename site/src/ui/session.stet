@@ -83,7 +83,9 @@ pub fn show_help(is_shown: Bool) { @shows_help = is_shown }
 
 pub fn resize(window: Vec2) { @camera.resize(window) }
 
-pub fn show_depot() { @camera.bring_into_view(@game.places[depot]) }
+pub fn bring_into_view(at: Vec2) { @camera.bring_into_view(at) }
+
+pub fn show_depot() { bring_into_view(@game.places[depot]) }
 
 pub fn move_camera(motion: Motion) { @camera.follow(motion) }
 
