@@ -8,6 +8,7 @@ import ./network { Network, is_same_spot }
 import ./rules/changes
 import ./rules/crates { Crates }
 import ./rules/haulage { Haulage }
+import ./rules/ice { Current }
 import ./rules/roads { Place, Stretch, Surface, Village }
 import ./rules/trips { Leg }
 import ./rules/weather { Day, Weather, ticks_per_day, ticks_per_hour }
@@ -53,6 +54,12 @@ pub type Game {
   // Cracks stay where they were etched, and places where they were put.
   claim every method {
     begins_with(@cracks, old @cracks) and begins_with(@places, old @places)
+  }
+  // It stays the same winter, with the same roads.
+  claim every method {
+    @haulage.weather == old @haulage.weather
+      and @haulage.supply == old @haulage.supply
+      and changes.roads_last(old @haulage.stretches, @haulage.stretches)
   }
 
 spec fn begins_with<T>(items: [T], first: [T]) -> Bool {
@@ -290,6 +297,9 @@ pub fn Game.stretch_within(self, at: Vec2, reach: F32) -> Size? {
 pub proof fn the_thaw_takes_all_the_ice(game: Game) {
   claim if game.haulage.is_over() {
     game.haulage.lake.is_open_water()
-      and every stretch in game.haulage.stretches { (stretch.strength() else 0) == 0 }
+      and every current: Current { game.haulage.lake.ice_over(current).strength == 0 }
+      and every stretch in game.haulage.stretches {
+        if stretch.surface is :ice(sheet) { sheet.strength == 0 }
+      }
   }
 }

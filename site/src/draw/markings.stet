@@ -47,7 +47,8 @@ pub fn ring(from: Vec2, to: Vec2, radius: F32) -> Marking {
 }
 
 pub fn crosshair(at: Vec2) -> List<Marking> {
-  [vec2(16, 0), vec2(0, 16)].list().map(arm => Marking { from: at - arm, to: at + arm, color: white, radius: 1.5 })
+  [vec2(16, 0), vec2(0, 16)].list()
+    .map(arm => Marking { from: at - arm, to: at + arm, color: white, radius: 1.5 })
 }
 
 pub fn draw(edit pass: RenderPass, markings: [Marking], scene: Scene) {

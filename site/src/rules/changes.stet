@@ -1,6 +1,7 @@
-// How a stretch may change once it's laid. Like safety.stet, none of this runs, and it repeats the
-// figures on purpose.
+// How a stretch may change once it's laid, and a trip once it's booked. Like safety.stet, none of
+// this runs, and it repeats the figures on purpose.
 import ./roads { Stretch }
+import ./trips { Trip }
 import ./weather { Tick, Weather }
 
 // It has the same ends and takes as long. Land is still land, and ice has the same current.
@@ -16,6 +17,13 @@ pub spec fn is_same_road(before: Stretch, after: Stretch) -> Bool {
 // No road is removed or rebuilt.
 pub spec fn roads_last(before: [Stretch], after: [Stretch]) -> Bool {
   after.size >= before.size and every id, stretch in before { is_same_road(stretch, after[id]) }
+}
+
+// No truck is added or lost, and none is let off a crossing before it's due to be across.
+pub spec fn timetables_last(before: [Trip], after: [Trip], now: Tick) -> Bool {
+  after.size == before.size and every truck, trip in before {
+    every leg in trip.legs { leg.arrives <= now or after[truck].legs.has(leg) }
+  }
 }
 
 // The strength of ice after one tick at this temperature. Above freezing it melts, and the faster

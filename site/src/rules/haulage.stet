@@ -47,6 +47,15 @@ pub type Haulage {
       and @supply == old @supply
       and changes.roads_last(old @stretches, @stretches)
   }
+  // A truck only gets home by driving there, and what's delivered stays delivered.
+  claim every pub method {
+    @now >= old @now and changes.timetables_last(old @trips, @trips, @now)
+  }
+  claim every method {
+    every k, pile in old @delivered {
+      every good: Good { @delivered[k].count_of(good) >= pile.count_of(good) }
+    }
+  }
 
 pub fn booked_wear(trips: [Trip], stretch: Int) -> Int {
   claim result == safety.booked_wear(trips, stretch)
@@ -368,8 +377,8 @@ fn Haulage.weather_the_ice(edit self) {
 pub proof fn no_truck_breaks_through(haulage: Haulage) {
   claim every trip in haulage.trips {
     every leg in trip.legs {
-      if haulage.stretches[leg.stretch].strength() is some(strength) {
-        strength >= safety.weight(leg)
+      if haulage.stretches[leg.stretch].surface is :ice(sheet) {
+        sheet.strength >= safety.weight(leg)
       }
     }
   }
@@ -419,9 +428,13 @@ pub proof fn no_truck_stops_short_of_a_village(trip: Trip) {
 
 // When the winter is over, every truck is back at the depot, and no crate is left aboard.
 pub proof fn no_truck_is_stranded(haulage: Haulage) {
+  claim haulage.is_over() == (haulage.now == 40 * 144)
   claim if haulage.is_over() {
     every trip in haulage.trips {
-      trip.is_parked() and trip.place() == depot and trip.aboard() == Crates {}
+      trip.legs.is_empty()
+        and trip.is_parked()
+        and trip.place() == depot
+        and trip.aboard() == Crates {}
     }
   }
 }
