@@ -142,6 +142,28 @@ test "however lines are drawn, no road is laid along another" (seed: u16, stroke
   expect doubled(game).is_empty()
 }
 
+// A road that's just off the shore gets such slivers wherever another leaves it for the land.
+test "a line between two slivers on a road follows that road" {
+  var game = Game(1, has_foreman: false, roads: 0)
+  (a, b, near_a, near_b) = (vec2(10, 10), vec2(56, 10), vec2(13, 12), vec2(53, 12))
+  game.build([(a, b), (a, near_a), (b, near_b)].map(((from, to)) => Piece { from, to, current: 0 }))
+  expect game.survey([near_a, each(b, near_b)]).is_empty()
+}
+
+test "a trace of a road that bends back to the shore isn't laid along another" {
+  var game = Game(16, has_foreman: false, roads: 7)
+  for stroke in [
+    Stroke.scribble(0, [(0, 0), (0, 0), (0, -70)]),
+    :scribble(0, [(0, 92), (0, 0), (0, 0)]),
+    :scribble(100, [(-46, -2), (-9, 26), (46, -2)]),
+    :trace(105, 0, 0),
+  ] {
+    build_rested(edit game, game.survey(line_of(game, stroke)))
+  }
+
+  expect doubled(game).is_empty()
+}
+
 test "a road stops where the crew's time runs out" {
   var game = Game(1, has_foreman: false, roads: 0)
   pieces = game.survey([vec2(0, 990), vec2(1600, 990)])
