@@ -31,13 +31,14 @@ pub fn Network.place_within(self, at: Vec2, reach: F32) -> Vec2? {
 // The straight runs of new road that would join two spots. They go through each place that's in the
 // way, and leave out any road that's there already.
 pub fn Network.gaps_between(self, from: Vec2, to: Vec2) -> List<(Vec2, Vec2)> {
-  if is_same_spot(from, to) or @has_road(from, to) { return [] }
+  if @runs_between(from, to) { return [] }
 
-  // Both halves are shorter than the whole, so this comes to an end.
+  // Each half is shorter than the whole, or is there already, so this comes to an end.
   span = (to - from).length()
   in_the_way = @places().filter(place => {
     distance_to_segment(place, from, to) < junction_reach
-      and max((place - from).length(), (to - place).length()) < span
+      and ((place - from).length() < span or @runs_between(from, place))
+      and ((to - place).length() < span or @runs_between(place, to))
   })
 
   place = nearest_to(from, in_the_way) else return [(from, to)]
@@ -46,12 +47,21 @@ pub fn Network.gaps_between(self, from: Vec2, to: Vec2) -> List<(Vec2, Vec2)> {
 
 fn Network.places(self) -> List<Vec2> { copy @sites + ends(@roads) }
 
-fn Network.has_road(self, one: Vec2, other: Vec2) -> Bool {
-  @roads.any(((from, to)) => {
-    (is_same_spot(from, one) and is_same_spot(to, other))
-      or (is_same_spot(from, other) and is_same_spot(to, one))
+// Whether the roads lead from one spot to the other, and keep within reach of the straight way.
+fn Network.runs_between(self, start: Vec2, goal: Vec2) -> Bool {
+  beside = @roads.filter(((from, to)) => {
+    max(distance_to_segment(from, start, goal), distance_to_segment(to, start, goal)) < junction_reach
   })
+
+  var reached: List<Vec2> = [start]
+  while beside.first_where(((from, to)) => is_among(from, reached) != is_among(to, reached)) is some(road) {
+    reached.extend([road.0, road.1])
+  }
+
+  is_among(goal, reached)
 }
+
+fn is_among(at: Vec2, places: [Vec2]) -> Bool { places.any(place => is_same_spot(place, at)) }
 
 fn ends(roads: [(Vec2, Vec2)]) -> List<Vec2> {
   roads.map(road => road.0) + roads.map(road => road.1)
