@@ -50,11 +50,13 @@ fn Network.places(self) -> List<Vec2> { copy @sites + ends(@roads) }
 // Whether the roads lead from one spot to the other, and keep within reach of the straight way.
 fn Network.runs_between(self, start: Vec2, goal: Vec2) -> Bool {
   beside = @roads.filter(((from, to)) => {
-    max(distance_to_segment(from, start, goal), distance_to_segment(to, start, goal)) < junction_reach
+    max(distance_to_segment(from, start, goal), distance_to_segment(to, start, goal))
+      < junction_reach
   })
 
   var reached: List<Vec2> = [start]
-  while beside.first_where(((from, to)) => is_among(from, reached) != is_among(to, reached)) is some(road) {
+  while beside.first_where(((from, to)) => is_among(from, reached) != is_among(to, reached))
+      is some(road) {
     reached.extend([road.0, road.1])
   }
 
