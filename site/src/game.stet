@@ -303,3 +303,17 @@ pub proof fn the_thaw_takes_all_the_ice(game: Game) {
       }
   }
 }
+
+// If the crew has the hours, a road only stops at ice that wouldn't bear 5 t until its plow is
+// across.
+pub proof fn only_thin_ice_stops_a_road(game: Game, pieces: [Piece]) {
+  spec now = game.haulage.now
+  claim if game.plowable(pieces) returns stop {
+    if stop < pieces.size {
+      plowing = if now == 0 { 0 } else { pieces[..stop + 1].sum(piece => piece.ticks()) }
+      thaw = game.haulage.weather.thaw_between(now, min(now + plowing, 40 * 144))
+      pieces[stop].current is some(current)
+        and game.haulage.lake.ice_over(current).strength < 5000 + thaw * (4 + current)
+    }
+  }
+}
