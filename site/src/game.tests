@@ -283,6 +283,25 @@ test "left to the foreman, every village is served, and the thaw then takes ever
   expect misjudged(game).is_empty() and doubled(game).is_empty()
 }
 
+// The stretches of ice that bear less than the trucks that are on them now.
+fn overloaded(game: Game) -> List<Size> {
+  driving = game.haulage.trips
+    .filter_map(trip => trip.legs.first())
+    .filter(leg => leg.leaves <= game.haulage.now)
+  driving.map(leg => leg.stretch).filter(id => {
+    kilograms = driving.filter(leg => leg.stretch == id).sum(leg => leg.kilograms())
+    game.haulage.stretches[id].strength() is some(strength) and strength < kilograms
+  })
+}
+
+test "in the first winter's first nine days, no trucks meet on ice that won't bear them both" {
+  var game = Game(1)
+  while game.haulage.now < 9 * ticks_per_day {
+    game.tick()
+    expect overloaded(game).is_empty()
+  }
+}
+
 test "flooding costs the crew ten hours, and stops when they have none" {
   var game = Game(1, has_foreman: false)
   ice_roads = List.filled_by(game.haulage.stretches.size, id => id).filter(id => game.can_flood(id))
