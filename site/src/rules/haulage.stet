@@ -384,6 +384,32 @@ pub proof fn no_truck_breaks_through(haulage: Haulage) {
   }
 }
 
+// The trucks that are out on a stretch of ice never weigh more than it bears, all together.
+pub proof fn no_trucks_break_through_together(haulage: Haulage) {
+  claim every id, stretch in haulage.stretches {
+    if stretch.surface is :ice(sheet) {
+      sheet.strength >= haulage.trips.sum(trip => driving_on(trip, id, haulage.now))
+    }
+  }
+
+  prove every id in 0..haulage.stretches.size {
+    haulage.trips.sum(trip => driving_on(trip, id, haulage.now))
+      <= safety.weight_on(haulage.trips, id, haulage.now + 1)
+  } by {
+    sum_le(
+      haulage.trips,
+      trip => driving_on(trip, id, haulage.now),
+      trip => safety.trip_weight_on(trip, id, haulage.now + 1),
+    )
+  }
+}
+
+// A truck's weight, if it has set out on its next leg, and that's over this stretch.
+spec fn driving_on(trip: Trip, id: Int, now: Int) -> Int {
+  leg = trip.legs.first() else return 0
+  if leg.stretch == id and leg.leaves <= now { safety.weight(leg) } else { 0 }
+}
+
 // The thaw can't catch a truck partway over. The ice outlasts the time that the stretch really
 // takes, counted from when the truck drives onto it.
 pub proof fn no_truck_is_caught_by_the_thaw(haulage: Haulage) {
@@ -398,6 +424,12 @@ pub proof fn no_truck_is_caught_by_the_thaw(haulage: Haulage) {
             sheet.strength - melted >= safety.weight(leg)
           }
         }
+    }
+  }
+
+  prove every trip in haulage.trips {
+    every leg in trip.legs {
+      safety.weight(leg) <= safety.weight_on(haulage.trips, leg.stretch, leg.arrives)
     }
   }
 }

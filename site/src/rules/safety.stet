@@ -30,16 +30,38 @@ pub spec fn booked_wear(trips: [Trip], stretch: Int) -> Int {
   trips.sum(trip => trip_wear(trip, stretch))
 }
 
-// Land bears anything. Ice has to bear the truck after so much wear and so many degrees of thaw.
-pub spec fn bears(stretch: Stretch, leg: Leg, wear: Int, thaw: Int) -> Bool {
+// What a leg puts on a stretch in the ten minutes that end at `tick`. So a truck that drives on
+// just as another is across is never weighed with it.
+pub spec fn leg_weight_on(leg: Leg, stretch: Int, tick: Int) -> Int {
+  claim result >= 0
+
+  if leg.stretch == stretch and leg.leaves < tick <= leg.arrives { weight(leg) } else { 0 }
+}
+
+pub spec fn trip_weight_on(trip: Trip, stretch: Int, tick: Int) -> Int {
+  claim result >= 0
+
+  trip.legs.sum(leg => leg_weight_on(leg, stretch, tick))
+}
+
+// All the trucks that are on the stretch then, whichever way they're going.
+pub spec fn weight_on(trips: [Trip], stretch: Int, tick: Int) -> Int {
+  claim result >= 0
+
+  trips.sum(trip => trip_weight_on(trip, stretch, tick))
+}
+
+// Land bears anything. Ice has to bear the weight after so much wear and so many degrees of thaw.
+pub spec fn bears(stretch: Stretch, kilograms: Int, wear: Int, thaw: Int) -> Bool {
   match stretch.surface {
     :land => true
-    :ice(sheet) => weight(leg) + wear + thaw * (4 + sheet.current) <= sheet.strength
+    :ice(sheet) => kilograms + wear + thaw * (4 + sheet.current) <= sheet.strength
   }
 }
 
-// The leg is on a real stretch, takes as long as that does, and isn't overdue. The stretch will
-// bear it even if every booked crossing comes first, and after all of the thaw until it's across.
+// The leg is on a real stretch, takes as long as that does, and isn't overdue. At every tick until
+// it's across, the stretch will bear all the trucks that are on it, even if every booked crossing
+// comes first, and after all of the thaw until then.
 pub spec fn is_safe(
   leg: Leg,
   trips: [Trip],
@@ -50,13 +72,15 @@ pub spec fn is_safe(
   leg.stretch < stretches.size
     and stretches[leg.stretch].joins(leg.from, leg.to)
     and leg.arrives == leg.leaves + stretches[leg.stretch].ticks
-    and leg.arrives > now
-    and bears(
-      stretches[leg.stretch],
-      leg,
-      booked_wear(trips, leg.stretch),
-      weather.thaw_between(now, leg.arrives),
-    )
+    and leg.arrives > max(leg.leaves, now)
+    and every tick in max(leg.leaves, now) + 1..=leg.arrives {
+      bears(
+        stretches[leg.stretch],
+        weight_on(trips, leg.stretch, tick),
+        booked_wear(trips, leg.stretch),
+        weather.thaw_between(now, tick),
+      )
+    }
 }
 
 pub spec fn are_safe(trips: [Trip], stretches: [Stretch], weather: Weather, now: Tick) -> Bool {
