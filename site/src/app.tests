@@ -49,10 +49,13 @@ test "there are trees, sheds and crates, and lamps are lit at night" {
   expect yard.r > wilds.r + 40
 }
 
-// The middle of the first long stretch that passes the test, and a step to the side of it.
+// The middle of the first long stretch that passes the test and has no truck to hide it, and a step
+// to the side of it.
 fn stretch_where(game: Game, is_wanted: fn(Stretch) -> Bool) -> (Vec2, Vec2) {
-  stretch = game.haulage.stretches.first_where(it => it.ticks >= 7 and is_wanted(it))
-    else panic("there's no such stretch")
+  legs = game.haulage.trips.filter_map(trip => trip.legs.first())
+  clear = game.haulage.stretches.filter(it => not legs.any(leg => it.joins(leg.from, leg.to)))
+  stretch =
+    clear.first_where(it => it.ticks >= 7 and is_wanted(it)) else panic("there's no such stretch")
   (from, to) = game.ends_of(stretch)
   (from.mix(to, 0.5), (to - from).normalize_or_zero().perpendicular())
 }
@@ -79,14 +82,15 @@ test "roads are plowed over ice and land, and each truck is where its timetable 
 
 test "cracks are etched in the ice where trucks have strained it" {
   set_time_limit(12m)
-  (early, late, game) = (open_map("/"), open_map("/?day=24"), game_shown(1, day: 24))
+  (early, late, game) =
+    (open_map("/?winter=6"), open_map("/?winter=6&day=24"), game_shown(6, day: 24))
 
   // These lie well out on the bare ice, where there's no road.
   marks = game.cracks
     .filter(crack => crack.reach.length() > 60)
     .map(crack => crack.at)
     .filter(
-      at => country.height(at) < -0.05 and game.places.all(place => (place - at).length() > 30)
+      at => game.terrain.height(at) < -0.05 and game.places.all(place => (place - at).length() > 30)
     )
   etched = marks[..3].count(at => {
     (before, after) = (colors_around(early, at, 4), colors_around(late, at, 4))

@@ -2,14 +2,15 @@
 // Haulage.book decides whether the truck may go.
 import ./routes { Routes }
 import ./rules/crates { Crates, Good }
-import ./rules/haulage { Haulage, booked_wear }
+import ./rules/haulage { Haulage }
 import ./rules/ice { wear }
 import ./rules/roads { Village, depot, villages }
-import ./rules/trips { Leg, Trip, empty_truck_kilograms }
+import ./rules/trips { Leg, Trip, empty_truck_kilograms, weight_on }
 import ./rules/weather { Tick, last_tick, ticks_per_day }
 
 pub const crates_per_truck = 12
 const unloading_ticks = 10
+const unlimited = Int.max_value()
 const lightest_first: List<Good> = Good.all.sorted_by(good => good.kilograms)
 
 // The fastest route is often the weakest, so routes are sought for trucks of several weights.
@@ -57,23 +58,48 @@ fn crates_per_tick(trip: Trip, now: Tick) -> F64 {
   F64(trip.aboard().count()) / F64(trip.home_at() - now)
 }
 
-// For each stretch, `booked` is the wear that it's in for, and `slack` is how much more it could
-// take without letting down a truck that's already on its way.
-type Outlook { haulage: read Haulage, booked: List<Int>, slack: List<Int> }
+// `crossings` has the legs that are booked over each stretch, and `booked` the wear that they'll
+// do. `slack` is how much more it could take without letting down trucks that are already on their
+// way.
+type Outlook {
+  haulage: read Haulage,
+  crossings: List<List<Leg>>,
+  booked: List<Int>,
+  slack: List<Int> = [],
+}
 
 fn Outlook.new(haulage: Haulage) -> Outlook {
-  booked = List.filled_by(haulage.stretches.size, id => booked_wear(haulage.trips, id))
-  var slack = List.filled(haulage.stretches.size, Int.max_value())
+  var crossings = List.filled(haulage.stretches.size, List<Leg>())
   for trip in haulage.trips {
-    for leg in trip.legs {
-      :ice(sheet) = haulage.stretches[leg.stretch].surface else continue
-      melt = sheet.melt(haulage.weather.thaw_between(haulage.now, leg.arrives))
-      spare = sheet.strength - booked[leg.stretch] - melt - leg.kilograms()
-      slack[leg.stretch] = min(slack[leg.stretch], spare)
+    for leg in trip.legs { crossings[leg.stretch].push(leg) }
+  }
+
+  booked = List.filled_by(crossings.size, id => crossings[id].sum(leg => leg.wear_on(id)))
+  var outlook = Outlook { haulage, crossings, booked }
+  outlook.slack = outlook.crossings.map(legs => {
+    legs.map(leg => outlook.spare(leg.stretch, leg.arrives)).min() else unlimited
+  })
+
+  outlook
+}
+
+// The strength that a stretch has left at this tick, under the trucks that are booked to be on it.
+fn Outlook.spare(self, id: Size, tick: Tick) -> Int {
+  :ice(sheet) = @haulage.stretches[id].surface else return unlimited
+  melt = sheet.melt(@haulage.weather.thaw_between(@haulage.now, tick))
+  sheet.strength - @booked[id] - melt - weight_on(@crossings[id], id, tick)
+}
+
+// The least that's spare during a new leg. That comes just as some truck gets across.
+fn Outlook.room_on(self, leg: Leg) -> Int {
+  var room = @spare(leg.stretch, leg.arrives)
+  for other in @crossings[leg.stretch] {
+    if leg.leaves < other.arrives < leg.arrives {
+      room = min(room, @spare(leg.stretch, other.arrives))
     }
   }
 
-  Outlook { haulage, booked, slack }
+  room
 }
 
 // Whether a stretch will bear a truck until then, on a trip that wears it by `trip_wear` in all.
@@ -110,14 +136,13 @@ fn Outlook.routes_over(self, is_usable: fn(Size) -> Bool) -> Routes {
 // and enough light crates to make up the least load.
 fn Outlook.fullest_trip(self, route: [Size], lacking: Crates, least: Int) -> Trip? {
   var legs = try @timetable(route), load = Crates {}
+  room = @room_for(legs)
   while load.count() < crates_per_truck {
     left = lacking.less(load)
     good = Good.all
         .filter(good => left.count_of(good) > 0)
         .sorted_by(good => -left.count_of(good))
-        .first_where(
-          good => @can_carry(legs, made_up(load.with_more(Crates.one(good)), lacking, least))
-        )
+        .first_where(good => room.takes(made_up(load.with_more(Crates.one(good)), lacking, least)))
       else break
     load = load.with_more(Crates.one(good))
   }
@@ -137,15 +162,23 @@ fn made_up(take load: Crates, lacking: Crates, least: Int) -> Crates {
   load
 }
 
-// Whether the ice will bear this load on the first half of the legs, and the empty truck after.
-fn Outlook.can_carry(self, legs: [Leg], load: Crates) -> Bool {
-  laden = empty_truck_kilograms + load.kilograms()
-  for k, leg in legs {
-    kilograms = if k < legs.size / 2 { laden } else { empty_truck_kilograms }
-    if not @bears(leg.stretch, kilograms, round_trip_wear(laden), leg.arrives) { return false }
-  }
+// The least that the ice has to spare on a trip's way out, on its way home, and for wear alone.
+data Room { out: Int, home: Int, wear: Int }
 
-  true
+// The first half of the legs is the way out.
+fn Outlook.room_for(self, legs: [Leg]) -> Room {
+  rooms = legs.map(leg => @room_on(leg))
+  Room {
+    out: rooms[..legs.size / 2].min() else unlimited,
+    home: rooms[legs.size / 2..].min() else unlimited,
+    wear: legs.map(leg => @slack[leg.stretch]).min() else unlimited,
+  }
+}
+
+fn Room.takes(self, load: Crates) -> Bool {
+  laden = empty_truck_kilograms + load.kilograms()
+  worn = round_trip_wear(laden)
+  laden + worn <= @out and empty_truck_kilograms + worn <= @home and worn <= @wear
 }
 
 // The legs out along the route and home again, or none if they would outlast the winter.

@@ -25,6 +25,21 @@ test "a load is sized for the weakest stretch" {
   expect load_of(propose(network([ice_road(0, 1, 25_000)]), orders)) == crates_per_truck
 }
 
+// The first truck weighs 17 t on its way out, and its trip takes 784 kg. A second one of 7 t would
+// take 184 more.
+test "a load is lighter if the truck will share the ice, and land bears any number" {
+  (road, crates) = each(
+    (ice_road(0, 1, 24_968), 2),
+    (ice_road(0, 1, 24_967), 1),
+    (Stretch { from: 0, to: 1, surface: :land, ticks: 10 }, 12),
+  )
+  any_load = Orders { ..orders, least_load: 1 }
+  var haulage = network([road])
+  first = propose(haulage, any_load) else panic("the road is strong")
+  expect load_of(first) == 12 and haulage.book(0, first.trip)
+  expect load_of(propose(haulage, any_load)) == crates
+}
+
 test "a longer way is taken if it carries much more, but not if it's far slower" {
   weak = ice_road(0, 1, 9000)
   by_land = Stretch { from: 0, to: 1, surface: :land, ticks: 100 }
@@ -87,6 +102,7 @@ test "nothing is sent on a road that's resting or unplowed, or that the thaw wou
 type End = Int where 0 <= it <= 3
 type Tonnes = Int where 5 <= it <= 24
 type Degrees = Int where -12 <= it <= 12
+type Length = Int where 1 <= it <= 16
 
 fn with_extra(trip: Trip, good: Good) -> Trip {
   Trip.of(trip.legs.map(leg => {
@@ -100,12 +116,12 @@ fn with_extra(trip: Trip, good: Good) -> Trip {
 
 // The dispatcher works out the ice's limits in its own quicker way, and the proved check judges it.
 test "each proposal can be booked, and couldn't with one more crate" (
-  roads: [(End, End, Tonnes, Current); 6],
+  roads: [(End, End, Tonnes, Current, Length); 6],
   degrees: Degrees,
 ) {
   mixed = Orders { wanted: List.filled(village_count, Crates { fuel: 14, flour: 13, lumber: 12 }) }
-  stretches = roads.map(((from, to, tonnes, current)) => {
-    Stretch { from, to, surface: :ice(Ice { strength: tonnes * 1000, current }), ticks: 9 }
+  stretches = roads.map(((from, to, tonnes, current, ticks)) => {
+    Stretch { from, to, surface: :ice(Ice { strength: tonnes * 1000, current }), ticks }
   })
 
   var haulage = network(stretches, degrees: degrees, wanted: mixed.wanted)

@@ -294,12 +294,20 @@ fn overloaded(game: Game) -> List<Size> {
   })
 }
 
-test "in the first winter's first nine days, no trucks meet on ice that won't bear them both" {
-  var game = Game(1)
-  while game.haulage.now < 9 * ticks_per_day {
-    game.tick()
-    expect overloaded(game).is_empty()
+test "in the foreman's first twenty winters, no ice is overloaded, and 11,500 crates get through" {
+  set_time_limit(5m)
+  var delivered = 0
+  for seed in 1..=20 {
+    var game = Game(u16(seed))
+    while not game.haulage.is_over() {
+      expect overloaded(game).is_empty()
+      game.tick()
+    }
+
+    delivered += game.haulage.all_delivered().count()
   }
+
+  expect delivered >= 11_500
 }
 
 test "flooding costs the crew ten hours, and stops when they have none" {

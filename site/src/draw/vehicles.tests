@@ -23,7 +23,7 @@ test "a plow is yellow, parked trucks stand in the yard, and headlights shine at
   tab = open_map("/")
   plow = traffic(game).first_where(it => it.kind == :plow) else panic("the foreman is at work")
   expect looks_like(color_at(tab, plow.at), :flour)
-  expect traffic(game).count(it => it.kind == :parked) == 3
+  expect traffic(game).count(it => it.kind == :parked) == 2
   expect color_at(tab, game.places[depot] + parking_spot(7) + vec2(0, 5)).brightness() < 150
 
   skip(tab, 9s)

@@ -6,7 +6,7 @@ import ./ice { Current, Ice, flood_kilograms }
 import ./lake { Lake }
 import ./roads { Stretch, Village, depot, village_count }
 import ./safety
-import ./trips { Leg, Trip, empty_truck_kilograms }
+import ./trips { Leg, Trip, empty_truck_kilograms, weight_on }
 import ./weather { Tick, Weather, last_tick }
 
 // `trips` has an entry for each truck, and `delivered` has one for each village.
@@ -61,6 +61,41 @@ pub fn booked_wear(trips: [Trip], stretch: Int) -> Int {
   claim result == safety.booked_wear(trips, stretch)
 
   trips.sum(trip => trip.wear_on(stretch))
+}
+
+// The legs that are booked over a stretch, which account for all its wear and all the weight on it.
+fn crossings(trips: [Trip], stretch: Int) -> List<Leg> {
+  claim every leg in result { leg.stretch == stretch }
+  claim result.sum(safety.leg_wear) == safety.booked_wear(trips, stretch)
+  claim every tick: Int {
+    result.sum(leg => safety.leg_weight_on(leg, stretch, tick))
+      == safety.weight_on(trips, stretch, tick)
+  }
+
+  var found = List<Leg>()
+  for done, trip in trips {
+    invariant accounts_for(found, trips[..done], [], stretch)
+
+    for k, leg in trip.legs {
+      invariant accounts_for(found, trips[..done], trip.legs[..k], stretch)
+
+      if leg.stretch == stretch { found.push(leg) }
+    }
+  }
+
+  found
+}
+
+// `found` wears and weighs on a stretch just as these trips and these further legs do.
+spec fn accounts_for(found: [Leg], trips: [Trip], legs: [Leg], stretch: Int) -> Bool {
+  wear = legs.sum(leg => if leg.stretch == stretch { safety.leg_wear(leg) } else { 0 })
+  found.all(leg => leg.stretch == stretch)
+    and found.sum(safety.leg_wear) == safety.booked_wear(trips, stretch) + wear
+    and every tick: Int {
+      found.sum(leg => safety.leg_weight_on(leg, stretch, tick))
+        == safety.weight_on(trips, stretch, tick)
+          + legs.sum(leg => safety.leg_weight_on(leg, stretch, tick))
+    }
 }
 
 pub fn Haulage.new(weather: Weather, trucks: Size, supply: Crates, lake: Lake = Lake()) -> Haulage {
@@ -166,11 +201,15 @@ fn Haulage.is_safe(self, leg: Leg, trips: [Trip]) -> Bool {
   claim result == safety.is_safe(leg, trips, @stretches, @weather, @now)
 
   stretch = @stretches.get(leg.stretch) else return false
-  thaw = @weather.thaw_between(@now, leg.arrives)
+  (start, booked) = (max(leg.leaves, @now), crossings(trips, leg.stretch))
+  wear = booked.sum(other => other.wear_on(leg.stretch))
+  prove wear == safety.booked_wear(trips, leg.stretch)
   stretch.joins(leg.from, leg.to)
     and leg.arrives - leg.leaves == stretch.ticks
-    and leg.arrives > @now
-    and stretch.bears(leg.kilograms(), booked_wear(trips, leg.stretch), thaw)
+    and leg.arrives > start
+    and every tick in start + 1..=leg.arrives {
+      stretch.bears(weight_on(booked, leg.stretch, tick), wear, @weather.thaw_between(@now, tick))
+    }
 }
 
 fn Haulage.are_safe(self, trips: [Trip]) -> Bool {

@@ -55,8 +55,10 @@ test "the ice has to bear the truck and the wear of the whole trip, to the kilog
 }
 
 test "the wear of a trip that's already booked counts against the next" {
-  var haulage = one_lake(10_624)
-  expect haulage.book(0, round_trip()) and haulage.book(1, round_trip())
+  strength = each(20_623, 20_624)
+  var haulage = one_lake(strength)
+  expect haulage.book(0, round_trip())
+  expect haulage.book(1, round_trip()) == (strength == 20_624)
   expect not haulage.book(2, round_trip())
 }
 
@@ -168,4 +170,91 @@ test "trucks that arrive together each wear the ice, and unload in their own vil
   run(edit haulage, 3)
   expect haulage.delivered_to(1) == Crates { fuel: 7 }
   expect haulage.delivered_to(2) == Crates { lumber: 1 }
+}
+
+// Eight ticks of ice join the first two villages, and each is a tick from the depot by land. One
+// degree of frost is too little to thicken ice that bears over 10 t.
+fn strait(strength: Size, degrees: Int = -1) -> Haulage {
+  var haulage =
+    Haulage(Weather.of(List.filled(last_tick + 1, degrees)), 3, supply, lake: Lake.even(strength))
+  haulage.lay(Stretch { from: 1, to: 2, surface: :ice(Ice { strength, current: 0 }), ticks: 8 })
+  for to in 1..=2 {
+    haulage.lay(Stretch { from: 0, to, surface: :land, ticks: 1 })
+  }
+
+  haulage
+}
+
+// The truck stands in the first village until `out`, and then takes its flour over the strait. It
+// goes home by land, unless it's to cross again at `back`.
+fn over_strait(out: Tick, flour: Size = 0, back: Tick? = none) -> Trip {
+  (load, empty) = (Crates { flour }, Crates {})
+  var legs: List<Leg> = [
+    Leg { stretch: 1, from: 0, to: 1, leaves: 0, arrives: 1, load },
+    Leg { stretch: 0, from: 1, to: 2, leaves: out, arrives: out + 8, load },
+  ]
+  if back is some(leaves) {
+    legs.push(Leg { stretch: 0, from: 2, to: 1, leaves, arrives: leaves + 8, load: empty })
+  }
+
+  (from, leaves) = (legs[legs.size - 1].to, legs[legs.size - 1].arrives)
+  legs.push(Leg { stretch: from, from, to: 0, leaves, arrives: leaves + 1, load: empty })
+  Trip.of(legs) else panic("it leads home")
+}
+
+// The trucks weigh 5,000 and 6,800 kg, and their three crossings take 62, 115 and 62.
+test "trucks that meet are weighed together, with the wear of both trips, to the kilogram" {
+  (strength, leaves) = (each(12_038, 12_039), each(10, 15, 19, 20))
+  var haulage = one_lake(strength + 62, degrees: -1)
+  expect haulage.book(0, round_trip(load: Crates {}))
+  run(edit haulage, 10)
+  expect haulage.stretches[0].strength() == strength and haulage.trips[0].home_at() == 20
+
+  run(edit haulage, leaves - 10)
+  laden = Trip.of(round_trip(load: Crates { flour: 3 }).legs.map(leg => {
+    Leg { ..leg, leaves: leg.leaves + leaves, arrives: leg.arrives + leaves }
+  })) else panic("it leads home")
+
+  before = copy haulage
+  is_booked = haulage.book(1, laden)
+  expect is_booked == (strength == 12_039 or leaves == 20)
+  expect is_booked or haulage == before
+}
+
+test "a truck that drives on at the very tick that another is across isn't weighed with it" {
+  var haulage = strait(12_038)
+  expect haulage.book(0, over_strait(100))
+  out = each(91..=109)
+  expect haulage.can_book(1, over_strait(out, flour: 3, back: 200)) == (out <= 92 or out >= 108)
+}
+
+test "only the trucks that are on a stretch at the same moment are added up" {
+  var haulage = strait(11_000)
+  expect haulage.book(0, over_strait(100)) and haulage.book(1, over_strait(104))
+  expect haulage.can_book(2, over_strait(108))
+  expect not haulage.can_book(2, over_strait(107))
+}
+
+test "a trip is refused if its wear alone would let down trucks that cross together" {
+  strength = each(10_200, 10_263, 10_264)
+  var haulage = strait(strength)
+  alone = each(over_strait(10, flour: 1, back: 30), over_strait(200, flour: 1, back: 230))
+  expect haulage.can_book(2, alone)
+  expect haulage.book(0, over_strait(100)) and haulage.book(1, over_strait(100))
+  expect haulage.can_book(2, alone) == (strength == 10_000 + 124 + 78 + 62)
+}
+
+test "a truck is weighed on its way home, and not while it stands in a village" {
+  var haulage = strait(11_000)
+  expect haulage.book(0, over_strait(100, flour: 3))
+  expect not haulage.can_book(1, over_strait(10, back: 107))
+  expect haulage.can_book(1, over_strait(10, back: 108))
+}
+
+// The ice loses 40 kg a tick, and the first truck is across at tick 18.
+test "trucks that share a stretch have to outlast the thaw until one of them is across" {
+  lacks = each(0, 1)
+  var haulage = strait(10_000 + 124 + 18 * 40 - lacks, degrees: 10)
+  expect haulage.book(0, over_strait(10))
+  expect haulage.can_book(1, over_strait(14)) == (lacks == 0)
 }

@@ -18,6 +18,15 @@ pub fn Leg.wear_on(self, stretch: Int) -> Size {
   if @stretch == stretch { ice.wear(@kilograms()) } else { 0 }
 }
 
+// What these legs put on a stretch in the ten minutes that end at this tick.
+pub fn weight_on(legs: [Leg], stretch: Int, tick: Int) -> Int {
+  claim result == legs.sum(leg => safety.leg_weight_on(leg, stretch, tick))
+
+  legs.sum(leg => {
+    if leg.stretch == stretch and leg.leaves < tick <= leg.arrives { leg.kilograms() } else { 0 }
+  })
+}
+
 // A leg begins where the last one ended. Nothing is taken aboard on the way, and a truck only
 // stops or unloads in a village.
 fn Leg.leads_to(self, next: Leg) -> Bool {

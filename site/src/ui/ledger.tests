@@ -10,7 +10,7 @@ test "the panels give the date, the crates, the last dispatch and each village's
   expect tab.texts(css(".temperature")) == ["−32 °C"]
   expect tab.texts(css(".season")) == ["16 days until the thaw"]
   expect tab.texts(css(".news"))
-    == ["Sent 10 crates to Loon's End: 14.6 t, over ice that bears 16.8 t."]
+    == ["Sent 12 crates to Owl Narrows: 16.2 t, over ice that bears 17.7 t."]
 
   haulage = game.haulage
   counts = [haulage.at_depot, haulage.all_aboard(), haulage.all_delivered()].map(it => it.count())
@@ -19,8 +19,8 @@ test "the panels give the date, the crates, the last dispatch and each village's
 
   expect tab.count(css("rect.cold")) == 27 and tab.count(css("rect.mild")) == 13
 
-  (sign, had) = ("Serve Marten Cove first", haulage.delivered_to(2))
-  (site, order) = (game.sites[2], game.sites[2].order)
+  (sign, had) = ("Serve Loon's End first", haulage.delivered_to(5))
+  (site, order) = (game.sites[5], game.sites[5].order)
   expect had.fuel > had.lumber > 0
   expect tab.attribute(sign, "data-tip")
     == "Fuel {had.fuel} of {order.fuel}, Flour {had.flour} of {order.flour}, Lumber {had.lumber} of {order.lumber}. Press to serve it first."
