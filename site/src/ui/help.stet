@@ -23,6 +23,11 @@ pub view Help(children: view(), on.close) {
         "a road, and each crossing wears it, so a second road can share the strain."
       </li>
       <li>
+        <b>"Trucks are weighed together."</b>
+        " A stretch of ice has to bear all the trucks that are on it at once, whichever way "
+        "they're going, so a busy road takes lighter loads."
+      </li>
+      <li>
         <b>"Tap a stretch"</b>
         " to rest it or, in a hard frost, to flood it. Roads and flooding cost the crew's "
         "hours, which come back with time. Tap a village's name to serve it first."
