@@ -7,6 +7,10 @@ import ./session
 // The forecast is drawn with a unit for each degree, and this many for each day.
 const day_width = 6
 
+// The chart's edges. Its y runs down, so that's minus the temperature.
+const chart_top = -24
+const chart_bottom = 42
+
 data Forecast { key day: Int, low: Int, high: Int }
 
 fn forecasts(weather: Weather) -> List<Forecast> {
@@ -31,14 +35,14 @@ pub view Almanac() {
       </span>
     </p>
     <svg
-      viewBox="0 -24 {days * day_width} 66"
+      viewBox="0 {chart_top} {days * day_width} {chart_bottom - chart_top}"
       preserveAspectRatio="none"
       role="img"
       aria-label="Each day's low and high"
     >
       <Bars weather={@weather}/>
       <line class="freezing" x1="0" x2={days * day_width} y1="0" y2="0"/>
-      <line class="now" x1={@now_x} x2={@now_x} y1="-24" y2="42"/>
+      <line class="now" x1={@now_x} x2={@now_x} y1={chart_top} y2={chart_bottom}/>
     </svg>
     <p class="season">{wording.season(session.game)}</p>
   </section>

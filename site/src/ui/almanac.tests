@@ -18,3 +18,11 @@ test "each day's bar lies wholly inside the forecast's chart" with test_tabs {
   expect edges.min() == -26
   expect edges.all(y => top <= y <= top + height)
 }
+
+test "in each of the 65,536 winters, every day's low and high fit in the chart" {
+  set_time_limit(5m)
+  first = each(0..64) * 1024
+  for seed in first..first + 1024 {
+    expect forecasts(Weather(seed)).all(day => chart_top <= -day.high <= -day.low <= chart_bottom)
+  }
+}
