@@ -15,7 +15,7 @@ pub type Day = Int where 1 <= it <= days
 // A spring that's too cold is warmed from here on. The warmth takes a day to come in, and stops at
 // what the mildest spring reaches by itself.
 const last_days = last_tick - 4 * ticks_per_day
-const warmest = 27
+pub const warmest = 27
 
 // `thaw` is a running total of the degrees above freezing, with an entry for each tick.
 pub type Weather { degrees: List<Int>, thaw: List<Size>, pub readonly last_frost: Tick }

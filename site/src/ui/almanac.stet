@@ -1,6 +1,6 @@
 // The date, the temperature, and the forecast for the whole winter.
 import icons { Icon }
-import ../rules/weather { Weather, day_of, days, is_night, ticks_per_day }
+import ../rules/weather { Weather, day_of, days, is_night, ticks_per_day, warmest }
 import ../wording
 import ./session
 
@@ -8,7 +8,7 @@ import ./session
 const day_width = 6
 
 // The chart's edges. Its y runs down, so that's minus the temperature.
-const chart_top = -24
+const chart_top = -warmest
 const chart_bottom = 42
 
 data Forecast { key day: Int, low: Int, high: Int }
