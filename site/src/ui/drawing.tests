@@ -107,3 +107,59 @@ test "a line that the keyboard began is dropped by Escape, and by a new winter" 
   press_keys(tab, "enter", 1)
   expect tab.texts(css(".crew")) == hours
 }
+
+const ice_warning = ". Beyond that, thin ice or open water won't bear a plow."
+const no_ice_hint = "The ice ahead won't bear a plow. It's too thin, or has melted."
+const ice_message = "Thin ice or open water stopped the road, since it wouldn't bear the plow."
+const hours_message = "The crew ran out of hours. Carry on from the road's end when they've rested."
+
+// Whether this is the only message that shows, or with none, that no message does.
+fn says_only(tab: BrowserTab, message: Str?) -> Bool {
+  text = message else return tab.count(css(".toast")) == 0
+  tab.count(css(".toast")) == 1 and tab.has_text(css(".toast"), text)
+}
+
+// Draws a line, and doesn't let go.
+fn drag(tab: BrowserTab, line: [Vec2]) {
+  point_at(tab, line[0])
+  tab.pointer_down()
+  for at in line[1..] { point_at(tab, at) }
+}
+
+test "a road that thin ice cuts short says so, while it's drawn and when it's laid" {
+  set_time_limit(12m)
+  (tab, game) = (open_map("/?winter=2&day=32", is_drawn: false), Game(2))
+  expect tab.texts(css(".crew")) == ["Crew: 120 hours"]
+  drag(tab, [game.places[1], game.places[3]])
+  expect tab.texts(css(".hint")) == ["22 km, for 24 hours of the crew's work{ice_warning}"]
+  expect says_only(tab, none)
+  tab.pointer_up()
+  expect says_only(tab, ice_message) and tab.texts(css(".crew")) == ["Crew: 96 hours"]
+}
+
+test "in midwinter that road is laid in full, with no warning and no message" {
+  set_time_limit(12m)
+  (tab, game) = (open_map("/?winter=2&day=20", is_drawn: false), game_shown(2, day: 20))
+  ends = [game.places[1], game.places[3]]
+  pieces = game.survey(ends)
+  drag(tab, ends)
+  expect tab.texts(css(".hint")) == [wording.estimate(pieces)]
+  tab.pointer_up()
+  expect says_only(tab, none)
+  expect tab.texts(css(".crew")) == ["Crew: {(game.crew_ticks - pieces.sum(cost)) / 6} hours"]
+}
+
+test "a line that begins with open water says so, even if a stretch is picked, and costs nothing" {
+  set_time_limit(12m)
+  (tab, game) = (open_map("/?day=38", is_drawn: false), Game(1))
+  if each(false, true) {
+    drag(tab, [game.places[0]])
+    tab.pointer_up()
+    expect tab.count(css(".stretch")) == 1
+  }
+
+  drag(tab, [game.places[0], game.places[2]])
+  expect tab.texts(css(".hint")) == [no_ice_hint]
+  tab.pointer_up()
+  expect says_only(tab, ice_message) and tab.texts(css(".crew")) == ["Crew: 120 hours"]
+}
