@@ -11,6 +11,11 @@ fn build_rested(edit game: Game, pieces: [Piece]) {
   game.build(pieces)
 }
 
+// Every piece of a line, whether or not it can be laid.
+pub fn whole_road(game: Game, line: [Vec2]) -> List<Piece> {
+  survey.survey(game.terrain, game.network(), line)
+}
+
 fn nearest_village(game: Game) -> Size {
   roads.villages.min_by(k => (game.places[k] - game.places[0]).length().to_int_clamped()) else 1
 }

@@ -1,6 +1,7 @@
 import test_tabs { BrowserTab, css, open_tab, wait }
-import ../game { Game, cost }
+import ../game { Game, cost, whole_road }
 import ../looking { color_at, game_shown, open_map, point_at, skip }
+import ../rules/weather { Tick, last_tick }
 import ../wording
 
 with test_tabs
@@ -33,7 +34,7 @@ test "a road that's too long for the crew says so, and a drag elsewhere moves th
   tab.pointer_down()
   for corner in [vec2(20, 800), vec2(20, 20), vec2(700, 20)] { point_at(tab, corner) }
   tab.pointer_up()
-  expect tab.has_text(css(".toast"), "The crew ran out of hours")
+  expect says_only(tab, hours_message)
 
   (spot, pull) = (vec2(1100, 400), vec2(200, 0))
   skip(tab, 0s)
@@ -162,4 +163,84 @@ test "a line that begins with open water says so, even if a stretch is picked, a
   expect tab.texts(css(".hint")) == [no_ice_hint]
   tab.pointer_up()
   expect says_only(tab, ice_message) and tab.texts(css(".crew")) == ["Crew: 120 hours"]
+}
+
+test "a line that's held still is warned of once the ice under it has thinned" {
+  set_time_limit(12m)
+  (tab, game) = (open_map("/?winter=2&day=26", is_drawn: false), Game(2))
+  tab.click("Fast forward")
+  drag(tab, [game.places[1], game.places[3]])
+  expect tab.texts(css(".hint"))[0].ends_with("of the crew's work")
+  wait(27s)
+  expect tab.texts(css(".hint"))[0].ends_with(ice_warning)
+}
+
+// A plain model of the plow, which gives the first piece that won't bear 5 t until it's across.
+fn first_thin_piece(game: Game, pieces: [Piece]) -> Size? {
+  haulage = game.haulage
+  var across: Int = haulage.now
+  for k, piece in pieces {
+    across += piece.ticks()
+    current = piece.current else continue
+    melted = haulage.weather.thaw_between(haulage.now, Tick(min(across, last_tick))) * (4 + current)
+    if haulage.lake.ice_over(current).strength - melted < 5000 { return k }
+  }
+
+  none
+}
+
+fn message_for(game: Game, pieces: [Piece]) -> Text? {
+  for k in 0..pieces.size {
+    if first_thin_piece(game, pieces) == k { return ice_message }
+    if pieces[..=k].sum(cost) > game.crew_ticks { return hours_message }
+  }
+
+  none
+}
+
+// Draws straight from the depot with the keyboard, and checks what the page says against the model.
+fn draw_by_keys(tab: BrowserTab, edit game: Game, right: Int, up: Int) {
+  start = game.places[0]
+  end = start + vec2(F32(right), F32(-up)) * cursor_step
+  var corners: List<Vec2> = [start, end]
+  if game.place_within(end, 30) is some(place) { corners.push(place) }
+  pieces = whole_road(game, corners)
+
+  press_keys(tab, "enter", 1)
+  press_keys(tab, "right", right)
+  press_keys(tab, "up", up)
+  hint = tab.texts(css(".hint"))[0]
+  match first_thin_piece(game, pieces) {
+    some(0) => expect hint == no_ice_hint
+    some(thin) => expect hint == wording.estimate(pieces[..thin]) + ice_warning
+    none if pieces.is_empty() => expect hint.starts_with("On a road, Enter begins")
+    none => expect hint == wording.estimate(pieces)
+  }
+
+  press_keys(tab, "enter", 1)
+  message = message_for(game, pieces)
+  expect says_only(tab, message)
+  game.build(pieces)
+  expect tab.has_text(css(".crew"), "Crew: {game.crew_ticks / 6} hour")
+
+  press_keys(tab, "left", right)
+  press_keys(tab, "down", up)
+  wait(10s)  // The message goes.
+}
+
+type ThawDay = Int where 28 <= it <= 40
+
+test "whatever line is drawn in spring, the page says what stops it, and only if something does" (
+  seed: u16,
+  day: ThawDay,
+  reaches: [(u8, u8); 2],
+) {
+  set_time_limit(12m)
+  var game = Game(seed, day: day)
+  (tab, depot) = (open_tab("/?winter={seed}&day={day}"), game.places[0])
+  most_right = ((map_size.x - depot.x) / cursor_step).to_int_clamped()
+  most_up = (depot.y / cursor_step).to_int_clamped()
+  for (right, up) in reaches {
+    draw_by_keys(tab, edit game, most_right - Int(right) % most_right, most_up - Int(up) % most_up)
+  }
 }
