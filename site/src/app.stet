@@ -42,7 +42,7 @@ view Page() {
     <Signs/>
     <Almanac/>
     <Ledger/>
-    if session.picked is some(id) and drawing.draft.is_empty() {
+    if session.picked is some(id) and drawing.surveyed.is_empty() {
       <StretchCard id={id}/>
     } else {
       <Hint/>

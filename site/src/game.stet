@@ -138,12 +138,8 @@ pub fn Game.set_least_load(edit self, crates: Int) { @orders.least_load = crates
 // The crew's ticks that a piece takes. Cutting through the bush is three times the work of plowing.
 pub fn cost(piece: Piece) -> Size { 2 * piece.ticks() }
 
-// The pieces of road along a line, apart from those that are there already. It stops short of ice
-// that wouldn't bear the plow.
-pub fn Game.survey(self, line: [Vec2]) -> List<Piece> {
-  pieces = survey.survey(@terrain, @network(), line)
-  pieces[..@plowable(pieces)].list()
-}
+// The pieces of road along the whole of a line, apart from those that are there already.
+pub fn Game.survey(self, line: [Vec2]) -> List<Piece> { survey.survey(@terrain, @network(), line) }
 
 // When a plow that sets out now will have cleared these pieces. Those that are laid before the
 // winter begins are open at once.
@@ -152,7 +148,7 @@ fn Game.plowed_by(self, pieces: [Piece]) -> Size {
 }
 
 // How many of these pieces come before the first that the plow would break through.
-fn Game.plowable(self, pieces: [Piece]) -> Size {
+pub fn Game.plowable(self, pieces: [Piece]) -> Size {
   claim result <= pieces.size and every k in 0..result { @can_plow(pieces, k) }
   claim result == pieces.size or not @can_plow(pieces, result)
 
@@ -182,6 +178,24 @@ pub fn Game.affordable(self, pieces: [Piece]) -> Size {
   }
 
   pieces.size
+}
+
+pub type Obstacle = thin_ice | crew_hours
+
+// What would stop a road first, or none if all these pieces can be laid. A tie is the ice's fault.
+pub fn Game.obstacle(self, pieces: [Piece]) -> Obstacle? {
+  spec stop = min(@affordable(pieces), @plowable(pieces))
+  claim match result {
+    none => stop == pieces.size
+    some(:thin_ice) => stop < pieces.size and not @can_plow(pieces, stop)
+    some(:crew_hours) => {
+      stop < pieces.size and @can_plow(pieces, stop) and pieces[..stop + 1].sum(cost) > @crew_ticks
+    }
+  }
+
+  plowable = @plowable(pieces)
+  if @affordable(pieces) < plowable { return :crew_hours }
+  if plowable < pieces.size { :thin_ice } else { none }
 }
 
 // The stretch is just what was surveyed. On the lake, it has the ice that lies over its own

@@ -11,11 +11,6 @@ fn build_rested(edit game: Game, pieces: [Piece]) {
   game.build(pieces)
 }
 
-// Every piece of a line, whether or not it can be laid.
-pub fn whole_road(game: Game, line: [Vec2]) -> List<Piece> {
-  survey.survey(game.terrain, game.network(), line)
-}
-
 fn nearest_village(game: Game) -> Size {
   roads.villages.min_by(k => (game.places[k] - game.places[0]).length().to_int_clamped()) else 1
 }
@@ -325,27 +320,44 @@ test "flooding costs the crew ten hours, and stops when they have none" {
 }
 
 test "in spring a road can be built on land, but stops at the water" {
-  game = Game(1, day: 40, has_foreman: false, roads: 0)
-  pieces = game.survey([game.places[0], game.places[nearest_village(game)]])
-  expect pieces.size > 0 and pieces.all(piece => piece.current is none)
+  var game = Game(1, day: 40, has_foreman: false, roads: 0)
+  game.build(game.survey([game.places[0], game.places[nearest_village(game)]]))
+  stretches = game.haulage.stretches
+  expect stretches.size > 0 and stretches.all(stretch => stretch.surface is :land)
+}
+
+// Each piece of land takes 48 of the crew's ticks, and the water would take 16.
+test "a road is stopped by whichever comes first of the ice and the hours, and by the ice in a tie" {
+  var game = Game(1, day: 40, has_foreman: false, roads: 0)
+  (a, b, c, d) = (vec2(10, 10), vec2(58, 10), vec2(106, 10), vec2(154, 10))
+  pieces = [
+    Piece { from: a, to: b, current: none },
+    Piece { from: b, to: c, current: 0 },
+    Piece { from: c, to: d, current: none },
+  ]
+  ticks = each(47, 48, 63, 64, 720)
+  game.crew_ticks = ticks
+  expect game.obstacle(pieces) == (if ticks < 48 { Obstacle.crew_hours } else { :thin_ice })
+  expect (game.obstacle(pieces[..1]) is none) == (ticks >= 48)
+  expect game.obstacle([]) is none
 }
 
 test "in the thaw a new road crosses still water, but stops where a current has thinned the ice" {
   game = Game(1, day: 35, has_foreman: false, roads: 0)
   line = [vec2(1400, 500), vec2(400, 500)]
-  whole = survey.survey(game.terrain, game.network(), line)
+  whole = game.survey(line)
   strengths = whole.map(piece => piece.current.map(it => game.haulage.lake.ice_over(it).strength))
   thin =
     strengths.find_where(strength => (strength else 5000) < 5000) else panic("some ice is thin")
   expect strengths[..thin].any(strength => strength is not none) and (strengths[thin] else 0) > 1000
-  expect game.survey(line) == whole[..thin]
+  expect game.plowable(whole) == thin
   expect not game.haulage.lake.is_open_water()
 }
 
 test "a plow isn't sent to ice that will have melted by the time it gets there" {
   var game = Game(2, day: 32, has_foreman: false)
   pieces = game.survey([game.places[1], game.places[3]])
-  expect pieces.any(piece => piece.current is not none)
+  expect pieces[..game.plowable(pieces)].any(piece => piece.current is not none)
   game.build(pieces)
   while not game.haulage.is_over() {
     unplowed = game.haulage.stretches.filter(stretch => stretch.opens >= game.haulage.now)

@@ -1,5 +1,5 @@
 // How the page puts the game into words.
-import ./game { Game, cost }
+import ./game { Game, Obstacle, cost }
 import ./rules/ice { Current }
 import ./rules/weather { Weather, day_of, last_tick, ticks_per_hour }
 import ./survey { Piece }
@@ -37,6 +37,21 @@ pub fn estimate(pieces: [Piece]) -> Text {
   units = pieces.sum(piece => piece.length().round().to_int_clamped())
   hours = pieces.sum(cost).ceil_div(ticks_per_hour)
   "{units.ceil_div(units_per_kilometer)} km, for {hours.with_noun("hour", "hours")} of the crew's work"
+}
+
+// `draft` is the part of a line that comes before any thin ice.
+pub fn draft_hint(draft: [Piece], meets_thin_ice: Bool) -> Text {
+  if not meets_thin_ice { return estimate(draft) }
+  if draft.is_empty() {
+    return "The ice ahead won't bear a plow. It's too thin, or has melted."
+  }
+
+  "{estimate(draft)}. Beyond that, thin ice or open water won't bear a plow."
+}
+
+pub table stopped_by(obstacle: Obstacle) -> Str {
+  :thin_ice   => "Thin ice or open water stopped the road, since it wouldn't bear the plow."
+  :crew_hours => "The crew ran out of hours. Carry on from the road's end when they've rested."
 }
 
 // What the dispatcher is doing, and why.

@@ -15,7 +15,11 @@ var pointers = gestures.Pointers.new()
 
 // The line that's being drawn, which is empty when there's none, and the road that it would make.
 var line: List<Vec2> = []
-pub var draft: List<Piece> = []
+pub var surveyed: List<Piece> = []
+
+// The part of that road that a plow could clear, which changes with the ice while the line is held.
+pub live draft = @surveyed[..session.game.plowable(@surveyed)].list()
+pub live meets_thin_ice = @draft.size < @surveyed.size
 
 // The place under the pointer, where a road would begin or end.
 pub var junction: Vec2? = none
@@ -28,6 +32,13 @@ task forget_the_last_country {
 
   drop_draft()
   (@junction, @cursor) = (none, none)
+}
+
+// The foreman may lay a road along a line that's being held.
+task follow_new_roads {
+  restart on session.game.haulage.stretches.size
+
+  survey_line()
 }
 
 fn map_point(event: PointerEvent) -> Vec2 {
@@ -50,7 +61,11 @@ fn begin_line(at: Vec2) {
 
 fn extend_line(to: Vec2) {
   @line.push(to)
-  @draft = session.game.survey(line_to(to))
+  survey_line()
+}
+
+fn survey_line() {
+  if @line.last() is some(end) { @surveyed = session.game.survey(line_to(end)) }
 }
 
 fn end_line(at: Vec2) {
@@ -121,7 +136,7 @@ pub fn cancel(event: PointerEvent) {
 
 pub fn leave() { @junction = none }
 
-pub fn drop_draft() { (@line, @draft) = ([], []) }
+pub fn drop_draft() { (@line, @surveyed) = ([], []) }
 
 pub fn marks() -> List<Marking> {
   var all = markings.barriers(session.game) + markings.of_draft(session.game, @draft)

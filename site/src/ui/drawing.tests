@@ -1,5 +1,5 @@
 import test_tabs { BrowserTab, css, open_tab, wait }
-import ../game { Game, cost, whole_road }
+import ../game { Game, cost }
 import ../looking { color_at, game_shown, open_map, point_at, skip }
 import ../rules/weather { Tick, last_tick }
 import ../wording
@@ -175,6 +175,30 @@ test "a line that's held still is warned of once the ice under it has thinned" {
   expect tab.texts(css(".hint"))[0].ends_with(ice_warning)
 }
 
+test "a line that's held still takes account of roads that the foreman lays meanwhile" {
+  set_time_limit(12m)
+  (tab, game) = (open_map("/", is_drawn: false), Game(1))
+  tab.click("Fast forward")
+  drag(tab, [game.places[0], game.places[3]])
+  before = tab.texts(css(".hint"))
+  wait(27s)
+  held = tab.texts(css(".hint"))
+  point_at(tab, game.places[3] + vec2(2, 0))
+  expect held != before and held == tab.texts(css(".hint"))
+}
+
+test "tracing a road that has melted gets no warning and no message" {
+  set_time_limit(12m)
+  (tab, game) = (open_map("/?day=38", is_drawn: false), game_shown(1, day: 38))
+  melted = game.haulage.stretches.first_where(it => it.strength() == 0 and it.ticks >= 7)
+    else panic("the lakes are open")
+  (from, to) = game.ends_of(melted)
+  drag(tab, [from, to])
+  expect tab.count(css(".hint")) == 0 and tab.count(css("canvas.can-draw")) == 1
+  tab.pointer_up()
+  expect says_only(tab, none)
+}
+
 // A plain model of the plow, which gives the first piece that won't bear 5 t until it's across.
 fn first_thin_piece(game: Game, pieces: [Piece]) -> Size? {
   haulage = game.haulage
@@ -204,7 +228,7 @@ fn draw_by_keys(tab: BrowserTab, edit game: Game, right: Int, up: Int) {
   end = start + vec2(F32(right), F32(-up)) * cursor_step
   var corners: List<Vec2> = [start, end]
   if game.place_within(end, 30) is some(place) { corners.push(place) }
-  pieces = whole_road(game, corners)
+  pieces = game.survey(corners)
 
   press_keys(tab, "enter", 1)
   press_keys(tab, "right", right)

@@ -7,6 +7,7 @@ import ../camera { Camera }
 import ../game { Game }
 import ../rules/roads { Village, depot }
 import ../rules/weather { Day }
+import ../wording
 
 pub table Pace | title: Str     | ticks_per_second: F64 {
   paused       | "Pause"        | 0.0
@@ -91,10 +92,7 @@ pub fn move_camera(motion: Motion) { @camera.follow(motion) }
 
 pub fn build(line: [Vec2]) {
   pieces = @game.survey(line)
-  if @game.affordable(pieces) < pieces.size {
-    toasts.show("The crew ran out of hours. Carry on from the road's end when they've rested.")
-  }
-
+  if @game.obstacle(pieces) is some(obstacle) { toasts.show(wording.stopped_by(obstacle)) }
   @game.build(pieces)
   @has_built = true
 }

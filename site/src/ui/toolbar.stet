@@ -83,8 +83,8 @@ view Crew() {
 }
 
 pub view Hint() {
-  if not drawing.draft.is_empty() {
-    <p class="panel hint">{wording.estimate(drawing.draft)}</p>
+  if not drawing.surveyed.is_empty() {
+    <p class="panel hint">{wording.draft_hint(drawing.draft, drawing.meets_thin_ice)}</p>
   } else if drawing.cursor is not none {
     <p class="panel hint">"On a road, Enter begins a new one, and Space picks the stretch."</p>
   } else if not session.has_built and day_of(session.game.haulage.now) <= last_day_of_hint {
