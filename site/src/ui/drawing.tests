@@ -1,7 +1,7 @@
 import test_tabs { BrowserTab, css, open_tab, wait }
 import ../game { Game, cost }
 import ../looking { color_at, game_shown, open_map, point_at, skip }
-import ../rules/weather { Tick, last_tick }
+import ../rules/weather { Day, Tick, last_tick }
 import ../wording
 
 with test_tabs
@@ -252,19 +252,28 @@ fn draw_by_keys(tab: BrowserTab, edit game: Game, right: Int, up: Int) {
   wait(10s)  // The message goes.
 }
 
+// Each line ends so many steps short of the map's far corner.
+fn draw_lines(seed: u16, day: Day, ends: [(u8, u8)]) {
+  var game = Game(seed, day: day)
+  (tab, depot) = (open_tab("/?winter={seed}&day={day}"), game.places[0])
+  most_right = ((map_size.x - depot.x) / cursor_step).to_int_clamped()
+  most_up = (depot.y / cursor_step).to_int_clamped()
+  for (right, up) in ends {
+    draw_by_keys(tab, edit game, most_right - Int(right) % most_right, most_up - Int(up) % most_up)
+  }
+}
+
 type ThawDay = Int where 28 <= it <= 40
 
 test "whatever line is drawn in spring, the page says what stops it, and only if something does" (
   seed: u16,
   day: ThawDay,
-  reaches: [(u8, u8); 2],
+  ends: [(u8, u8); 2],
 ) {
   set_time_limit(12m)
-  var game = Game(seed, day: day)
-  (tab, depot) = (open_tab("/?winter={seed}&day={day}"), game.places[0])
-  most_right = ((map_size.x - depot.x) / cursor_step).to_int_clamped()
-  most_up = (depot.y / cursor_step).to_int_clamped()
-  for (right, up) in reaches {
-    draw_by_keys(tab, edit game, most_right - Int(right) % most_right, most_up - Int(up) % most_up)
-  }
+  draw_lines(seed, day, ends)
+}
+
+test "the keyboard's line is warned of ice that will melt before a slow plow gets there" {
+  draw_lines(0, 29, [(5, 0), (144, 49)])
 }
