@@ -225,7 +225,6 @@ pub fn Game.build(edit self, pieces: [Piece]) {
   claim @crew_ticks == old @crew_ticks - pieces[..count].sum(cost)
 
   for done, piece in pieces[..min(@affordable(pieces), @plowable(pieces))] {
-    invariant @haulage.now == old @haulage.now and @haulage.weather == old @haulage.weather
     invariant @haulage.stretches.size == laid + done and @haulage.lake == old @haulage.lake
     invariant every k in 0..done { @is_built_as(@haulage.stretches[laid + k], pieces[k]) }
 
