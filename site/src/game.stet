@@ -10,6 +10,7 @@ import ./rules/crates { Crates }
 import ./rules/haulage { Haulage }
 import ./rules/ice { Current }
 import ./rules/roads { Place, Stretch, Surface, Village }
+import ./rules/stores { first_store }
 import ./rules/trips { Leg }
 import ./rules/weather { Day, Weather, ticks_per_day, ticks_per_hour }
 import ./sites { Site }
@@ -76,12 +77,14 @@ pub fn Game.new(
   terrain = Terrain(seed)
   settled = sites.settle(terrain, Int(seed))
   wanted = settled[1..].map(site => site.order)
+  forecast = Weather(Int(seed))
+  first_stores = wanted.map(order => first_store(forecast, order))
   var game = Game {
     seed,
     terrain,
     sites: settled,
     places: settled.map(site => site.at),
-    haulage: Haulage(Weather(Int(seed)), truck_count, Crates.total(wanted)),
+    haulage: Haulage(forecast, truck_count, Crates.total(wanted), first_stores: first_stores),
     orders: Orders { wanted },
     has_foreman,
   }

@@ -15,6 +15,10 @@ fn nearest_village(game: Game) -> Size {
   roads.villages.min_by(k => (game.places[k] - game.places[0]).length().to_int_clamped()) else 1
 }
 
+fn village_named(game: Game, name: Str) -> Village {
+  roads.villages.first_where(k => game.sites[k].name == name) else panic("there's no such village")
+}
+
 // The stretches whose surface isn't what the map has between their ends.
 fn misjudged(game: Game) -> List<Stretch> {
   game.haulage.stretches.filter(stretch => {
@@ -417,4 +421,25 @@ test "a player who opens the roads sooner and sends fuller trucks beats the fore
   }
 
   expect helped.haulage.all_delivered().count() > alone.haulage.all_delivered().count()
+}
+
+test "a village begins with 8 of each good, or with what its order leaves of the winter's need" {
+  first = Game(1)
+  for village in roads.villages {
+    expect first.haulage.in_store(village) == Crates { fuel: 8, flour: 8 }
+  }
+
+  (second, fourth) = (Game(2), Game(4))
+  (bay, inlet) = (village_named(second, "Kettle Bay"), village_named(fourth, "Hush Inlet"))
+  expect (second.sites[bay].order.fuel, second.sites[bay].order.flour) == (46, 26)
+  expect second.haulage.in_store(bay) == Crates { fuel: 8, flour: 14 }
+  expect fourth.sites[inlet].order.fuel == 38 and fourth.haulage.in_store(inlet).fuel == 12
+}
+
+test "in winter 2, Kettle Bay's first hard night is day 6, whose low is just −30 °C" {
+  var game = Game(2, day: 6, has_foreman: false, roads: 0)
+  bay = village_named(game, "Kettle Bay")
+  expect game.haulage.weather.low_on(6) == -30 and game.haulage.store_of(bay).hard_nights == 0
+  run(edit game, ticks_per_day)
+  expect game.haulage.store_of(bay).hard_nights == 1
 }

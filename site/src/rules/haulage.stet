@@ -1,15 +1,18 @@
-// The roads, the trucks and the crates through one winter. Other modules can only change them
-// through these methods, so the rules here hold whatever the player or the dispatcher does.
+// The roads, the trucks, the crates and the stores through one winter. Other modules can only
+// change them through these methods, so the rules here hold whatever the player or the dispatcher
+// does.
 import ./changes
 import ./crates { Crates, Good }
 import ./ice { Current, Ice, flood_kilograms }
 import ./lake { Lake }
+import ./living
 import ./roads { Stretch, Village, depot, village_count }
 import ./safety
+import ./stores { Store, need_on }
 import ./trips { Leg, Trip, empty_truck_kilograms, weight_on }
-import ./weather { Tick, Weather, last_tick }
+import ./weather { Tick, Weather, last_tick, midnights_by, ticks_per_day }
 
-// `trips` has an entry for each truck, and `delivered` has one for each village.
+// `trips` has an entry for each truck, and `delivered` and `stores` have one for each village.
 pub type Haulage {
   pub readonly weather: Weather,
   pub readonly now: Tick,
@@ -19,13 +22,18 @@ pub type Haulage {
   pub readonly supply: Crates,
   pub readonly at_depot: Crates,
   delivered: List<Crates>,
-} where delivered.size == village_count
+  stores: List<Store>,
+} where delivered.size == village_count and stores.size == village_count
   // Every crate is at the depot, aboard or delivered.
   claim every good: Good {
     @at_depot.count_of(good)
         + @trips.sum(trip => trip.aboard().count_of(good))
         + @delivered.sum(pile => pile.count_of(good))
       == @supply.count_of(good)
+  }
+  // No store is ever below zero.
+  claim every k, store in @stores {
+    every good: Good { living.stock(store, @delivered[k], good) >= 0 }
   }
   // A Trip always leads home. With this, the ice will bear each truck all the way there.
   claim safety.are_safe(@trips, @stretches, @weather, @now)
@@ -98,13 +106,25 @@ spec fn accounts_for(found: [Leg], trips: [Trip], legs: [Leg], stretch: Int) -> 
     }
 }
 
-pub fn Haulage.new(weather: Weather, trucks: Size, supply: Crates, lake: Lake = Lake()) -> Haulage {
+// `first_stores` has what each village begins with.
+pub fn Haulage.new(
+  weather: Weather,
+  trucks: Size,
+  supply: Crates,
+  lake: Lake = Lake(),
+  first_stores: [Crates] = [Crates {}; village_count],
+) -> Haulage {
+  require first_stores.size == village_count
   proved require every current: Current { lake.ice_over(current).strength <= 30_000 }
   claim result.now == 0
     and result.weather == weather
     and result.lake == lake
     and result.stretches.is_empty()
   claim result.supply == supply and result.at_depot == supply and result.trips.size == trucks
+  claim every village: Village {
+    result.store_of(village) == Store { began: first_stores[village - 1] }
+      and result.delivered_to(village) == Crates {}
+  }
 
   Haulage {
     weather,
@@ -115,6 +135,7 @@ pub fn Haulage.new(weather: Weather, trucks: Size, supply: Crates, lake: Lake = 
     supply,
     at_depot: supply,
     delivered: List.filled(village_count, Crates {}),
+    stores: first_stores.map(began => Store { began }),
   }
 }
 
@@ -135,6 +156,19 @@ pub fn Haulage.all_aboard(self) -> Crates {
 
   Crates.total(@trips.map(trip => trip.aboard()))
 }
+
+pub fn Haulage.store_of(self, village: Village) -> Store { @stores[village - 1] }
+
+// What the village began with, plus what was delivered, less what it has used.
+pub fn Haulage.in_store(self, village: Village) -> Crates {
+  claim every good: Good {
+    result.count_of(good) == living.stock(@store_of(village), @delivered_to(village), good)
+  }
+
+  @store_of(village).stock(@delivered_to(village))
+}
+
+pub fn Haulage.all_hard_nights(self) -> Int { @stores.sum(store => store.hard_nights) }
 
 pub fn Haulage.is_over(self) -> Bool { @now == last_tick }
 
@@ -285,6 +319,15 @@ pub fn Haulage.tick(edit self) -> List<Leg> {
     }
   }
 
+  // A store is only drawn on at midnight, and what has just been delivered is in time for that.
+  claim every k, store in @stores {
+    if @now % 144 == 0 {
+      living.has_passed_midnight((old @stores)[k], store, @delivered[k], @weather, @now / 144)
+    } else {
+      store == (old @stores)[k]
+    }
+  }
+
   // Each stretch loses just the wear that was booked for the crossings that are now done, and then
   // takes the weather.
   claim every id, stretch in @stretches {
@@ -329,7 +372,15 @@ pub fn Haulage.tick(edit self) -> List<Leg> {
   }
 
   @weather_the_ice()
+  if @now % ticks_per_day == 0 { @pass_midnight() }
   finished
+}
+
+fn Haulage.pass_midnight(edit self) {
+  require @now >= ticks_per_day
+
+  need = need_on(@weather, midnights_by(@now))
+  @stores = List.filled_by(village_count, k => @stores[k].after_midnight(@delivered[k], need))
 }
 
 spec fn legs_after(trip: Trip, tick: Int) -> [Leg] {

@@ -17,9 +17,14 @@ pub type Day = Int where 1 <= it <= days
 const last_days = last_tick - 4 * ticks_per_day
 pub const warmest = 27
 
-// `thaw` is a running total of the degrees above freezing, with an entry for each tick.
-pub type Weather { degrees: List<Int>, thaw: List<Size>, pub readonly last_frost: Tick }
-  where degrees.size == last_tick + 1 and thaw.size == last_tick + 1
+// `thaw` is a running total of the degrees above freezing, with an entry for each tick. `lows` has
+// one for each day.
+pub type Weather {
+  degrees: List<Int>,
+  thaw: List<Size>,
+  lows: List<Int>,
+  pub readonly last_frost: Tick,
+} where degrees.size == last_tick + 1 and thaw.size == last_tick + 1 and lows.size == days
   claim every later in 0..@thaw.size {
     every earlier in 0..later { @thaw[earlier] <= @thaw[later] }
   }
@@ -31,6 +36,9 @@ pub type Weather { degrees: List<Int>, thaw: List<Size>, pub readonly last_frost
 pub fn Weather.of(degrees: List<Int>) -> Weather {
   require degrees.size == last_tick + 1
   claim every tick: Tick { result.degrees_at(tick) == degrees[tick] }
+  claim every day: Day {
+    degrees[(day - 1) * 144..day * 144].min() == result.low_on(day)
+  }
 
   var thaw = List<Size>(), total: Size = 0
   for degree in degrees {
@@ -38,8 +46,12 @@ pub fn Weather.of(degrees: List<Int>) -> Weather {
     thaw.push(total)
   }
 
+  lows = List.filled_by(days, k => {
+    degrees[k * ticks_per_day..(k + 1) * ticks_per_day].min() else panic("a day has ticks")
+  })
+
   last_frost = degrees.find_last_where(degree => degree < 0) else 0
-  Weather { degrees, thaw, last_frost }
+  Weather { degrees, thaw, lows, last_frost }
 }
 
 // About one spring in twenty would leave some ice, so its last days are warmed until it doesn't.
@@ -83,6 +95,9 @@ fn between(values: [F64], position: F64) -> F64 {
 
 pub fn Weather.degrees_at(self, tick: Tick) -> Int { @degrees[tick] }
 
+// The midnight that ends a day counts toward the next one's low.
+pub fn Weather.low_on(self, day: Day) -> Int { @lows[day - 1] }
+
 // The degrees of frost that thicken the ice in this tick. Only the nights count.
 pub fn Weather.frost_at(self, tick: Tick) -> Size {
   if is_night(tick) { max(-@degrees[tick], 0) } else { 0 }
@@ -105,6 +120,9 @@ pub fn Weather.clears_the_lakes(self) -> Bool {
 pub fn hour_of(tick: Tick) -> Int { tick % ticks_per_day / ticks_per_hour }
 
 pub fn is_night(tick: Tick) -> Bool { not (6 <= hour_of(tick) < 18) }
+
+// How many days have ended by this tick.
+pub fn midnights_by(tick: Tick) -> Size { tick / ticks_per_day }
 
 // Days are counted from 1, and the winter's last moment belongs to its last day.
 pub fn day_of(tick: Tick) -> Day { min(tick / ticks_per_day + 1, days) }

@@ -16,7 +16,7 @@ data Forecast { key day: Int, low: Int, high: Int }
 fn forecasts(weather: Weather) -> List<Forecast> {
   List.filled_by(days, day => {
     degrees = List.filled_by(ticks_per_day, k => weather.degrees_at(day * ticks_per_day + k))
-    Forecast { day, low: degrees.min() else 0, high: degrees.max() else 0 }
+    Forecast { day, low: weather.low_on(day + 1), high: degrees.max() else 0 }
   })
 }
 
