@@ -2,6 +2,7 @@
 // and it repeats the figures on purpose.
 import ./crates { Crates, Good }
 import ./stores { Store }
+import ./trips { Leg }
 import ./weather { Day, Weather }
 
 // The crates of one good that a village needs at the midnight that ends a day.
@@ -43,4 +44,12 @@ pub spec fn has_passed_midnight(
       after.used.count_of(good) - before.used.count_of(good)
         == min(need_on(weather, day, good), stock(before, delivered, good))
     }
+}
+
+// The crates of one good that will have come off a truck in a village, by this tick.
+pub spec fn unloaded_by(legs: [Leg], village: Int, good: Good, tick: Int) -> Int {
+  if legs.size < 2 { return 0 }
+  is_there = legs[0].to == village and legs[0].arrives <= tick
+  first = if is_there { legs[0].load.count_of(good) - legs[1].load.count_of(good) } else { 0 }
+  first + unloaded_by(legs[1..], village, good, tick)
 }
