@@ -64,11 +64,13 @@ fn is_orange(color: Color) -> Bool { color.r > 170 and color.r > color.b + 90 }
 
 test "roads are plowed over ice and land, and each truck is where its timetable says" {
   set_time_limit(12m)
-  (tab, game) = (open_map("/?day=12"), game_shown(1, day: 12))
+  (early, tab, game) = (open_map("/"), open_map("/?day=12"), game_shown(1, day: 12))
   (lane, aside) = stretch_where(game, it => (it.strength() else 0) > 20_000)
   expect color_at(tab, lane).r < 90 and color_at(tab, lane + aside * 10).r > 150
-  (track, _) = stretch_where(game, it => it.surface == :land)
-  expect color_at(tab, track).r < color_at(tab, open_land()).r - 15
+
+  // This was still bare snow on the first morning.
+  (track, _) = stretch_where(game, it => it.surface == :land and it.opens > 0)
+  expect color_at(tab, track).r < color_at(early, track).r - 15
 
   for trip in game.haulage.trips {
     leg = trip.legs.first() else continue
@@ -83,7 +85,7 @@ test "roads are plowed over ice and land, and each truck is where its timetable 
 test "cracks are etched in the ice where trucks have strained it" {
   set_time_limit(12m)
   (early, late, game) =
-    (open_map("/?winter=6"), open_map("/?winter=6&day=24"), game_shown(6, day: 24))
+    (open_map("/?winter=4"), open_map("/?winter=4&day=24"), game_shown(4, day: 24))
 
   // These lie well out on the bare ice, where there's no road.
   marks = game.cracks

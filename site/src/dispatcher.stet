@@ -5,34 +5,74 @@ import ./rules/crates { Crates, Good }
 import ./rules/haulage { Haulage }
 import ./rules/ice { wear }
 import ./rules/roads { Village, depot, villages }
+import ./rules/stores { need_on }
 import ./rules/trips { Leg, Trip, empty_truck_kilograms, weight_on }
-import ./rules/weather { Tick, last_tick, ticks_per_day }
+import ./rules/warnings { is_near }
+import ./rules/weather { Tick, days, last_tick, midnights_by, ticks_per_day }
 
 pub const crates_per_truck = 12
 const unloading_ticks = 10
 const unlimited = Int.max_value()
+const after_the_winter = days + 1
 const lightest_first: List<Good> = Good.all.sorted_by(good => good.kilograms)
 
 // The fastest route is often the weakest, so routes are sought for trucks of several weights.
 const trial_kilograms: [Int; _] = [6000, 9000, 12_000, 15_000, 18_000]
 
 // `wanted` has each village's order for the whole winter. A truck waits until it can take
-// `least_load` crates, or all that a village still lacks.
+// `least_load` crates, or all that a village still lacks, unless it carries a good that's needed.
 pub data Orders { wanted: List<Crates>, favorite: Village? = none, least_load: Int = 3 }
 
-pub data Plan { village: Village, trip: Trip }
+// `needed_by` is the day of the soonest shortage among the goods aboard that the village is in need
+// of, or else after the winter.
+pub data Plan { village: Village, trip: Trip, needed_by: Int }
+
+fn on_their_way(haulage: Haulage, village: Village) -> Crates {
+  Crates.total(
+    haulage.trips.filter(trip => trip.destination() == village).map(trip => trip.aboard())
+  )
+}
 
 // What the village will still lack when the trucks that are on their way have unloaded.
 pub fn Orders.lacking(self, haulage: Haulage, village: Village) -> Crates {
-  coming = haulage.trips.filter(trip => trip.destination() == village).map(trip => trip.aboard())
-  @wanted[village - 1].less(haulage.delivered_to(village).with_more(Crates.total(coming)))
+  @wanted[village - 1].less(haulage.delivered_to(village).with_more(on_their_way(haulage, village)))
 }
 
-// The favorite comes first. Otherwise a trip is worth more if it's fuller, and far more if its
-// village lacks much of its order.
-fn Orders.worth(self, haulage: Haulage, plan: Plan) -> (Bool, Int) {
+// For each good, `missed` has the day on which a village would miss each crate that it has yet to
+// be sent. Crates that are on their way count as in store.
+type Shortages { now: Tick, missed: List<List<Int>> }
+
+fn Shortages.new(haulage: Haulage, village: Village) -> Shortages {
+  stock = haulage.in_store(village).with_more(on_their_way(haulage, village))
+  var missed = List.filled(Good.all.size, List<Int>()), need = Crates {}
+  for day in midnights_by(haulage.now) + 1..=days {
+    need = need.with_more(need_on(haulage.weather, day))
+    for good in Good.all {
+      edit crates = missed[Int(good)]
+      while stock.count_of(good) + crates.size < need.count_of(good) { crates.push(day) }
+    }
+  }
+
+  Shortages { now: haulage.now, missed }
+}
+
+// The day on which a good would first be short, if the village were sent this load too.
+fn Shortages.first_day(self, good: Good, load: Crates = Crates {}) -> Int {
+  @missed[Int(good)].get(load.count_of(good)) else after_the_winter
+}
+
+// The soonest shortage among these crates' goods, counting just those that the village is in need
+// of.
+fn Shortages.needed_by(self, crates: Crates) -> Int {
+  aboard = Good.all.filter(good => crates.count_of(good) > 0)
+  aboard.map(good => @first_day(good)).filter(day => is_near(day, @now)).min() else after_the_winter
+}
+
+// The favorite comes first, and then the soonest need. Otherwise a trip is worth more if it's
+// fuller, and far more if its village lacks much of its order.
+fn Orders.worth(self, haulage: Haulage, plan: Plan) -> (Bool, Int, Int) {
   percent = 100 * @lacking(haulage, plan.village).count() / @wanted[plan.village - 1].count()
-  (@favorite == plan.village, plan.trip.aboard().count() * percent * percent)
+  (@favorite == plan.village, -plan.needed_by, plan.trip.aboard().count() * percent * percent)
 }
 
 // The next trip to make, or none if no village can be sent a load that's worth the wear.
@@ -43,12 +83,16 @@ pub fn propose(haulage: Haulage, orders: Orders) -> Plan? {
   plans = villages.filter_map(village => {
     lacking = orders.lacking(haulage, village)
     least = max(min(orders.least_load, lacking.count()), 1)
+    shortages = Shortages(haulage, village)
+
+    // Nothing that's needed is left behind to make up the least load.
+    made_up_to = if shortages.needed_by(lacking) <= days { 1 } else { least }
     networks
       .filter_map(network => network.to(village, haulage.stretches))
-      .filter_map(route => outlook.fullest_trip(route, lacking, least))
-      .filter(trip => trip.aboard().count() >= least)
-      .max_by(trip => crates_per_tick(trip, haulage.now))
-      .map(trip => Plan { village, trip })
+      .filter_map(route => outlook.fullest_trip(route, lacking, shortages, made_up_to))
+      .map(trip => Plan { village, trip, needed_by: shortages.needed_by(trip.aboard()) })
+      .filter(plan => plan.needed_by <= days or plan.trip.aboard().count() >= least)
+      .max_by(plan => (-plan.needed_by, crates_per_tick(plan.trip, haulage.now)))
   })
 
   plans.max_by(plan => orders.worth(haulage, plan))
@@ -132,16 +176,25 @@ fn Outlook.routes_over(self, is_usable: fn(Size) -> Bool) -> Routes {
   )
 }
 
-// Loads the truck a crate at a time, with whatever is most lacking, while the route will take that
-// and enough light crates to make up the least load.
-fn Outlook.fullest_trip(self, route: [Size], lacking: Crates, least: Int) -> Trip? {
+// Loads the truck a crate at a time, with whatever would be short first, or else is most lacking,
+// while the route will take that and enough light crates to make up the least load.
+fn Outlook.fullest_trip(
+  self,
+  route: [Size],
+  lacking: Crates,
+  shortages: Shortages,
+  least: Int,
+) -> Trip? {
   var legs = try @timetable(route), load = Crates {}
   room = @room_for(legs)
   while load.count() < crates_per_truck {
     left = lacking.less(load)
     good = Good.all
         .filter(good => left.count_of(good) > 0)
-        .sorted_by(good => -left.count_of(good))
+        .sorted_by(good => {
+          day = shortages.first_day(good, load: load)
+          (day, if day <= days { Int(good) } else { -left.count_of(good) })
+        })
         .first_where(good => room.takes(made_up(load.with_more(Crates.one(good)), lacking, least)))
       else break
     load = load.with_more(Crates.one(good))

@@ -1,6 +1,7 @@
 import ./rules/ice { Current, Ice }
 import ./rules/lake { Lake }
 import ./rules/roads { Stretch, village_count }
+import ./rules/supplying { bare_winter, midnight_after, noon, run_to, send }
 import ./rules/weather { Weather }
 
 const order = Crates { fuel: 30 }
@@ -10,9 +11,12 @@ fn ice_road(from: Size, to: Size, strength: Size, ticks: Size = 10) -> Stretch {
   Stretch { from, to, surface: :ice(Ice { strength, current: 0 }), ticks }
 }
 
+// These villages begin with enough for any winter, so they're never in need.
 fn network(stretches: [Stretch], degrees: Int = 0, wanted: [Crates] = orders.wanted) -> Haulage {
   steady = Weather.of(List.filled(last_tick + 1, degrees))
-  var haulage = Haulage(steady, 4, Crates.total(wanted), lake: Lake.even(30_000))
+  plenty = List.filled(village_count, Crates { fuel: 80, flour: 40 })
+  var haulage =
+    Haulage(steady, 4, Crates.total(wanted), lake: Lake.even(30_000), first_stores: plenty)
   for stretch in stretches { haulage.lay(stretch) }
   haulage
 }
@@ -183,4 +187,151 @@ test "with a road over ice, and maybe one by land, a truck only waits if neither
   could_go = any id in 0..stretches.size { could_send(haulage, id, least, need) }
   expect (propose(haulage, asked) is not none) == could_go
   expect (load_of(propose(haulage, asked)) else least) >= least
+}
+
+// ## Villages that live on their stores
+
+const full_order = Crates { fuel: 45, flour: 35, lumber: 25 }
+const by_sixes = Orders { wanted: List.filled(village_count, full_order), least_load: 6 }
+
+fn land_road(to: Village, ticks: Size = 10) -> Stretch {
+  Stretch { from: 0, to, surface: :land, ticks }
+}
+
+// Ice that takes so many kilograms of crates, and no more.
+fn ice_for(kilograms: Int, to: Village = 1) -> Stretch {
+  ice_road(0, to, 5000 + kilograms + round_trip_wear(5000 + kilograms))
+}
+
+// Winter 1 at this tick, with just these roads open. The first villages have had these crates.
+fn winter_at(tick: Int, stretches: [Stretch], had: [Crates] = []) -> Haulage {
+  var haulage = bare_winter()
+  for k, load in had {
+    send(edit haulage, k + 1, load, 10)
+    haulage.set_resting(k, true)
+  }
+
+  run_to(edit haulage, tick)
+  for stretch in stretches { haulage.lay(stretch) }
+  haulage
+}
+
+fn aboard(plan: Plan?) -> Crates? { plan.map(found => found.trip.aboard()) }
+
+test "a truck waits for the least load until its village is three midnights from going short" {
+  tick = each(noon(4), midnight_after(4) - 1, midnight_after(4), noon(5))
+  plan = propose(winter_at(tick, [ice_for(2000)]), by_sixes)
+  expect aboard(plan) == (if tick >= midnight_after(4) { some(Crates { fuel: 2 }) } else { none })
+}
+
+test "no need sends a truck onto ice that won't take a crate" {
+  expect propose(winter_at(noon(each(4, 5, 20)), [ice_for(599)]), by_sixes) is none
+}
+
+test "a trip that only carries what isn't needed yet waits for the least load" {
+  haulage = winter_at(noon(5), [ice_for(999)])
+  expect propose(haulage, by_sixes) is none
+  expect aboard(propose(haulage, Orders { ..by_sixes, least_load: 1 })) == Crates { flour: 1 }
+  expect aboard(propose(winter_at(noon(7), [ice_for(999)]), by_sixes)) == Crates { flour: 1 }
+}
+
+test "needed fuel isn't left behind to make up the least load with flour" {
+  by_threes = Orders { ..by_sixes, least_load: 3 }
+  expect aboard(propose(winter_at(noon(4), [ice_for(2200)]), by_threes))
+    == Crates { fuel: 1, flour: 2 }
+  expect aboard(propose(winter_at(noon(5), [ice_for(2200)]), by_threes)) == Crates { fuel: 2 }
+}
+
+test "a slow route that takes what's needed is better than a quick one that doesn't" {
+  haulage = winter_at(noon(5), [ice_for(999), land_road(1, ticks: 1000)])
+  expect load_of(propose(haulage, Orders { ..by_sixes, least_load: 1 })) == 12
+}
+
+test "a load is filled with whichever of fuel and flour would be short first, and fuel in a tie" {
+  expect aboard(propose(winter_at(noon(5), [land_road(1)]), by_sixes))
+    == Crates { fuel: 9, flour: 3 }
+
+  tied = winter_at(noon(7), [ice_for(1000)], had: [Crates { fuel: 3 }])
+  expect aboard(propose(tied, by_sixes)) == Crates { fuel: 1 }
+}
+
+// Winter 1 takes 37 fuel and 32 flour, beyond the first store.
+test "once neither fuel nor flour would be short, a load is filled with what's most lacking" {
+  haulage = winter_at(noon(5), [land_road(1)], had: [Crates { fuel: 35, flour: 31 }])
+  expect aboard(propose(haulage, by_sixes)) == Crates { fuel: 2, flour: 1, lumber: 9 }
+}
+
+test "the soonest shortage is served first, unless there's a favorite" {
+  had = [Crates {}, Crates { fuel: 1 }, Crates { fuel: 12, flour: 12 }]
+  haulage = winter_at(noon(6), [land_road(1), land_road(2), land_road(3)], had: had)
+  expect propose(haulage, by_sixes)?.village == 1
+  expect propose(haulage, Orders { ..by_sixes, favorite: 3 })?.village == 3
+}
+
+test "a sooner need comes before a fuller truck, and of two as soon, the fuller truck is next" {
+  (fuel, village) = each((1, 1), (0, 2))
+  haulage = winter_at(noon(6), [ice_for(1000), land_road(2)], had: [Crates {}, Crates { fuel }])
+  expect propose(haulage, by_sixes)?.village == village
+}
+
+test "crates on their way count as in store, even if they'll come too late" {
+  var haulage = winter_at(noon(5), [ice_for(2000)])
+  send(edit haulage, 1, Crates { fuel: 1 }, noon(12))
+  haulage.set_resting(1, true)
+  expect propose(haulage, by_sixes) is none
+}
+
+test "a village in need is sent no more than it ordered" {
+  few = Orders { ..by_sixes, wanted: List.filled(village_count, Crates { fuel: 2, lumber: 1 }) }
+  expect aboard(propose(winter_at(noon(9), [land_road(1)]), few)) == Crates { fuel: 2, lumber: 1 }
+}
+
+// The first day that this many crates wouldn't see a village through, in winter 1.
+fn runs_out(good: Good, crates: Int, today: Int) -> Int {
+  var left = crates
+  for day in today..=40 {
+    left -= if good == :flour or day <= 5 or 17 <= day <= 34 {
+      1
+    } else if day <= 16 {
+      2
+    } else {
+      0
+    }
+
+    if left < 0 { return day }
+  }
+
+  41
+}
+
+type Today = Int where 1 <= it <= 25
+type Had = Int where 0 <= it <= 20
+type Payload = Int where 0 <= it <= 6000
+
+test "with one road, a truck leaves just when a plain reading of the rules says, and with that load" (
+  today: Today,
+  had: (Had, Had),
+  payload: Payload,
+  least_load: LeastLoad,
+) {
+  set_time_limit(2m)
+  haulage = winter_at(noon(today), [ice_for(payload)], had: [Crates { fuel: had.0, flour: had.1 }])
+  plan = propose(haulage, Orders { ..by_sixes, least_load })
+  stock = haulage.in_store(1)
+  needs_fuel = runs_out(:fuel, stock.fuel, today) < today + 3
+  needs_flour = runs_out(:flour, stock.flour, today) < today + 3
+  meets_need = (needs_fuel and payload >= 1000) or (needs_flour and payload >= 600)
+  expect (plan is not none) == (meets_need or payload >= 600 * least_load)
+
+  sent = aboard(plan) else return
+  least = if meets_need { 1 } else { least_load }
+  var load = Crates {}
+  while load.kilograms() + 600 <= payload {
+    is_fuel_first = runs_out(:fuel, stock.fuel + load.fuel, today)
+      <= runs_out(:flour, stock.flour + load.flour, today)
+    fuel_fits = load.kilograms() + 1000 + 600 * max(least - load.count() - 1, 0) <= payload
+    if is_fuel_first and fuel_fits { load.fuel += 1 } else { load.flour += 1 }
+  }
+
+  expect sent == load
 }

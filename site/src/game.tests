@@ -298,9 +298,9 @@ fn overloaded(game: Game) -> List<Size> {
   })
 }
 
-test "in the foreman's first twenty winters, no ice is overloaded, and 11,500 crates get through" {
+test "the foreman's first twenty winters have no overloaded ice, 11,500 crates and few hard nights" {
   set_time_limit(5m)
-  var delivered = 0
+  var delivered = 0, hard_nights = 0
   for seed in 1..=20 {
     var game = Game(u16(seed))
     while not game.haulage.is_over() {
@@ -309,9 +309,10 @@ test "in the foreman's first twenty winters, no ice is overloaded, and 11,500 cr
     }
 
     delivered += game.haulage.all_delivered().count()
+    hard_nights += game.haulage.all_hard_nights()
   }
 
-  expect delivered >= 11_500
+  expect delivered >= 11_500 and hard_nights <= 400
 }
 
 test "flooding costs the crew ten hours, and stops when they have none" {

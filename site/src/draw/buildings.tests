@@ -23,7 +23,7 @@ test "lumber builds cabins, fuel lights them, and flour sets them smoking" {
 
 test "every cabin is drawn, and smoke rises from those that bake" with test_tabs {
   set_time_limit(12m)
-  (tab, game) = (open_map("/?day=40"), game_shown(1, day: 40))
+  (tab, game) = (open_map("/?winter=3&day=40"), game_shown(3, day: 40))
   houses = of_game(game).filter(building => building.kind == :cabin)
   red = houses.filter(house => house.paint == paints[0])
   expect houses.size > 40

@@ -35,7 +35,7 @@ test "a plow is yellow, parked trucks stand in the yard, and headlights shine at
 
 test "a truck shows the goods that it carries" {
   set_time_limit(12m)
-  (tab, game) = (open_map("/?day=20"), game_shown(1, day: 20))
+  (tab, game) = (open_map("/?day=25"), game_shown(1, day: 25))
   truck = traffic(game).first_where(it => it.fuel >= 2 and it.flour >= 2 and it.lumber >= 2)
     else panic("no truck has all three")
   bed = List.filled_by(22, k => {

@@ -11,7 +11,7 @@ import ./weather { Day, Tick, days, midnights_by, ticks_per_day }
 pub data HardNight { day: Day, short: Crates }
 
 // Whether the day ends at one of the next three midnights.
-pub fn is_near(day: Day, now: Tick) -> Bool { day <= midnights_by(now) + 3 }
+pub fn is_near(day: Int, now: Tick) -> Bool { day <= midnights_by(now) + 3 }
 
 // It's none if the village is stocked until spring.
 pub fn next_hard_night(haulage: Haulage, village: Village) -> HardNight? {
