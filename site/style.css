@@ -30,7 +30,7 @@ main { color: var(--ink); font-variant-numeric: tabular-nums; }
 .freezing { stroke: var(--faint); stroke-dasharray: 2 3; }
 .now { stroke: white; stroke-width: 2; }
 
-.ledger { top: 12px; right: 12px; width: 330px; display: grid; gap: 5px; }
+.ledger { top: 12px; right: 12px; width: 330px; display: grid; gap: 4px; }
 .ledger dl { display: flex; justify-content: space-between; gap: 8px; }
 .ledger dl div { display: flex; flex-direction: column-reverse; }
 .ledger dt { color: var(--faint); font-size: 12px; font-weight: 400; line-height: 1.2; }
@@ -39,15 +39,18 @@ main { color: var(--ink); font-variant-numeric: tabular-nums; }
 .delivered dd { color: #7fe3b0; }
 .gauge .aboard { background: #ffab52; }
 .gauge .delivered { background: #7fe3b0; }
+.ledger .soonest { font-size: 12.5px; line-height: 1.3; }
 .ledger .news { min-height: 2.6em; color: var(--faint); font-size: 12.5px; line-height: 1.3; }
 
 .signpost { position: fixed; translate: -50% -50%; width: max-content; min-height: 0; padding: 2px 8px; border-radius: 7px; background: rgb(10 22 42 / 0.76); color: var(--ink); font: 13px/1.35 var(--serif); white-space: nowrap; }
 .signpost.depot { pointer-events: none; color: #ffd08a; }
-button.signpost { display: grid; grid-template-columns: repeat(3, 1fr); gap: 2px 3px; padding-bottom: 6px; }
+button.signpost { display: grid; grid-template-columns: repeat(3, 1fr); gap: 2px 3px; }
 button.signpost:hover { background: var(--glass); }
 button.signpost[aria-pressed=true] { box-shadow: 0 0 0 2px #ffab52; }
 .signpost .name { grid-column: 1 / -1; display: flex; align-items: center; justify-content: center; gap: 4px; }
 .signpost .gauge { height: 4px; }
+.signpost .prospect { grid-column: 1 / -1; display: flex; align-items: center; justify-content: center; gap: 3px; color: #cfdcec; font-size: 11px; line-height: 1.2; }
+.signpost.near .prospect { margin: 1px -4px; padding: 1px 4px; border-radius: 5px; background: #ffd08a; color: #2b1200; font-weight: 700; }
 
 .toolbar { bottom: 12px; left: 50%; translate: -50% 0; width: max-content; padding: 7px 10px; display: flex; align-items: center; gap: 20px; font-size: 12.5px; }
 .toolbar > .icon + .icon { margin-left: -18px; }
@@ -73,8 +76,9 @@ dialog footer { display: flex; flex-wrap: wrap; justify-content: end; gap: 8px; 
   .almanac, .ledger { left: 6px; right: 6px; width: auto; padding: 6px 12px; }
   .almanac { top: 6px; grid-template-columns: auto 1fr; border-radius: 12px 12px 0 0; height: 82px; }
   .ledger { top: 88px; border-radius: 0 0 12px 12px; padding-top: 0; }
-  .ledger dl div { flex-direction: row; align-items: baseline; gap: 6px; }
-  .ledger dd { font-size: 17px; }
+  .ledger dl div { flex-direction: row; align-items: baseline; gap: 4px; }
+  .ledger dl { flex-wrap: wrap; gap: 0 4px; }
+  .ledger dd { font-size: 16px; }
   .toolbar { bottom: 6px; width: calc(100vw - 12px); flex-wrap: wrap; justify-content: space-between; gap: 4px 12px; }
   .crew, .least-load { order: 1; width: 46%; }
   .stretch { bottom: 100px; width: calc(100vw - 12px); flex-wrap: wrap; }

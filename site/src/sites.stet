@@ -78,7 +78,7 @@ fn sign_side(terrain: Terrain, sites: [Site], village: Int) -> Vec2 {
   taken = (sites[..village].list() + sites[village + 1..].list()).map(site => site.at)
     + sites[..village].map(site => site.at + site.sign)
   sides = [vec2(0, -74), vec2(0, 70), vec2(116, 0), vec2(-116, 0)]
-  sides.filter(side => 170 <= at.y + side.y <= 850 and 90 < at.x + side.x < 1510).max_by(side => {
+  sides.filter(side => 210 <= at.y + side.y <= 850 and 90 < at.x + side.x < 1510).max_by(side => {
     room = min(distance_to_nearest(taken, at + side), 140)
     away = side.normalize_or_zero().dot(outward)
     (room + away * 20 - wet_share(terrain, at + side, 50) * 40).to_int_clamped()

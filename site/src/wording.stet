@@ -1,6 +1,7 @@
 // How the page puts the game into words.
 import ./game { Game, Obstacle, cost }
 import ./rules/ice { Current }
+import ./rules/warnings { HardNight }
 import ./rules/weather { Weather, day_of, last_tick, ticks_per_hour }
 import ./survey { Piece }
 import ./terrain { units_per_kilometer }
@@ -52,6 +53,20 @@ pub fn draft_hint(draft: [Piece], meets_thin_ice: Bool) -> Text {
 pub table stopped_by(obstacle: Obstacle) -> Str {
   :thin_ice   => "Thin ice or open water stopped the road, since it wouldn't bear the plow."
   :crew_hours => "The crew ran out of hours. Carry on from the road's end when they've rested."
+}
+
+// What a village's sign says of its next hard night.
+pub fn warning(next: HardNight?) -> Text {
+  night = next else return "Stocked until spring"
+  goods = if night.short.flour == 0 {
+    "Fuel"
+  } else if night.short.fuel == 0 {
+    "Flour"
+  } else {
+    "Fuel and flour"
+  }
+
+  "{goods} short day {night.day}"
 }
 
 // What the dispatcher is doing, and why.

@@ -2,7 +2,7 @@
 import ./crates { Crates, Good }
 import ./haulage { Haulage }
 import ./living
-import ./roads { Village }
+import ./roads { Village, village_count, villages }
 import ./stores { need_on }
 import ./trips { Trip }
 import ./weather { Day, Tick, days, midnights_by, ticks_per_day }
@@ -27,6 +27,20 @@ pub fn next_hard_night(haulage: Haulage, village: Village) -> HardNight? {
   }
 
   none
+}
+
+// Given each village's next hard night, one whose is soonest, and its day.
+pub fn soonest(nights: [HardNight?]) -> (Village, Day)? {
+  require nights.size == village_count
+  claim match result {
+    none => nights.all(night => night is none)
+    some((village, day)) =>
+      nights[village - 1]?.day == day and nights.all(night => (night?.day else day) >= day)
+  }
+
+  villages
+    .filter_map(village => nights[village - 1].map(night => (village, night.day)))
+    .min_by(((_, day)) => day)
 }
 
 data Delivery { arrives: Tick, crates: Crates }

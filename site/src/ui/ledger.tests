@@ -1,4 +1,4 @@
-import test_tabs { css }
+import test_tabs { css, open_tab, wait }
 import ../looking { game_shown, in_window, open_map }
 
 with test_tabs
@@ -14,7 +14,8 @@ test "the panels give the date, the crates and the last dispatch" {
 
   haulage = game.haulage
   counts = [haulage.at_depot, haulage.all_aboard(), haulage.all_delivered()].map(it => it.count())
-  expect tab.texts(css(".ledger dd")) == counts.map(count => "{count}")
+  expect tab.texts(css(".ledger dd"))
+    == (counts.list() + [haulage.all_hard_nights()]).map(count => "{count}")
   expect counts.sum() == haulage.supply.count()
 
   expect tab.count(css("rect.cold")) == 27 and tab.count(css("rect.mild")) == 13
@@ -34,4 +35,64 @@ test "a sign stands by its village, gives its share of its order, and makes it t
   expect tab.attribute(sign, "aria-pressed") == "true"
   tab.click(sign)
   expect tab.attribute(sign, "aria-pressed") == "false"
+}
+
+fn on_sign(name: Str, selector: Str) -> Text { "[aria-label=\"Serve {name} first\"] {selector}" }
+
+// On the morning of day 7, the foreman has yet to lay a road to Old Tamarack.
+test "a village that's sent nothing is warned of day 7, which stands out from day 5 on" {
+  day = each(1, 4, 5, 7)
+  tab = open_tab("/?day={day}")
+  expect tab.texts(css(on_sign("Old Tamarack", ".prospect"))) == ["Fuel short day 7"]
+  expect tab.attribute("Serve Old Tamarack first", "aria-description") == "Fuel short day 7"
+  expect tab.count(css(on_sign("Old Tamarack", ".prospect svg"))) == (if day >= 5 { 1 } else { 0 })
+  expect tab.texts(css(".soonest")) == ["Next hard night: Old Tamarack, day 7"]
+  expect tab.texts(css(".hard-nights dd")) == ["0"]
+}
+
+test "as midnight passes, the panel counts the hard nights, and the signs look further on" {
+  set_time_limit(12m)
+  tab = open_map("/?day=7", is_drawn: false)
+  expect tab.texts(css(".near .name")) == ["Old Tamarack", "Pike's Rest"]
+  expect tab.texts(css(".near .prospect")) == ["Fuel short day 7", "Fuel short day 7"]
+  wait(11s)
+  expect tab.texts(css(".almanac strong")) == ["Day 8"]
+  expect tab.texts(css(".hard-nights dd")) == ["2"]
+  expect tab.texts(css(on_sign("Old Tamarack", ".prospect"))) == ["Fuel short day 8"]
+}
+
+// Marten Cove has a truck coming, but too late for tonight.
+test "each sign has its own village's warning, and the panel names the soonest" {
+  tab = open_tab("/?winter=13&day=20")
+  expect tab.texts(css(".prospect")) == [
+    "Flour short day 22",
+    "Fuel and flour short day 23",
+    "Fuel and flour short day 24",
+    "Flour short day 38",
+    "Flour short day 33",
+    "Fuel short day 25",
+    "Fuel short day 20",
+  ]
+  expect tab.texts(css(".near .name")) == ["Little Ember", "Marten Cove"]
+  expect tab.texts(css(".soonest")) == ["Next hard night: Marten Cove, day 20"]
+}
+
+test "the signs and the panel say when no hard night is ahead" {
+  tab = open_tab("/?winter=3&day=36")
+  expect tab.texts(css(".prospect")) == List.filled(7, "Stocked until spring")
+  expect tab.texts(css(".soonest")) == ["No hard night is ahead."] and tab.count(css(".near")) == 0
+}
+
+test "in the first country, no warning is under a panel or outside a small window" {
+  set_time_limit(12m)
+  tab = open_map("/?day=7", is_drawn: false)
+  for site in game_shown(1).sites[1..] {
+    box = tab.bounding_box(css(on_sign(site.name, ".prospect")))
+    expect box.x >= 0.0 and box.x + box.width <= 960.0
+    for panel in [".almanac", ".ledger"].map(selector => tab.bounding_box(css(selector))) {
+      expect box.y >= panel.y + panel.height
+        or box.x >= panel.x + panel.width
+        or box.x + box.width <= panel.x
+    }
+  }
 }

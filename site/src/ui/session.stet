@@ -5,7 +5,8 @@ import extra/gestures { Motion }
 import widgets/toasts
 import ../camera { Camera }
 import ../game { Game }
-import ../rules/roads { Village, depot }
+import ../rules/roads { Village, depot, villages }
+import ../rules/warnings { next_hard_night }
 import ../rules/weather { Day }
 import ../wording
 
@@ -20,6 +21,9 @@ pub var game =
   Game(u16.of(number_in_address("winter")) else 1, day: Day.of(number_in_address("day")) else 1)
 
 pub live seed = @game.seed
+
+// This has an entry for each village.
+pub live next_hard_nights = villages.map(village => next_hard_night(@game.haulage, village))
 
 // The same winter, played alongside by the foreman alone, gives a score to beat.
 var rival = copy @game
