@@ -1,4 +1,4 @@
-// The cabins, the depot's sheds and the stacks of crates. They show what has been delivered:
+// The cabins, the depot's sheds and the stacks of crates. They show what a village has in store:
 // lumber builds cabins, fuel lights their windows, and flour sets their ovens smoking.
 import gpu
 import graphics { RenderPass }
@@ -45,7 +45,7 @@ pub fn of_game(game: Game) -> List<Building> {
   var buildings = depot_yard(game.sites[depot].at, game.haulage.at_depot)
   for place, site in game.sites {
     village = Village.of(place) else continue
-    buildings.append(cabins(site, game.haulage.delivered_to(village), lots_around(game, place)))
+    buildings.append(cabins(site, game.haulage.in_store(village), lots_around(game, place)))
   }
 
   buildings.sorted_by(building => building.foot.y.to_int_clamped())
@@ -86,16 +86,15 @@ fn lots_around(game: Game, place: Int) -> List<Vec2> {
     .filter(at => not game.terrain.is_lake(at + vec2(0, 8)))
 }
 
-fn cabins(site: Site, delivered: Crates, lots: [Vec2]) -> List<Building> {
-  built = first_cabins + (most_cabins - first_cabins) * delivered.lumber / site.order.lumber
-  count = min(built, lots.size)
-  List.filled_by(count, k => Building {
+fn cabins(site: Site, stock: Crates, lots: [Vec2]) -> List<Building> {
+  built = first_cabins + (most_cabins - first_cabins) * stock.lumber / site.order.lumber
+  List.filled_by(min(built, lots.size), k => Building {
     kind: :cabin,
     foot: lots[k] + vec2(0, 8),
     size: vec2(17, 17) + random(site.order.fuel * 100 + k) * 4,
     paint: paints[(site.order.flour + k) % paints.size],
-    is_lit: k * site.order.fuel <= count * delivered.fuel,
-    is_baking: k * site.order.flour < count * delivered.flour,
+    is_lit: stock.fuel > 0,
+    is_baking: stock.flour > 0,
   })
 }
 
