@@ -68,6 +68,7 @@ button.signpost[aria-pressed=true] { box-shadow: 0 0 0 2px #ffab52; }
 dialog { --background: #101f38; --card: #101f38; --popover: #101f38; background: #101f38; }
 dialog::backdrop { background: rgb(6 14 32 / 0.3); }
 .report, .help { width: 590px; max-width: calc(100vw - 24px); }
+.report { width: 670px; }
 dialog h2 { font: italic 24px/1.3 var(--serif); color: #ffd08a; }
 dialog footer { display: flex; flex-wrap: wrap; justify-content: end; gap: 8px; margin-top: 14px; }
 .help ul { display: grid; gap: 6px; padding-left: 18px; }

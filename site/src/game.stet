@@ -98,6 +98,12 @@ pub fn Game.new(
   game
 }
 
+pub data Score { hard_nights: Int, crates: Int }
+
+pub fn Game.score(self) -> Score {
+  Score { hard_nights: @haulage.all_hard_nights(), crates: @haulage.all_delivered().count() }
+}
+
 // ## Time
 
 pub fn Game.tick(edit self) {

@@ -1,5 +1,5 @@
 // How the page puts the game into words.
-import ./game { Game, Obstacle, cost }
+import ./game { Game, Obstacle, Score, cost }
 import ./rules/ice { Current }
 import ./rules/warnings { HardNight }
 import ./rules/weather { Weather, day_of, last_tick, ticks_per_hour }
@@ -85,29 +85,31 @@ pub fn dispatch_news(game: Game) -> Text {
   "Sent {load}: {tonnes(sent.kilograms)}, over ice that bears {tonnes(weakest)}."
 }
 
-// `par` is what the foreman delivers when he's left alone.
-pub fn verdict(delivered: Int, supply: Int, par: Int) -> Text {
-  if delivered == supply {
-    return "All {supply} crates got through. Nobody will go without."
-  }
-
-  margin = (delivered - par).abs()
-  comparison = if margin == 0 {
-    "just what"
-  } else if delivered > par {
-    "{margin} more than"
+// `par` is how the foreman does when he's left alone. Hard nights count for more than any crates.
+pub fn verdict(score: Score, par: Score, supply: Int) -> Text {
+  outcome = if score == par {
+    "You matched the foreman."
+  } else if (-score.hard_nights, score.crates) > (-par.hard_nights, par.crates) {
+    "You beat the foreman."
   } else {
-    "{margin} fewer than"
+    "The foreman did better."
   }
 
-  "{delivered} of {supply} crates got through. That's {comparison} the foreman manages alone."
+  hardship = if score.hard_nights == 0 {
+    "Nobody went without. There were no hard nights"
+  } else {
+    "The villages had {score.hard_nights.with_noun("hard night", "hard nights")}"
+  }
+
+  share = if score.crates == supply { "All" } else { "{score.crates} of" }
+  "{outcome} {hardship}, {compared(score.hard_nights, par.hard_nights)} when he works alone. "
+    + "{share} {supply} crates got through, {compared(score.crates, par.crates)} he delivers."
 }
 
-expect verdict(9, 9, 5) == "All 9 crates got through. Nobody will go without."
+fn compared(count: Int, par: Int) -> Text {
+  if count == par { return "the same as" }
+  if count > par { "{count - par} more than" } else { "{par - count} fewer than" }
+}
 
-expect verdict(7, 9, 5)
-  == "7 of 9 crates got through. That's 2 more than the foreman manages alone."
-
-expect verdict(2, 9, 5).contains("3 fewer than")
 expect [0, 999, 12_399].map(kilograms => tonnes(kilograms)) == ["0.0 t", "0.9 t", "12.3 t"]
 expect celsius(-5) == "−5 °C" and celsius(0) == "0 °C"

@@ -9,11 +9,19 @@ test "the winter ends with a report, and the next one is in a new country" {
   expect tab.texts(css(".season")) == ["Open water"] and tab.count(css(".report")) == 0
   wait(11s)
   delivered = game.haulage.all_delivered().count()
-  expect tab.texts(css(".report > p"))
-    == ["{delivered} of 788 crates got through. That's just what the foreman manages alone."]
-  had = game.haulage.delivered_to(1)
-  row = ["Old Tamarack", "{had.fuel}", "{had.flour}", "{had.lumber}", "{116 - had.count()}"]
-  expect tab.texts(css("tbody td"))[..5] == row
+  expect tab.texts(css(".report > p")) == [
+    "You matched the foreman. The villages had 17 hard nights, the same as when he works alone. {delivered} of 788 crates got through, the same as he delivers.",
+  ]
+  (had, order) = (game.haulage.delivered_to(1), game.sites[1].order)
+  row = [
+    "Old Tamarack",
+    "{game.haulage.store_of(1).hard_nights}",
+    "{had.fuel} of {order.fuel}",
+    "{had.flour} of {order.flour}",
+    "{had.lumber} of {order.lumber}",
+    "{116 - had.count()}",
+  ]
+  expect tab.texts(css("tbody td"))[..6] == row
 
   tab.set_gpu_drawing(true)
   tab.click("Next winter")
@@ -24,6 +32,25 @@ test "the winter ends with a report, and the next one is in a new country" {
   next = Game(2).terrain
   spot = looking.spot_where(at => game.terrain.height(at) > 0.1 and next.height(at) < -0.15)
   expect color_at(tab, spot).r < color_at(tab, spot).b - 50
+}
+
+test "in each of the first twenty reports, the villages' hard nights add up to the panel's" {
+  set_time_limit(12m)
+  tab = open_map("/?winter={each(1..=20)}&day=40", is_drawn: false)
+  wait(11s)
+  nights =
+    tab.texts(css("tbody td:nth-child(2)")).map(text => text.to_int() else panic("it's a number"))
+  expect nights.size == 7 and tab.texts(css(".hard-nights dd")) == ["{nights.sum()}"]
+}
+
+test "a player who holds the trucks back is told that the foreman did better" {
+  set_time_limit(12m)
+  tab = open_map("/?day=27", is_drawn: false)
+  tab.type("Least load", "12")
+  tab.click("Fast forward")
+  wait(62s)
+  expect tab.has_text(css(".report > p"), "The foreman did better.")
+  expect tab.has_text(css(".report > p"), "fewer than he delivers.")
 }
 
 test "leaving a winter halfway through asks first" {

@@ -27,7 +27,7 @@ pub live next_hard_nights = villages.map(village => next_hard_night(@game.haulag
 
 // The same winter, played alongside by the foreman alone, gives a score to beat.
 var rival = copy @game
-pub live par = @rival.haulage.all_delivered().count()
+pub live par = @rival.score()
 
 // This changes whenever a winter begins.
 pub var winters_begun = 0
