@@ -71,6 +71,7 @@ dialog::backdrop { background: rgb(6 14 32 / 0.3); }
 .report { width: 670px; }
 dialog h2 { font: italic 24px/1.3 var(--serif); color: #ffd08a; }
 dialog footer { display: flex; flex-wrap: wrap; justify-content: end; gap: 8px; margin-top: 14px; }
+.help h2:focus { outline: none; }
 .help ul { display: grid; gap: 6px; padding-left: 18px; }
 
 @media (max-width: 760px) {

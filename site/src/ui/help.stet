@@ -4,7 +4,8 @@ import widgets/dialog { Dialog }
 // The children list the keyboard's shortcuts.
 pub view Help(children: view(), on.close) {
   <Dialog class="help" aria-label="How to play" on.close={on.close()}>
-    <h2>"One winter, seven villages"</h2>
+    // Otherwise the focus would start at the last button, and scroll down to it.
+    <h2 tabindex="-1" autofocus>"One winter, seven villages"</h2>
     <p>
       "Get the fuel, flour and lumber out before the lakes open. You lay the roads. The dispatcher "
       "sizes each load for the weakest ice ahead, and saves enough for the trip home."

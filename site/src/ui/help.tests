@@ -5,3 +5,13 @@ test "the help says that trucks are weighed together" with test_tabs {
   tab.click("How to play")
   expect tab.has_text(css(".help"), "ice has to bear all the trucks that are on it at once")
 }
+
+test "the help opens at its title in a window 600 pixels high" with test_tabs {
+  set_time_limit(2m)
+  tab = open_tab("/")
+  tab.resize(each(960, 390), 600)
+  if each(true, false) { tab.click("How to play") } else { tab.press_in("Pause", "?") }
+
+  (help, title) = (tab.bounding_box(css(".help")), tab.bounding_box(css(".help > h2")))
+  expect 0.0 <= help.y <= title.y and title.y + title.height < 150.0
+}
