@@ -72,6 +72,7 @@ dialog::backdrop { background: rgb(6 14 32 / 0.3); }
 dialog h2 { font: italic 24px/1.3 var(--serif); color: #ffd08a; }
 dialog footer { display: flex; flex-wrap: wrap; justify-content: end; gap: 8px; margin-top: 14px; }
 .help h2:focus { outline: none; }
+.help .key { display: grid; grid-template-columns: repeat(3, 64px); gap: 6px; margin: 2px 0 4px; text-align: center; }
 .help ul { display: grid; gap: 6px; padding-left: 18px; }
 
 @media (max-width: 760px) {

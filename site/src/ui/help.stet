@@ -1,5 +1,6 @@
 // How to play.
 import widgets/dialog { Dialog }
+import ../rules/crates { Good }
 
 // The children list the keyboard's shortcuts.
 pub view Help(children: view(), on.close) {
@@ -11,6 +12,27 @@ pub view Help(children: view(), on.close) {
       "sizes each load for the weakest ice ahead, and saves enough for the trip home."
     </p>
     <ul>
+      <li>
+        <b>"Villages live on what they're sent."</b>
+        " Each midnight, one uses a crate of flour, and a crate of fuel if the day's low was below "
+        "0 °C, or two at −30 °C or colder. Too little of either is a hard night. Fuel lights the "
+        "windows, flour keeps the ovens smoking, and lumber builds cabins."
+      </li>
+      <li>
+        <b>"A sign gives the next hard night,"</b>
+        " if no more trips are booked. Its gauges show how much of each order has been delivered:"
+        <span class="key">
+          for good in Good.all {
+            <span>{good.title}<span class="gauge good-{good.name}"></span></span>
+          }
+        </span>
+      </li>
+      <li>
+        <b>"Need comes first."</b>
+        " After your favorite, trucks go to a village that would be short within three midnights, "
+        "and don't wait for the least load. They take what would run out first. To beat the "
+        "foreman, have fewer hard nights, or as many and more crates."
+      </li>
       <li>
         <b>"Drag from a road"</b>
         " to lay another. Ice is quick. Land is slow, but outlasts the thaw."
