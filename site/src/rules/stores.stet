@@ -24,7 +24,14 @@ pub fn first_store(weather: Weather, order: Crates) -> Crates {
   }
 
   var need = Crates {}
-  for day in 1..=days { need = need.with_more(need_on(weather, day)) }
+  for day in 1..=days {
+    invariant every good: Good {
+      need.count_of(good) == living.need_through(weather, day - 1, good)
+    }
+
+    need = need.with_more(need_on(weather, day))
+  }
+
   Crates {
     fuel: max(least_first_store, need.fuel - order.fuel),
     flour: max(least_first_store, need.flour - order.flour),

@@ -2,6 +2,7 @@
 import ./crates { Crates, Good }
 import ./haulage { Haulage }
 import ./living
+import ./promises
 import ./roads { Village, village_count, villages }
 import ./stores { need_on }
 import ./trips { Trip }
@@ -15,14 +16,26 @@ pub fn is_near(day: Int, now: Tick) -> Bool { day <= midnights_by(now) + 3 }
 
 // It's none if the village is stocked until spring.
 pub fn next_hard_night(haulage: Haulage, village: Village) -> HardNight? {
-  claim is_next_hard_night(haulage, village, result)
+  claim promises.is_next_hard_night(haulage, village, result)
 
   (stock, due) = (haulage.in_store(village), deliveries(haulage.trips, village))
   var need = Crates {}
   for day in midnights_by(haulage.now) + 1..=days {
+    invariant promises.is_stocked_until(haulage, village, day)
+    invariant every good: Good {
+      need.count_of(good)
+        == living.need_through(haulage.weather, day - 1, good)
+          - living.need_through(haulage.weather, haulage.now / 144, good)
+    }
+
     need = need.with_more(need_on(haulage.weather, day))
     had = stock.with_more(come_by(due, day * ticks_per_day))
     short = Crates { fuel: max(need.fuel - had.fuel, 0), flour: max(need.flour - had.flour, 0) }
+    prove every good: Good {
+      had.count_of(good) - need.count_of(good) == promises.spare(haulage, village, good, day)
+    }
+
+    prove need.lumber == 0
     if short.count() > 0 { return HardNight { day, short } }
   }
 
@@ -47,9 +60,30 @@ data Delivery { arrives: Tick, crates: Crates }
 
 // What's booked to come off the trucks in a village.
 fn deliveries(booked: [Trip], village: Village) -> List<Delivery> {
+  claim every good: Good {
+    every tick: Int {
+      due_by(result, good, tick)
+        == booked.sum(trip => living.unloaded_by(trip.legs, village, good, tick))
+    }
+  }
+
   var due = List<Delivery>()
-  for trip in booked {
+  for done, trip in booked {
+    invariant every good: Good {
+      every tick: Int {
+        due_by(due, good, tick)
+          == booked[..done].sum(it => living.unloaded_by(it.legs, village, good, tick))
+      }
+    }
+
     for k in 1..trip.legs.size {
+      invariant every good: Good {
+        every tick: Int {
+          due_by(due, good, tick) + living.unloaded_by(trip.legs[k - 1..], village, good, tick)
+            == booked[..done + 1].sum(it => living.unloaded_by(it.legs, village, good, tick))
+        }
+      }
+
       (leg, next) = (trip.legs[k - 1], trip.legs[k])
       if leg.to == village {
         due.push(Delivery { arrives: leg.arrives, crates: leg.load.less(next.load) })
@@ -60,35 +94,17 @@ fn deliveries(booked: [Trip], village: Village) -> List<Delivery> {
   due
 }
 
+spec fn due_by(due: [Delivery], good: Good, tick: Int) -> Int {
+  due.sum(delivery => if delivery.arrives <= tick { delivery.crates.count_of(good) } else { 0 })
+}
+
 fn come_by(due: [Delivery], tick: Int) -> Crates {
+  claim every good: Good { result.count_of(good) == due_by(due, good, tick) }
+
   var come = Crates {}
   for delivery in due {
     if delivery.arrives <= tick { come = come.with_more(delivery.crates) }
   }
 
   come
-}
-
-// What the village would have left of a good after every midnight up to the end of this day. It's
-// below zero if it would have gone short by then.
-pub spec fn spare(haulage: Haulage, village: Village, good: Good, day: Int) -> Int {
-  need = living.need_through(haulage.weather, day, good)
-    - living.need_through(haulage.weather, haulage.now / 144, good)
-  living.stock(haulage.store_of(village), haulage.delivered_to(village), good)
-    + haulage.trips.sum(trip => living.unloaded_by(trip.legs, village, good, day * 144))
-    - need
-}
-
-// Nothing is short before that night, and what it names is short then.
-pub spec fn is_next_hard_night(haulage: Haulage, village: Village, night: HardNight?) -> Bool {
-  first = night?.day else 41
-  first > haulage.now / 144
-    and every day in haulage.now / 144 + 1..first {
-      every good: Good { spare(haulage, village, good, day) >= 0 }
-    }
-    and if night is some(hard) {
-      hard.short.count() > 0 and every good: Good {
-        hard.short.count_of(good) == max(-spare(haulage, village, good, hard.day), 0)
-      }
-    }
 }
