@@ -9,6 +9,7 @@ import ./rules/changes
 import ./rules/crates { Crates }
 import ./rules/haulage { Haulage }
 import ./rules/ice { Current }
+import ./rules/promises
 import ./rules/roads { Place, Stretch, Surface, Village }
 import ./rules/stores { first_store }
 import ./rules/trips { Leg }
@@ -62,6 +63,8 @@ pub type Game {
       and @haulage.supply == old @haulage.supply
       and changes.roads_last(old @haulage.stretches, @haulage.stretches)
   }
+  // Whatever the player does, no hard night comes sooner than a sign said.
+  claim every method { promises.are_kept(old @haulage, @haulage) }
 
 spec fn begins_with<T>(items: [T], first: [T]) -> Bool {
   items.size >= first.size and identical(items[..first.size], first)

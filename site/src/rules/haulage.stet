@@ -6,10 +6,12 @@ import ./crates { Crates, Good }
 import ./ice { Current, Ice, flood_kilograms }
 import ./lake { Lake }
 import ./living
+import ./promises
 import ./roads { Stretch, Village, depot, village_count }
 import ./safety
 import ./stores { Store, need_on }
 import ./trips { Leg, Trip, empty_truck_kilograms, weight_on }
+import ./warnings { HardNight }
 import ./weather { Tick, Weather, last_tick, midnights_by, ticks_per_day }
 
 // `trips` has an entry for each truck, and `delivered` and `stores` have one for each village.
@@ -62,6 +64,13 @@ pub type Haulage {
   claim every method {
     every k, pile in old @delivered {
       every good: Good { @delivered[k].count_of(good) >= pile.count_of(good) }
+    }
+  }
+  // No change brings a hard night sooner, and only a midnight draws on a store.
+  claim every pub method { promises.are_kept(old self, self) }
+  claim every pub method {
+    every k, store in @stores {
+      store.began == (old @stores)[k].began and (@now > old @now or store == (old @stores)[k])
     }
   }
 
@@ -328,6 +337,15 @@ pub fn Haulage.tick(edit self) -> List<Leg> {
     }
   }
 
+  // If nothing more is booked, each village's sign is exactly right.
+  claim every village: Village {
+    every night: HardNight? {
+      if promises.is_next_hard_night(old self, village, night) {
+        promises.comes_true(old self, self, village, night)
+      }
+    }
+  }
+
   // Each stretch loses just the wear that was booked for the crossings that are now done, and then
   // takes the weather.
   claim every id, stretch in @stretches {
@@ -373,6 +391,7 @@ pub fn Haulage.tick(edit self) -> List<Leg> {
 
   @weather_the_ice()
   if @now % ticks_per_day == 0 { @pass_midnight() }
+  proof promises.a_tick_keeps_them(old self, self)
   finished
 }
 
@@ -383,7 +402,7 @@ fn Haulage.pass_midnight(edit self) {
   @stores = List.filled_by(village_count, k => @stores[k].after_midnight(@delivered[k], need))
 }
 
-spec fn legs_after(trip: Trip, tick: Int) -> [Leg] {
+pub spec fn legs_after(trip: Trip, tick: Int) -> [Leg] {
   if trip.legs.first()?.arrives == tick { trip.legs[1..] } else { trip.legs }
 }
 
@@ -392,7 +411,7 @@ spec fn leg_ending(trip: Trip, tick: Int) -> [Leg] {
 }
 
 // The crates of one good that come off a truck, in this village and at this tick.
-spec fn unloaded(trip: Trip, tick: Int, village: Int, good: Good) -> Int {
+pub spec fn unloaded(trip: Trip, tick: Int, village: Int, good: Good) -> Int {
   if trip.legs.size > 1 and trip.legs[0].arrives == tick and trip.legs[0].to == village {
     trip.legs[0].load.count_of(good) - trip.legs[1].load.count_of(good)
   } else {

@@ -2,7 +2,7 @@
 // and it repeats the figures on purpose.
 import ./crates { Crates, Good }
 import ./stores { Store }
-import ./trips { Leg }
+import ./trips { Leg, leads_home }
 import ./weather { Day, Weather }
 
 // The crates of one good that a village needs at the midnight that ends a day.
@@ -48,6 +48,9 @@ pub spec fn has_passed_midnight(
 
 // The crates of one good that will have come off a truck in a village, by this tick.
 pub spec fn unloaded_by(legs: [Leg], village: Int, good: Good, tick: Int) -> Int {
+  claim if leads_home(legs) { result >= 0 }
+  claim if legs.all(leg => leg.arrives > tick) { result == 0 }
+
   if legs.size < 2 { return 0 }
   is_there = legs[0].to == village and legs[0].arrives <= tick
   first = if is_there { legs[0].load.count_of(good) - legs[1].load.count_of(good) } else { 0 }
