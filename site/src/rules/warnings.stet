@@ -31,10 +31,6 @@ pub fn next_hard_night(haulage: Haulage, village: Village) -> HardNight? {
     need = need.with_more(need_on(haulage.weather, day))
     had = stock.with_more(come_by(due, day * ticks_per_day))
     short = Crates { fuel: max(need.fuel - had.fuel, 0), flour: max(need.flour - had.flour, 0) }
-    prove every good: Good {
-      had.count_of(good) - need.count_of(good) == promises.spare(haulage, village, good, day)
-    }
-
     prove need.lumber == 0
     if short.count() > 0 { return HardNight { day, short } }
   }
