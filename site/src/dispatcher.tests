@@ -7,16 +7,23 @@ import ./rules/weather { Weather }
 const order = Crates { fuel: 30 }
 const orders = Orders { wanted: List.filled(village_count, order) }
 
+// A village that begins with this much is never in need, in any winter.
+const plenty = Crates { fuel: 80, flour: 40 }
+
 fn ice_road(from: Size, to: Size, strength: Size, ticks: Size = 10) -> Stretch {
   Stretch { from, to, surface: :ice(Ice { strength, current: 0 }), ticks }
 }
 
-// These villages begin with enough for any winter, so they're never in need.
-fn network(stretches: [Stretch], degrees: Int = 0, wanted: [Crates] = orders.wanted) -> Haulage {
+fn network(
+  stretches: [Stretch],
+  degrees: Int = 0,
+  wanted: [Crates] = orders.wanted,
+  first_store: Crates = plenty,
+) -> Haulage {
   steady = Weather.of(List.filled(last_tick + 1, degrees))
-  plenty = List.filled(village_count, Crates { fuel: 80, flour: 40 })
+  first_stores = List.filled(village_count, first_store)
   var haulage =
-    Haulage(steady, 4, Crates.total(wanted), lake: Lake.even(30_000), first_stores: plenty)
+    Haulage(steady, 4, Crates.total(wanted), lake: Lake.even(30_000), first_stores: first_stores)
   for stretch in stretches { haulage.lay(stretch) }
   haulage
 }
@@ -122,13 +129,15 @@ fn with_extra(trip: Trip, good: Good) -> Trip {
 test "each proposal can be booked, and couldn't with one more crate" (
   roads: [(End, End, Tonnes, Current, Length); 6],
   degrees: Degrees,
+  scant: (Count, Count),
 ) {
+  first_store = each(plenty, Crates { fuel: scant.0, flour: scant.1 })
   mixed = Orders { wanted: List.filled(village_count, Crates { fuel: 14, flour: 13, lumber: 12 }) }
   stretches = roads.map(((from, to, tonnes, current, ticks)) => {
     Stretch { from, to, surface: :ice(Ice { strength: tonnes * 1000, current }), ticks }
   })
 
-  var haulage = network(stretches, degrees: degrees, wanted: mixed.wanted)
+  var haulage = network(stretches, degrees: degrees, wanted: mixed.wanted, first_store: first_store)
   for _ in 0..100 {
     _ = haulage.tick()
     truck = haulage.trips.find_where(trip => trip.is_parked()) else continue
