@@ -69,6 +69,11 @@ pub fn warning(next: HardNight?) -> Text {
   "{goods} short day {night.day}"
 }
 
+// What a village's sign says once the winter is over.
+pub fn hard_nights(count: Int) -> Text {
+  if count == 0 { "No hard nights" } else { count.with_noun("hard night", "hard nights") }
+}
+
 // What the dispatcher is doing, and why.
 pub fn dispatch_news(game: Game) -> Text {
   if game.haulage.at_depot.count() == 0 { return "The depot is empty. Every crate has been sent." }

@@ -53,6 +53,12 @@ view VillageSign(village: Village) {
   live is_favorite = session.game.orders.favorite == village
   live next = session.next_hard_nights[village - 1]
   live is_near = @next is some(night) and warnings.is_near(night.day, session.game.haulage.now)
+  live prospect = if session.game.haulage.is_over() {
+    wording.hard_nights(session.game.haulage.store_of(village).hard_nights)
+  } else {
+    wording.warning(@next)
+  }
+
   live tally = Good.all
     .map(good => "{good.title} {@had.count_of(good)} of {@site.order.count_of(good)}")
     .join(", ")
@@ -63,7 +69,7 @@ view VillageSign(village: Village) {
     style.left="{@at.x}px"
     style.top="{@at.y}px"
     aria-label="Serve {@site.name} first"
-    aria-description={wording.warning(@next)}
+    aria-description={@prospect}
     aria-pressed={@is_favorite}
     data-tip="{@tally}. Press to serve it first."
     on.click={session.toggle_favorite(village)}
@@ -86,7 +92,7 @@ view VillageSign(village: Village) {
     }
     <span class="prospect">
       if @is_near { <Icon name={icons.triangle_alert}/> }
-      {wording.warning(@next)}
+      {@prospect}
     </span>
   </button>
 }

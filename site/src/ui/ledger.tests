@@ -83,6 +83,21 @@ test "the signs and the panel say when no hard night is ahead" {
   expect tab.texts(css(".soonest")) == ["No hard night is ahead."] and tab.count(css(".near")) == 0
 }
 
+test "once the winter is over, a sign gives its village's hard nights" {
+  set_time_limit(12m)
+  (winter, name, nights) = each(
+    (1, "Pike's Rest", "7 hard nights"),
+    (1, "Marten Cove", "No hard nights"),
+    (2, "Kettle Bay", "1 hard night"),
+  )
+  tab = open_map("/?winter={winter}&day=40", is_drawn: false)
+  expect not tab.has_text(css(on_sign(name, ".prospect")), "hard night")
+  wait(11s)
+  tab.click("Look around")
+  expect tab.texts(css(on_sign(name, ".prospect"))) == [nights]
+  expect tab.attribute("Serve {name} first", "aria-description") == nights
+}
+
 test "in the first country, no warning is under a panel or outside a small window" {
   set_time_limit(12m)
   tab = open_map("/?day=7", is_drawn: false)
