@@ -1,7 +1,7 @@
 // How a stretch may change once it's laid, and a trip once it's booked. Like safety.stet, none of
 // this runs, and it repeats the figures on purpose.
 import ./roads { Stretch }
-import ./trips { Trip }
+import ./trips { Leg, Trip }
 import ./weather { Tick, Weather }
 
 // It has the same ends and takes as long. Land is still land, and ice has the same current.
@@ -23,6 +23,23 @@ pub spec fn roads_last(before: [Stretch], after: [Stretch]) -> Bool {
 pub spec fn timetables_last(before: [Trip], after: [Trip], now: Tick) -> Bool {
   after.size == before.size and every truck, trip in before {
     every leg in trip.legs { leg.arrives <= now or after[truck].legs.has(leg) }
+  }
+}
+
+// Each truck makes the same crossings, at the same times, with the same loads and over the same ice.
+// Only the stretches' numbers may differ.
+pub spec fn are_same_trips(
+  before: [Trip],
+  roads_before: [Stretch],
+  after: [Trip],
+  roads_after: [Stretch],
+) -> Bool {
+  after.size == before.size and every truck, trip in before {
+    after[truck].legs.size == trip.legs.size and every k, was in trip.legs {
+      leg = after[truck].legs[k]
+      leg == Leg { ..was, stretch: leg.stretch }
+        and roads_after.get(leg.stretch) == roads_before.get(was.stretch)
+    }
   }
 }
 

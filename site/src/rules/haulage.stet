@@ -7,7 +7,7 @@ import ./ice { Current, Ice, flood_kilograms }
 import ./lake { Lake }
 import ./living
 import ./promises
-import ./roads { Stretch, Village, depot, village_count }
+import ./roads { Span, Stretch, Village, depot, village_count }
 import ./safety
 import ./stores { Store, need_on }
 import ./trips { Leg, Trip, empty_truck_kilograms, weight_on }
@@ -51,14 +51,13 @@ pub type Haulage {
   claim every stretch in @stretches {
     (stretch.strength() else 0) <= changes.strongest_ice(@weather, @now)
   }
-  // The forecast and the supply are fixed, and a road stays what it was laid as.
-  claim every method {
-    @weather == old @weather
-      and @supply == old @supply
-      and changes.roads_last(old @stretches, @stretches)
-  }
-  // A truck only gets home by driving there, and what's delivered stays delivered.
-  claim every pub method {
+  // The forecast and the supply are fixed, and a road stays what it was laid as until it's taken
+  // up.
+  claim every method { @weather == old @weather and @supply == old @supply }
+  claim every method except [take_up] { changes.roads_last(old @stretches, @stretches) }
+  // A truck only gets home by driving there, and what's delivered stays delivered. Since take_up
+  // renumbers the stretches, it has a claim of its own about the timetables.
+  claim every pub method except [take_up] {
     @now >= old @now and changes.timetables_last(old @trips, @trips, @now)
   }
   claim every method {
@@ -200,6 +199,20 @@ pub fn Haulage.lay(edit self, stretch: Stretch) {
   claim identical(self, Haulage { ..old self, stretches: old @stretches + [stretch] })
 
   @stretches.push(stretch)
+}
+
+// Whether a truck has yet to cross any of these stretches, going out or coming home.
+pub fn Haulage.is_booked_over(self, span: Span) -> Bool { @trips.any(trip => trip.crosses(span)) }
+
+// Removes stretches that no truck needs. Every truck keeps its timetable, over the same roads.
+pub fn Haulage.take_up(edit self, span: Span) {
+  require span.end <= @stretches.size and not @is_booked_over(span)
+  claim identical(self, Haulage { ..old self, stretches: @stretches, trips: @trips })
+  claim @stretches == (old @stretches)[..span.first] + (old @stretches)[span.end..]
+  claim changes.are_same_trips(old @trips, old @stretches, @trips, @stretches)
+
+  @stretches.remove_range(span.first, span.end)
+  @trips = @trips.map(trip => trip.renumbered(span))
 }
 
 // Trucks that are booked over a resting stretch still cross it, since it's their way home.

@@ -258,3 +258,36 @@ test "trucks that share a stretch have to outlast the thaw until one of them is 
   expect haulage.book(0, over_strait(10))
   expect haulage.can_book(1, over_strait(14)) == (lacks == 0)
 }
+
+test "a road can't be taken up until every truck that's booked over it is across, both ways" {
+  (road, spur) = (Span { first: 0, end: 1 }, Span { first: 1, end: 2 })
+  var haulage = one_lake(12_000)
+  haulage.lay(Stretch { from: 1, to: 9, surface: :land, ticks: 3 })
+  expect not haulage.is_booked_over(road)
+  expect haulage.book(0, round_trip(stay: 5))
+
+  ticks = each(0, 10, 14, 24, 25)
+  run(edit haulage, ticks)
+  expect haulage.is_booked_over(road) == (ticks < 25) and not haulage.is_booked_over(spur)
+}
+
+test "trucks keep to their roads and their timetables when other stretches are taken up" {
+  var haulage = one_lake(20_000)
+  for to in 8..=9 {
+    haulage.lay(Stretch { from: 0, to, surface: :land, ticks: 3 })
+  }
+
+  haulage.lay(Stretch { ..haulage.stretches[0], to: 2 })
+  over_the_last = Trip.of([
+    Leg { stretch: 3, from: 0, to: 2, leaves: 0, arrives: 10, load: Crates { fuel: 1 } },
+    Leg { stretch: 3, from: 2, to: 0, leaves: 10, arrives: 20, load: Crates {} },
+  ]) else panic("it leads home")
+  expect haulage.book(0, round_trip()) and haulage.book(1, over_the_last)
+
+  haulage.take_up(Span { first: 1, end: 3 })
+  expect haulage.stretches.map(stretch => stretch.to) == [1, 2]
+  expect haulage.trips[0] == round_trip() and haulage.trips[1].legs.all(leg => leg.stretch == 1)
+  run(edit haulage, 20)
+  expect haulage.stretches.map(stretch => stretch.strength()) == [some(19_688), some(19_848)]
+  expect haulage.delivered_to(2) == Crates { fuel: 1 } and haulage.trips[1].is_parked()
+}

@@ -59,3 +59,15 @@ pub fn Stretch.weathered(self, frost: Size, thaw: Size) -> Stretch {
   :ice(sheet) = @surface else return self
   Stretch { ..self, surface: :ice(sheet.weathered(:plowed, frost, thaw)) }
 }
+
+// The stretches that are numbered from `first` up to `end`, which isn't one of them.
+pub data Span { first: Size, end: Size } where first <= end
+
+pub fn Span.has(self, id: Size) -> Bool { @first <= id < @end }
+
+// The number that another stretch has, once these are gone and the later ones have moved down.
+pub fn Span.renumber(self, id: Size) -> Size {
+  require not @has(id)
+
+  if id < @first { id } else { id - (@end - @first) }
+}

@@ -1,7 +1,7 @@
 // A trip is a truck's timetable: each stretch that it has yet to cross, when, and with what aboard.
 import ./crates { Crates }
 import ./ice
-import ./roads { Place, depot, is_village }
+import ./roads { Place, Span, depot, is_village }
 import ./safety
 import ./weather { Tick }
 
@@ -78,6 +78,15 @@ pub fn Trip.rest(self) -> Trip {
   claim every leg in result.legs { leg.arrives > @legs[0].arrives }
 
   Trip { legs: @legs[1..] }
+}
+
+pub fn Trip.crosses(self, span: Span) -> Bool { @legs.any(leg => span.has(leg.stretch)) }
+
+// The same trip, by the numbers that its stretches have once these others are gone.
+pub fn Trip.renumbered(self, gone: Span) -> Trip {
+  require not @crosses(gone)
+
+  Trip { legs: @legs.map(leg => Leg { ..leg, stretch: gone.renumber(leg.stretch) }) }
 }
 
 // The village where the last of the load comes off, or none if the truck is empty.
