@@ -10,10 +10,10 @@ import ./rules/crates { Crates }
 import ./rules/haulage { Haulage }
 import ./rules/ice { Current }
 import ./rules/promises
-import ./rules/roads { Place, Stretch, Surface, Village }
+import ./rules/roads { Place, Span, Stretch, Surface, Village }
 import ./rules/stores { first_store }
 import ./rules/trips { Leg }
-import ./rules/weather { Day, Weather, ticks_per_day, ticks_per_hour }
+import ./rules/weather { Day, Tick, Weather, ticks_per_day, ticks_per_hour }
 import ./sites { Site }
 import ./survey { Piece }
 import ./terrain { Terrain }
@@ -33,11 +33,16 @@ pub const most_crew_ticks = 120 * ticks_per_hour
 
 pub const flood_cost = 10 * ticks_per_hour
 
+pub const hours_to_undo = 48
+
 // A truck as it left the depot. `weakest_ice` is none if its route is all on land.
 pub data Departure { village: Village, crates: Int, kilograms: Int, weakest_ice: Size? }
 
+// All that one line of the player's laid. `cost` is in the crew's ticks.
+pub data DrawnRoad { stretches: Span, cost: Size, laid_at: Tick, places_before: Size }
+
 // `places` says where each Place is. While a truck is free and there's nowhere to send it,
-// `held_for` is the least load that was sought.
+// `held_for` is the least load that was sought. `drawn` has the player's roads, the latest last.
 pub type Game {
   pub readonly seed: u16,
   pub readonly terrain: Terrain,
@@ -50,17 +55,19 @@ pub type Game {
   pub readonly last_sent: Departure? = none,
   pub readonly held_for: Int? = none,
   pub has_foreman: Bool = true,
+  drawn: List<DrawnRoad> = [],
 }
   claim @haulage.weather.clears_the_lakes()
   claim @crew_ticks <= most_crew_ticks
-  // Cracks stay where they were etched, and places where they were put.
+  // Cracks stay where they were etched.
+  claim every method { begins_with(@cracks, old @cracks) }
+  // It stays the same winter.
   claim every method {
-    begins_with(@cracks, old @cracks) and begins_with(@places, old @places)
+    @haulage.weather == old @haulage.weather and @haulage.supply == old @haulage.supply
   }
-  // It stays the same winter, with the same roads.
-  claim every method {
-    @haulage.weather == old @haulage.weather
-      and @haulage.supply == old @haulage.supply
+  // Only an undo takes a road or a place away.
+  claim every method except [undo_road] {
+    begins_with(@places, old @places)
       and changes.roads_last(old @haulage.stretches, @haulage.stretches)
   }
   // Whatever the player does, no hard night comes sooner than a sign said.
@@ -314,6 +321,47 @@ pub fn Game.stretch_within(self, at: Vec2, reach: F32) -> Size? {
   }
 
   found
+}
+
+// ## Undoing
+
+// Builds a road for the player, who may take it back. A line that lays nothing doesn't count.
+pub fn Game.draw_road(edit self, pieces: [Piece]) {
+  (first, places_before, had) = (@haulage.stretches.size, @places.size, @crew_ticks)
+  @build(pieces)
+  end = @haulage.stretches.size
+  if end == first { return }
+  @drawn.push(DrawnRoad {
+    stretches: Span { first, end },
+    cost: had - @crew_ticks,
+    laid_at: @haulage.now,
+    places_before,
+  })
+}
+
+// The last road that the player laid, unless it's too late to undo it.
+pub fn Game.recent_road(self) -> DrawnRoad? {
+  road = try @drawn.last()
+  if @haulage.now - road.laid_at <= hours_to_undo * ticks_per_hour { road } else { none }
+}
+
+// A road has to stay while a truck has yet to cross it, or that truck would have no way home.
+pub fn Game.road_to_undo(self) -> DrawnRoad? {
+  road = try @recent_road()
+  if @haulage.is_booked_over(road.stretches) { none } else { road }
+}
+
+// Returns the stretches that went, by the numbers that they had, or none if nothing can be undone.
+pub fn Game.undo_road(edit self) -> Span? {
+  road = try @road_to_undo()
+  _ = @drawn.pop()
+
+  // Its places go too, or they would draw later roads to them. But if the foreman has built since,
+  // he may have used them, and his own come after them.
+  if road.stretches.end == @haulage.stretches.size { @places.truncate(road.places_before) }
+  @haulage.take_up(road.stretches)
+  @crew_ticks = min(@crew_ticks + road.cost, most_crew_ticks)
+  road.stretches
 }
 
 // ## What always happens

@@ -381,13 +381,14 @@ type Move =
   | least_load(u8)
   | favor(Village)
   | wait(u8)
+  | undo
 
 fn play(edit game: Game, move: Move) {
   stretch_count = game.haulage.stretches.size
   match move {
     :draw(place, x, y) => {
       start = game.places[Int(place) % game.places.size]
-      game.build(game.survey([start, vec2(F32(x), F32(y))]))
+      game.draw_road(game.survey([start, vec2(F32(x), F32(y))]))
     }
     :flood(id) => game.flood(Int(id) % stretch_count)
     :rest(id) => game.set_resting(Int(id) % stretch_count, true)
@@ -395,6 +396,7 @@ fn play(edit game: Game, move: Move) {
     :least_load(crates) => game.set_least_load(1 + Int(crates) % dispatcher.crates_per_truck)
     :favor(village) => game.toggle_favorite(village)
     :wait(hours) => run(edit game, Int(hours) * ticks_per_hour)
+    :undo => _ = game.undo_road()
   }
 }
 
@@ -443,4 +445,115 @@ test "in winter 2, Kettle Bay's first hard night is day 6, whose low is just −
   expect game.haulage.weather.low_on(6) == -30 and game.haulage.store_of(bay).hard_nights == 0
   run(edit game, ticks_per_day)
   expect game.haulage.store_of(bay).hard_nights == 1
+}
+
+// ## Undoing
+
+const north_road = [vec2(190, 830), vec2(190, 630)]
+const farther_north = [vec2(190, 630), vec2(190, 530)]
+
+fn draw(edit game: Game, line: [Vec2]) { game.draw_road(game.survey(line)) }
+
+fn undo(edit game: Game) -> Bool { game.undo_road() is not none }
+
+// How many stretches there are, and the crew's hours.
+fn tally(game: Game) -> (Int, Int) {
+  (game.haulage.stretches.size, game.crew_ticks / ticks_per_hour)
+}
+
+test "each undo takes back one line's road, and gives back its hours" {
+  var game = Game(1)
+  expect not undo(edit game) and game == Game(1) and tally(game) == (43, 88)
+  draw(edit game, north_road)
+  expect tally(game) == (48, 71)
+  draw(edit game, farther_north)
+  expect tally(game) == (51, 57)
+  expect undo(edit game) and tally(game) == (48, 71)
+  expect undo(edit game) and tally(game) == (43, 88)
+  expect not undo(edit game) and game == Game(1)
+}
+
+test "the hours spent flooding an undone road are lost, and so is the new ice" {
+  var game = Game(1)
+  draw(edit game, north_road)
+  unflooded = copy game.haulage.stretches
+  game.flood(46)
+  expect tally(game) == (48, 61) and game.haulage.stretches != unflooded
+  expect undo(edit game) and tally(game) == (43, 78)
+  draw(edit game, north_road)
+  expect tally(game) == (48, 61) and game.haulage.stretches == unflooded
+}
+
+test "a road that stopped short gives back just what it took, and an empty line doesn't count" {
+  var game = Game(1)
+  line = [vec2(190, 830), vec2(1390, 590)]
+  expect game.survey(line).sum(cost).ceil_div(ticks_per_hour) == 108
+  for _ in 0..2 {
+    draw(edit game, line)
+    expect tally(game) == (43 + 21, 0)
+  }
+
+  expect undo(edit game) and tally(game) == (43, 88) and not undo(edit game)
+}
+
+test "undoing a line that followed the foreman's roads leaves them, and his winter, as they were" {
+  var game = Game(1)
+  draw(edit game, [vec2(190, 830), vec2(690, 310)])
+  expect tally(game) == (43 + 11, 47)
+  expect undo(edit game) and game == Game(1)
+  while not game.haulage.is_over() { game.tick() }
+  expect game.score() == Score { hard_nights: 17, crates: 518 }
+}
+
+test "a road can be undone for 48 hours to the tick, and the crew keeps no more than 120" {
+  var game = Game(1)
+  game.has_foreman = false
+  draw(edit game, north_road)
+  draw(edit game, farther_north)
+  run(edit game, 48 * ticks_per_hour)
+  expect tally(game) == (51, 105)
+  if each(true, false) {
+    expect undo(edit game) and tally(game) == (48, 119)
+    expect undo(edit game) and tally(game) == (43, 120) and game.crew_ticks == most_crew_ticks
+  } else {
+    game.tick()
+    expect not undo(edit game) and tally(game) == (51, 105)
+  }
+}
+
+test "each road has its own 48 hours" {
+  var game = Game(1, has_foreman: false)
+  draw(edit game, north_road)
+  stretches = game.haulage.stretches.size
+  run(edit game, ticks_per_day)
+  draw(edit game, farther_north)
+  run(edit game, ticks_per_day + 1)
+  expect undo(edit game) and not undo(edit game) and game.haulage.stretches.size == stretches
+}
+
+test "a road stays while a truck needs it, and can be undone once that's back across" {
+  var game = Game(1, has_foreman: false, roads: 0)
+  village = nearest_village(game)
+  pieces = game.survey([game.places[0], game.places[village]])
+  last = pieces.size - 1
+  game.build(pieces[..last])
+  run(edit game, 2 * ticks_per_day)
+  draw(edit game, [game.places[0], game.places[0] + vec2(-60, 0)])
+  game.draw_road(pieces[last..])
+  while game.haulage.all_aboard().count() == 0 { game.tick() }
+  game.set_resting(game.haulage.stretches.size - 1, true)
+
+  // Only the player's road leads into the village, and out again.
+  while game.haulage.trips.any(trip => trip.legs.any(leg => leg.from == village)) {
+    before = copy game
+    expect game.recent_road() is not none and not undo(edit game) and game == before
+    game.tick()
+  }
+
+  delivered = game.haulage.delivered_to(village)
+  expect game.haulage.trips.any(trip => not trip.is_parked())
+  expect undo(edit game) and undo(edit game) and game.haulage.stretches.size == last
+  run(edit game, ticks_per_day)
+  expect delivered.count() > 0 and game.haulage.all_delivered() == delivered
+  expect game.haulage.trips.all(trip => trip.is_parked())
 }
