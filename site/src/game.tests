@@ -19,13 +19,15 @@ fn village_named(game: Game, name: Str) -> Village {
   roads.villages.first_where(k => game.sites[k].name == name) else panic("there's no such village")
 }
 
+fn piece_of(game: Game, stretch: Stretch) -> Piece {
+  (from, to) = game.ends_of(stretch)
+  current = if stretch.surface is :ice(sheet) { some(sheet.current) } else { none }
+  Piece { from, to, current }
+}
+
 // The stretches whose surface isn't what the map has between their ends.
 fn misjudged(game: Game) -> List<Stretch> {
-  game.haulage.stretches.filter(stretch => {
-    (from, to) = game.ends_of(stretch)
-    current = if stretch.surface is :ice(sheet) { some(sheet.current) } else { none }
-    not survey.suits(Piece { from, to, current }, game.terrain)
-  })
+  game.haulage.stretches.filter(stretch => not survey.suits(piece_of(game, stretch), game.terrain))
 }
 
 // The stretches that are laid on earlier ones: between the same places, or along them for more than
@@ -556,4 +558,139 @@ test "a road stays while a truck needs it, and can be undone once that's back ac
   run(edit game, ticks_per_day)
   expect delivered.count() > 0 and game.haulage.all_delivered() == delivered
   expect game.haulage.trips.all(trip => trip.is_parked())
+}
+
+// Each stretch with where it lies, which doesn't depend on how anything is numbered.
+fn roads_of(game: Game) -> List<(Vec2, Vec2, Surface, Size, Bool)> {
+  game.haulage.stretches.map(it => {
+    (game.places[it.from], game.places[it.to], it.surface, it.opens, it.is_resting)
+  })
+}
+
+test "a road that the foreman began from an undone one stays, and he joins it up again" {
+  var game = Game(1, has_foreman: false, roads: 0)
+  village = nearest_village(game)
+  game.draw_road(game.survey([game.places[0], game.places[village]])[..3])
+  game.has_foreman = true
+  while game.haulage.stretches.size == 3 { game.tick() }
+  his = roads_of(game)[3..].list()
+  expect game.haulage.stretches[3].from == game.haulage.stretches[2].to
+
+  expect undo(edit game) and roads_of(game) == his and tracing(game, village).is_empty()
+  expect not undo(edit game)
+  run(edit game, 4 * ticks_per_day)
+  expect game.haulage.delivered_to(village).count() > 0 and doubled(game).is_empty()
+}
+
+test "wherever an undo cuts the foreman's road off, he goes on to reach every village" (seed: u16) {
+  set_time_limit(5m)
+  var game = Game(seed)
+  while game.crew_ticks < most_crew_ticks - ticks_between_jobs { game.tick() }
+
+  // The player lays the first piece of the road that he was about to.
+  var plan = copy game
+  foreman.build_next_road(edit plan)
+  game.draw_road([piece_of(plan, plan.haulage.stretches[game.haulage.stretches.size])])
+  laid = game.haulage.stretches.size
+  while game.haulage.stretches.size == laid { game.tick() }
+  expect undo(edit game)
+
+  while not game.haulage.is_over() { game.tick() }
+  expect roads.villages.all(village => not tracing(game, village).is_empty())
+  expect doubled(game).is_empty()
+}
+
+test "trucks on a later road of the foreman's drive on as if there had been no undo" {
+  var kept = Game(1, day: 2, roads: 0)
+  while kept.crew_ticks < most_crew_ticks - 1 { kept.tick() }
+  own = kept.haulage.stretches.size
+  kept.draw_road([Piece { from: vec2(10, 10), to: vec2(16, 10), current: 0 }])
+  while kept.haulage.trips.all(trip => trip.legs.all(leg => leg.stretch < own)) { kept.tick() }
+
+  var undone = copy kept
+  expect undo(edit undone) and undone.haulage.trips != kept.haulage.trips
+  (kept.has_foreman, undone.has_foreman) = (false, false)
+  run(edit kept, 3 * ticks_per_day)
+  run(edit undone, 3 * ticks_per_day)
+  expect roads_of(undone) == roads_of(kept)[..own].list() + roads_of(kept)[own + 1..]
+  expect undone.score() == kept.score()
+}
+
+test "roads that are laid and undone in one pause leave no trace" (
+  seed: u16,
+  earlier: [Move; 4],
+  strokes: [Stroke; 3],
+) {
+  set_time_limit(5m)
+  var game = Game(seed)
+  for move in earlier { play(edit game, move) }
+  var history = List<Game>()
+  for stroke in strokes {
+    before = copy game
+    draw(edit game, line_of(game, stroke))
+    if game.haulage.stretches.size > before.haulage.stretches.size { history.push(before) }
+  }
+
+  for before in history.reversed() { expect undo(edit game) and game == before }
+}
+
+// The player's roads are short, and the waits too, so that the foreman often builds in between.
+type Slip = line(u8, i8, i8) | shortcut(u8, u8) | wait(u8) | undo
+
+// A plain model of a road, which knows its stretches by their ends.
+data Remembered { ends: List<(Place, Place)>, cost: Int, laid_at: Int }
+
+fn draw_and_remember(edit game: Game, edit roads: List<Remembered>, line: [Vec2]) {
+  (known, had) = (game.haulage.stretches.size, game.crew_ticks)
+  draw(edit game, line)
+  ends = game.haulage.stretches[known..].map(it => (it.from, it.to))
+  if ends.is_empty() { return }
+  roads.push(Remembered { ends, cost: had - game.crew_ticks, laid_at: game.haulage.now })
+}
+
+fn undo_as_remembered(edit game: Game, edit remembered: List<Remembered>) {
+  before = copy game
+  is_undone = undo(edit game)
+  road = remembered.last() else Remembered { ends: [], cost: 0, laid_at: -1000 }
+  is_needed = before.haulage.trips.any(trip => {
+    trip.legs.any(leg => road.ends.has((leg.from, leg.to)) or road.ends.has((leg.to, leg.from)))
+  })
+
+  expect is_undone == (before.haulage.now <= road.laid_at + 288 and not is_needed)
+  if not is_undone {
+    expect game == before
+    return
+  }
+
+  expect game.haulage.stretches
+    == before.haulage.stretches.filter(it => not road.ends.has((it.from, it.to)))
+  expect game.haulage.stretches.all(it => game.ends_of(it) == before.ends_of(it))
+  expect game.crew_ticks == min(before.crew_ticks + road.cost, 720) and game.cracks == before.cracks
+  _ = remembered.pop()
+}
+
+test "undo matches a plain model, whatever the trucks and the foreman do meanwhile" (
+  seed: u16,
+  slips: [Slip; 16],
+) {
+  set_time_limit(5m)
+  var game = Game(seed, day: 2), remembered = List<Remembered>()
+  for slip in slips {
+    places = copy game.places
+    match slip {
+      :line(from, x, y) => {
+        start = places[Int(from) % places.size]
+        draw_and_remember(edit game, edit remembered, [start, start + vec2(F32(x), F32(y))])
+      }
+      :shortcut(from, to) => {
+        line = [places[Int(from) % places.size], places[Int(to) % places.size]]
+        draw_and_remember(edit game, edit remembered, line)
+      }
+      :wait(ticks) => run(edit game, Int(ticks))
+      :undo => undo_as_remembered(edit game, edit remembered)
+    }
+  }
+
+  while not game.haulage.is_over() { game.tick() }
+  expect misjudged(game).is_empty() and doubled(game).is_empty()
 }
