@@ -13,21 +13,23 @@ import ./ui/session
 import ./ui/stretch_card { StretchCard }
 import ./ui/toolbar { Hint, Toolbar }
 
-type Shortcut = pause | hurry | cancel | help
+type Shortcut = pause | hurry | undo | cancel | help
 
 const commands: List<Command<Shortcut>> = [
   Command { id: :pause, label: "Pause, or go on", keys: "p" },
   Command { id: :hurry, label: "Speed up, or slow down", keys: "f" },
+  Command { id: :undo, label: "Undo road", keys: "u" },
   Command { id: :cancel, label: "Drop the road that you're drawing", keys: "escape" },
   Command { id: :help, label: "How to play", keys: "?" },
 ]
 
 var listener = shortcuts.Listener()
 
-fn obey(shortcut: Shortcut) {
+fn obey(shortcut: Shortcut, is_repeat: Bool) {
   match shortcut {
     :pause => session.toggle_pace(:paused)
     :hurry => session.toggle_pace(:fast)
+    :undo => if not is_repeat { session.undo_road() }
     :cancel => {
       drawing.drop_draft()
       session.pick(none)
@@ -37,7 +39,10 @@ fn obey(shortcut: Shortcut) {
 }
 
 view Page() {
-  <main class="dark" on.keydown={if @listener.press(event, commands) is some(id) { obey(id) }}>
+  <main
+    class="dark"
+    on.keydown={if @listener.press(event, commands) is some(id) { obey(id, event.repeat) }}
+  >
     <MapCanvas/>
     <Signs/>
     <Almanac/>

@@ -23,13 +23,14 @@ pub fn game_shown(seed: u16, day: Day = 1) -> Game {
 }
 
 // Opens the page, and waits until it has drawn. A test that only reads text can skip the drawing.
-pub fn open_map(address: Str, is_drawn: Bool = true) -> BrowserTab {
+pub fn open_map(address: Str, is_drawn: Bool = true, is_paused: Bool = false) -> BrowserTab {
   tab = open_blank_tab()
   tab.add_gpu()
   tab.resize(window.x.to_int_clamped(), window.y.to_int_clamped())
   tab.set_frame_rate(4)
   tab.visit(address)
   tab.set_gpu_drawing(is_drawn)
+  if is_paused { tab.click("Pause") }
   wait(500ms)
   tab
 }
@@ -70,4 +71,21 @@ pub fn spot_where(is_wanted: fn(Vec2) -> Bool) -> Vec2 {
 pub fn point_at(tab: BrowserTab, at: Vec2) {
   (x, y) = in_window(at)
   tab.point_at(css("canvas"), x, y)
+}
+
+pub fn tap(tab: BrowserTab, at: Vec2) {
+  point_at(tab, at)
+  tab.pointer_down()
+  tab.pointer_up()
+}
+
+// Draws a line, and doesn't let go.
+pub fn drag(tab: BrowserTab, line: [Vec2]) {
+  point_at(tab, line[0])
+  tab.pointer_down()
+  for at in line[1..] { point_at(tab, at) }
+}
+
+pub fn press_keys(tab: BrowserTab, key: Str, times: Int) {
+  for _ in 0..times { tab.press_in(css("canvas"), key) }
 }

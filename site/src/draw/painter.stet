@@ -15,13 +15,13 @@ import ./scene { Scene }
 import ./sky { Flake }
 import ./vehicles
 
-// The trees have been felled along the first `cleared` stretches.
+// `cleared` has the ends of each stretch along which the trees have been felled.
 pub type Painter {
   chart: Texture,
   forest: Forest,
   etchings: gpu.Buffer<Etching>,
   flakes: gpu.Buffer<Flake>,
-  cleared: Size = 0,
+  cleared: List<(Vec2, Vec2)> = [],
 }
 
 pub fn Painter.new(game: Game) -> Painter {
@@ -84,15 +84,17 @@ pub fn Painter.draw(
   })
 }
 
-// Etches the cracks and clears the roads that are new since the last frame.
+// Etches the cracks and clears the roads that are new since the last frame. After an undo,
+// it begins again from the whole forest.
 fn Painter.catch_up(edit self, game: Game) {
   if @etchings.size != game.cracks.size { @etchings = gpu.Buffer.of(game.cracks.map(Etching.new)) }
-  for stretch in game.haulage.stretches[@cleared..] {
-    (from, to) = game.ends_of(stretch)
-    @forest.fell(from, to, 17)
+  roads = game.haulage.stretches.map(stretch => game.ends_of(stretch))
+  if roads.size < @cleared.size or roads[..@cleared.size] != @cleared {
+    (@forest, @cleared) = (Forest(game.terrain, game.sites), [])
   }
 
-  @cleared = game.haulage.stretches.size
+  for (from, to) in roads[@cleared.size..] { @forest.fell(from, to, 17) }
+  @cleared = roads
 }
 
 // Darkens the corners, and lets bright colors fade gently to white.

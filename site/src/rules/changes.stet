@@ -26,8 +26,8 @@ pub spec fn timetables_last(before: [Trip], after: [Trip], now: Tick) -> Bool {
   }
 }
 
-// Each truck makes the same crossings, at the same times, with the same loads and over the same ice.
-// Only the stretches' numbers may differ.
+// Each truck makes the same crossings, at the same times, with the same loads and over the same
+// ice. Only the stretches' numbers may differ.
 pub spec fn are_same_trips(
   before: [Trip],
   roads_before: [Stretch],

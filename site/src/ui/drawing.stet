@@ -34,10 +34,13 @@ task forget_the_last_country {
   (@junction, @cursor) = (none, none)
 }
 
-// The foreman may lay a road along a line that's being held.
-task follow_new_roads {
+// The foreman may lay a road along a line that's being held, and an undo may take away the place
+// where it began, or the one that's under the pointer.
+task follow_the_roads {
   restart on session.game.haulage.stretches.size
 
+  if @line.first() is some(start) and place_under(start) != start { drop_draft() }
+  if @junction is some(at) and place_under(at) != at { @junction = none }
   survey_line()
 }
 

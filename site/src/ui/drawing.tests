@@ -1,6 +1,8 @@
 import test_tabs { BrowserTab, css, open_tab, wait }
 import ../game { Game, cost }
-import ../looking { color_at, game_shown, open_map, point_at, skip }
+import ../looking {
+  Color, color_at, colors_around, drag, game_shown, open_map, point_at, press_keys, skip, tap,
+}
 import ../rules/weather { Day, Tick, last_tick }
 import ../wording
 
@@ -67,10 +69,6 @@ test "a line that ends beside a road is drawn on to meet it" {
   expect tab.texts(css(".crew")) == ["Crew: {hours_left[0]} hours"]
 }
 
-fn press_keys(tab: BrowserTab, key: Str, times: Int) {
-  for _ in 0..times { tab.press_in(css("canvas"), key) }
-}
-
 test "a road can be laid, picked and rested with the keyboard alone" {
   var game = Game(1)
   tab = open_tab("/")
@@ -118,13 +116,6 @@ const hours_message = "The crew ran out of hours. Carry on from the road's end w
 fn says_only(tab: BrowserTab, message: Str?) -> Bool {
   text = message else return tab.count(css(".toast")) == 0
   tab.count(css(".toast")) == 1 and tab.has_text(css(".toast"), text)
-}
-
-// Draws a line, and doesn't let go.
-fn drag(tab: BrowserTab, line: [Vec2]) {
-  point_at(tab, line[0])
-  tab.pointer_down()
-  for at in line[1..] { point_at(tab, at) }
 }
 
 test "a road that thin ice cuts short says so, while it's drawn and when it's laid" {
@@ -276,4 +267,60 @@ test "whatever line is drawn in spring, the page says what stops it, and only if
 
 test "the keyboard's line is warned of ice that will melt before a slow plow gets there" {
   draw_lines(0, 29, [(5, 0), (144, 49)])
+}
+
+test "an undo drops a line that began on the road, and one from elsewhere no longer follows it" {
+  (tab, game) = (open_tab("/"), Game(1))
+  press_keys(tab, "enter", 1)
+  press_keys(tab, "up", 10)
+  press_keys(tab, "enter", 1)
+  is_from_the_road = each(true, false)
+  if not is_from_the_road { press_keys(tab, "down", 10) }
+  press_keys(tab, "enter", 1)
+  press_keys(tab, "up", if is_from_the_road { 5 } else { 15 })
+  expect tab.has_text(css(".hint"), "of the crew's work")
+
+  press_keys(tab, "u", 1)
+  if is_from_the_road {
+    expect not tab.has_text(css(".hint"), "of the crew's work")
+    press_keys(tab, "enter", 1)
+    expect tab.texts(css(".crew")) == ["Crew: 88 hours"]
+  } else {
+    whole = game.survey([game.places[0], game.places[0] + vec2(0, -300)])
+    expect tab.texts(css(".hint")) == [wording.estimate(whole)]
+  }
+}
+
+// These lie under the plow, the barrier, the stakes and the pointer's ring of a road in the woods.
+const in_the_woods = [vec2(165, 805), vec2(110, 750), vec2(70, 710), vec2(40, 680)]
+
+// The colors there before and after U. Trees sway, so both pages have to be open just as long.
+fn around_an_undo(has_road: Bool) -> (List<List<Color>>, List<List<Color>>) {
+  tab = open_map("/", is_drawn: false, is_paused: true)
+  if has_road {
+    drag(tab, [vec2(190, 830), in_the_woods[3]])
+    tab.pointer_up()
+    tap(tab, in_the_woods[1])
+    tab.click("Rest")
+  }
+
+  tab.click("Play")
+  wait(2s)
+  tab.click("Pause")
+  point_at(tab, in_the_woods[3])
+  skip(tab, 0s)
+  before = in_the_woods.list().map(at => colors_around(tab, at, 12))
+  tab.press("u")
+  wait(250ms)
+  after = in_the_woods.list().map(at => colors_around(tab, at, 12))
+  tab.close()
+  (before, after)
+}
+
+test "an undone road leaves the picture as it was, with no plow, pegs, barrier or felled trees" {
+  set_time_limit(12m)
+  expect Game(1).terrain.forest(in_the_woods[2]) > 0.9
+  ((laid, undone), (bare, still_bare)) = (around_an_undo(true), around_an_undo(false))
+  for k in 0..in_the_woods.size { expect laid[k] != bare[k] }
+  expect undone == still_bare
 }

@@ -1,5 +1,6 @@
 // How to play.
 import widgets/dialog { Dialog }
+import ../game { hours_to_undo }
 import ../rules/crates { Good }
 
 // The children list the keyboard's shortcuts.
@@ -36,6 +37,12 @@ pub view Help(children: view(), on.close) {
       <li>
         <b>"Drag from a road"</b>
         " to lay another. Ice is quick. Land is slow, but outlasts the thaw."
+      </li>
+      <li>
+        <b>"Undo road,"</b>
+        " the toolbar's curved arrow or the U key, takes back your last road and the hours spent "
+        "laying it. It works for {hours_to_undo} of the winter's hours, but not while a truck has "
+        "yet to cross that road."
       </li>
       <li>
         <b>"Keep off dark ice."</b>" A current runs under it, so it's thin, and it melts first."

@@ -35,3 +35,11 @@ test "the help opens at its title in a window 600 pixels high" with test_tabs {
   (help, title) = (tab.bounding_box(css(".help")), tab.bounding_box(css(".help > h2")))
   expect 0.0 <= help.y <= title.y and title.y + title.height < 150.0
 }
+
+test "the help gives the button and the key that undo a road" with test_tabs {
+  tab = open_tab("/")
+  tab.click("How to play")
+  expect tab.has_text(css(".help ul"), "Undo road, the toolbar's curved arrow or the U key")
+  expect tab.has_text(css(".help ul"), "48 of the winter's hours")
+  expect tab.has_text(css(".help dl"), "Undo road") and tab.texts(css(".help kbd")).has("U")
+}

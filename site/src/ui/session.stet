@@ -97,8 +97,15 @@ pub fn move_camera(motion: Motion) { @camera.follow(motion) }
 pub fn build(line: [Vec2]) {
   pieces = @game.survey(line)
   if @game.obstacle(pieces) is some(obstacle) { toasts.show(wording.stopped_by(obstacle)) }
-  @game.build(pieces)
+  @game.draw_road(pieces)
   @has_built = true
+}
+
+// The road's card closes, and any other stretch's stays with that stretch.
+pub fn undo_road() {
+  gone = @game.undo_road() else return
+  id = @picked else return
+  @picked = if gone.has(id) { none } else { gone.renumber(id) }
 }
 
 pub fn toggle_favorite(village: Village) { @game.toggle_favorite(village) }

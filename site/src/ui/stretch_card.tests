@@ -1,14 +1,8 @@
-import shading { Vec2 }
-import test_tabs { BrowserTab, css, wait }
-import ../looking { color_at, game_shown, open_map, point_at }
+import shading { vec2 }
+import test_tabs { css, wait }
+import ../looking { color_at, drag, game_shown, open_map, tap }
 
 with test_tabs
-
-fn tap(tab: BrowserTab, at: Vec2) {
-  point_at(tab, at)
-  tab.pointer_down()
-  tab.pointer_up()
-}
 
 test "a stretch that's tapped tells its strength, and can be flooded and rested" {
   set_time_limit(12m)
@@ -31,7 +25,7 @@ test "a stretch that's tapped tells its strength, and can be flooded and rested"
   wait(250ms)
   barrier = color_at(tab, from.mix(to, 0.5))
   expect tab.is_visible("Reopen") and barrier.r > 200 and barrier.b < 100
-  tap(tab, shading.vec2(1100, 400))
+  tap(tab, vec2(1100, 400))
   expect tab.count(css(".stretch")) == 0
 
   // A new winter has other stretches, so the card goes.
@@ -41,4 +35,22 @@ test "a stretch that's tapped tells its strength, and can be flooded and rested"
   tab.click("Leave")
   wait(500ms)
   expect tab.count(css(".stretch")) == 0 and tab.address() == "/?winter=2"
+}
+
+// The foreman lays his road through (713, 753) after the player's, and the other before it.
+test "the card of a stretch that an undo leaves stays with that stretch" {
+  set_time_limit(12m)
+  tab = open_map("/?day=2", is_drawn: false, is_paused: true)
+  drag(tab, [vec2(190, 830), vec2(190, 630)])
+  tab.pointer_up()
+  tab.click("Fast forward")
+  wait(6s)
+  tab.click("Pause")
+  tap(tab, each(vec2(713, 753), vec2(600, 800)))
+  tab.click("Rest")
+  facts = tab.texts(css(".facts"))
+
+  tab.click("Undo road")
+  expect tab.is_disabled("Undo road")
+  expect tab.texts(css(".facts")) == facts and tab.is_visible("Reopen")
 }

@@ -52,6 +52,7 @@ pub view Toolbar(on.help) {
       />
       "Foreman"
     </label>
+    <UndoButton/>
     <button class="icon ghost" aria-label="New winter" data-tip="New winter" on.click={leave()}>
       <Icon name={icons.snowflake}/>
     </button>
@@ -70,6 +71,22 @@ view PaceButton(pace: Pace, children: view()) {
     on.click={session.set_pace(pace)}
   >
     children()
+  </button>
+}
+
+view UndoButton() {
+  live can_undo = session.game.road_to_undo() is not none
+  live is_in_use = not @can_undo and session.game.recent_road() is not none
+
+  <button
+    class="icon ghost"
+    aria-label="Undo road"
+    disabled={not @can_undo}
+    data-tip={if @is_in_use { "A truck still needs your last road." } else { "Undo road" }}
+    data-tip-keys={if @can_undo { "U" } else { none }}
+    on.click={session.undo_road()}
+  >
+    <Icon name={icons.undo_2}/>
   </button>
 }
 
