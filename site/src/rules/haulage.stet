@@ -213,6 +213,24 @@ pub fn Haulage.take_up(edit self, span: Span) {
 
   @stretches.remove_range(span.first, span.end)
   @trips = @trips.map(trip => trip.renumbered(span))
+  prove every id: Size {
+    if not span.has(id) {
+      safety.booked_wear(@trips, span.renumber(id)) == safety.booked_wear(old @trips, id)
+        and every tick: Int {
+          safety.weight_on(@trips, span.renumber(id), tick)
+            == safety.weight_on(old @trips, id, tick)
+        }
+    }
+  }
+
+  prove every village: Village {
+    every good: Good {
+      every tick: Int {
+        promises.supplied_by(self, village, good, tick)
+          == promises.supplied_by(old self, village, good, tick)
+      }
+    }
+  }
 }
 
 // Trucks that are booked over a resting stretch still cross it, since it's their way home.

@@ -56,3 +56,22 @@ pub spec fn unloaded_by(legs: [Leg], village: Int, good: Good, tick: Int) -> Int
   first = if is_there { legs[0].load.count_of(good) - legs[1].load.count_of(good) } else { 0 }
   first + unloaded_by(legs[1..], village, good, tick)
 }
+
+pub spec fn unload_alike(legs: [Leg], others: [Leg]) -> Bool {
+  every village: Int {
+    every good: Good {
+      every tick: Int {
+        unloaded_by(legs, village, good, tick) == unloaded_by(others, village, good, tick)
+      }
+    }
+  }
+}
+
+pub proof fn unloading_ignores_stretches(legs: [Leg], others: [Leg]) {
+  require legs.size == others.size
+    and every k, leg in legs { leg == Leg { ..others[k], stretch: leg.stretch } }
+
+  claim unload_alike(legs, others)
+
+  if legs.size > 1 { unloading_ignores_stretches(legs[1..], others[1..]) }
+}

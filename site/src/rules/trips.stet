@@ -1,6 +1,7 @@
 // A trip is a truck's timetable: each stretch that it has yet to cross, when, and with what aboard.
 import ./crates { Crates }
 import ./ice
+import ./living
 import ./roads { Place, Span, depot, is_village }
 import ./safety
 import ./weather { Tick }
@@ -85,8 +86,24 @@ pub fn Trip.crosses(self, span: Span) -> Bool { @legs.any(leg => span.has(leg.st
 // The same trip, by the numbers that its stretches have once these others are gone.
 pub fn Trip.renumbered(self, gone: Span) -> Trip {
   require not @crosses(gone)
+  claim result.legs == @legs.map(leg => Leg { ..leg, stretch: gone.renumber(leg.stretch) })
 
-  Trip { legs: @legs.map(leg => Leg { ..leg, stretch: gone.renumber(leg.stretch) }) }
+  // It wears and weighs on each stretch as it did, and delivers the same.
+  claim every id: Size {
+    if not gone.has(id) {
+      safety.trip_wear(result, gone.renumber(id)) == safety.trip_wear(self, id)
+        and every tick: Int {
+          safety.trip_weight_on(result, gone.renumber(id), tick)
+            == safety.trip_weight_on(self, id, tick)
+        }
+    }
+  }
+
+  claim living.unload_alike(result.legs, @legs)
+
+  legs = @legs.map(leg => Leg { ..leg, stretch: gone.renumber(leg.stretch) })
+  proof living.unloading_ignores_stretches(legs, @legs)
+  Trip { legs }
 }
 
 // The village where the last of the load comes off, or none if the truck is empty.
