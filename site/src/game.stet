@@ -7,7 +7,7 @@ import ./foreman
 import ./network { Network, is_same_spot }
 import ./rules/changes
 import ./rules/crates { Crates }
-import ./rules/haulage { Haulage }
+import ./rules/haulage { Haulage, only_adds_roads }
 import ./rules/ice { Current }
 import ./rules/promises
 import ./rules/roads { Place, Span, Stretch, Surface, Village }
@@ -59,6 +59,21 @@ pub type Game {
 }
   claim @haulage.weather.clears_the_lakes()
   claim @crew_ticks <= most_crew_ticks
+  claim every stretch in @haulage.stretches { is_among_first(stretch, @places.size) }
+  // The player's roads are in order, and share no stretch. No earlier stretch uses their places.
+  claim every k, road in @drawn {
+    road.stretches.first < road.stretches.end <= @haulage.stretches.size
+      and road.places_before <= @places.size
+      and every earlier in @drawn[..k] {
+        earlier.stretches.end <= road.stretches.first
+          and earlier.places_before <= road.places_before
+      }
+      and every id in 0..road.stretches.first {
+        is_among_first(@haulage.stretches[id], road.places_before)
+      }
+  }
+  // Nothing that the foreman lays is ever noted as the player's.
+  claim every method except [draw_road, undo_road] { @drawn == old @drawn }
   // Cracks stay where they were etched.
   claim every method { begins_with(@cracks, old @cracks) }
   // It stays the same winter.
@@ -75,6 +90,10 @@ pub type Game {
 
 spec fn begins_with<T>(items: [T], first: [T]) -> Bool {
   items.size >= first.size and identical(items[..first.size], first)
+}
+
+spec fn is_among_first(stretch: Stretch, places: Int) -> Bool {
+  stretch.from < places and stretch.to < places
 }
 
 // The game as it stands late in the morning of the given day.
@@ -242,6 +261,13 @@ pub fn Game.build(edit self, pieces: [Piece]) {
   claim @haulage.stretches.size == laid + count and @haulage.lake == old @haulage.lake
   claim every k in 0..count { @is_built_as(@haulage.stretches[laid + k], pieces[k]) }
   claim @crew_ticks == old @crew_ticks - pieces[..count].sum(cost)
+  claim only_adds_roads(old @haulage, @haulage) and (count > 0 or identical(@places, old @places))
+  claim identical(self, Game {
+    ..old self,
+    places: @places,
+    haulage: @haulage,
+    crew_ticks: @crew_ticks,
+  })
 
   for done, piece in pieces[..min(@affordable(pieces), @plowable(pieces))] {
     invariant @haulage.stretches.size == laid + done and @haulage.lake == old @haulage.lake
@@ -327,6 +353,20 @@ pub fn Game.stretch_within(self, at: Vec2, reach: F32) -> Size? {
 
 // Builds a road for the player, who may take it back. A line that lays nothing doesn't count.
 pub fn Game.draw_road(edit self, pieces: [Piece]) {
+  spec count = min((old self).affordable(pieces), (old self).plowable(pieces))
+  claim only_adds_roads(old @haulage, @haulage)
+  claim @haulage.stretches.size == old @haulage.stretches.size + count
+  claim if count == 0 {
+    identical(self, old self)
+  } else {
+    @drawn.last() is some(road)
+      and @drawn == old @drawn + [road]
+      and road.stretches.first == old @haulage.stretches.size
+      and road.stretches.end == @haulage.stretches.size
+      and road.cost == old @crew_ticks - @crew_ticks
+      and road.laid_at == @haulage.now
+  }
+
   (first, places_before, had) = (@haulage.stretches.size, @places.size, @crew_ticks)
   @build(pieces)
   end = @haulage.stretches.size
@@ -347,12 +387,40 @@ pub fn Game.recent_road(self) -> DrawnRoad? {
 
 // A road has to stay while a truck has yet to cross it, or that truck would have no way home.
 pub fn Game.road_to_undo(self) -> DrawnRoad? {
+  claim result is none or result == @drawn.last()
+  claim (result is not none)
+    == (@drawn.last() is some(last)
+      and @haulage.now <= last.laid_at + 48 * 6
+      and every trip in @haulage.trips {
+        every leg in trip.legs {
+          leg.stretch < last.stretches.first or leg.stretch >= last.stretches.end
+        }
+      })
+
   road = try @recent_road()
   if @haulage.is_booked_over(road.stretches) { none } else { road }
 }
 
 // Returns the stretches that went, by the numbers that they had, or none if nothing can be undone.
 pub fn Game.undo_road(edit self) -> Span? {
+  spec before = old @haulage.stretches
+  claim match (old self).road_to_undo() {
+    none => result is none and identical(self, old self)
+    some(last) => {
+      result == last.stretches
+        and @haulage.stretches == before[..last.stretches.first] + before[last.stretches.end..]
+        and @crew_ticks == min(old @crew_ticks + last.cost, 120 * 6)
+        and old @drawn == @drawn + [last]
+    }
+  }
+
+  // The other roads lie where they did, and the trucks go on as they would have.
+  claim every stretch in @haulage.stretches {
+    identical(@ends_of(stretch), (old self).ends_of(stretch))
+  }
+
+  claim changes.are_same_trips(old @haulage.trips, before, @haulage.trips, @haulage.stretches)
+
   road = try @road_to_undo()
   _ = @drawn.pop()
 
@@ -365,6 +433,18 @@ pub fn Game.undo_road(edit self) -> Span? {
 }
 
 // ## What always happens
+
+// A road that's laid and then undone, with nothing in between, leaves the very same game.
+pub proof fn a_road_that_is_undone_leaves_no_trace(game: Game, pieces: [Piece]) {
+  claim if drawn_and_undone(game, pieces) returns after { identical(after, game) }
+}
+
+fn drawn_and_undone(game: Game, pieces: [Piece]) -> Game {
+  var played = game
+  played.draw_road(pieces)
+  if played.haulage.stretches.size > game.haulage.stretches.size { _ = played.undo_road() }
+  played
+}
 
 // In every winter, and whatever the player does, no ice is left at the end, on a road or off it.
 pub proof fn the_thaw_takes_all_the_ice(game: Game) {

@@ -201,6 +201,13 @@ pub fn Haulage.lay(edit self, stretch: Stretch) {
   @stretches.push(stretch)
 }
 
+// Nothing has changed, except that there may be more stretches.
+pub spec fn only_adds_roads(before: Haulage, after: Haulage) -> Bool {
+  identical(after, Haulage { ..before, stretches: after.stretches })
+    and after.stretches.size >= before.stretches.size
+    and identical(after.stretches[..before.stretches.size], before.stretches)
+}
+
 // Whether a truck has yet to cross any of these stretches, going out or coming home.
 pub fn Haulage.is_booked_over(self, span: Span) -> Bool { @trips.any(trip => trip.crosses(span)) }
 
