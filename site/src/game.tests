@@ -634,6 +634,18 @@ test "roads that are laid and undone in one pause leave no trace" (
   for before in history.reversed() { expect undo(edit game) and game == before }
 }
 
+test "an undo keeps whatever else the player did in the pause" {
+  var plain = Game(1), slipped = Game(1)
+  draw(edit slipped, north_road)
+  slipped.set_resting(45, true)
+  for move in [Move.flood(8), :rest(30), :favor(2), :least_load(5)] {
+    play(edit plain, move)
+    play(edit slipped, move)
+  }
+
+  expect tally(plain) == (43, 78) and undo(edit slipped) and slipped == plain
+}
+
 // The player's roads are short, and the waits too, so that the foreman often builds in between.
 type Slip = line(u8, i8, i8) | shortcut(u8, u8) | wait(u8) | undo
 
