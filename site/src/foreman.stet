@@ -30,7 +30,7 @@ pub fn build_next_road(edit game: Game) {
   game.build(road_to(game, village))
 }
 
-// The nearest village that has never had a road.
+// The nearest village that no road leads to, even a melted one.
 fn next_village(game: Game) -> Village? {
   network = Routes(game.haulage.stretches, _ => true)
   villages
