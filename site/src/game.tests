@@ -19,6 +19,13 @@ fn village_named(game: Game, name: Str) -> Village {
   roads.villages.first_where(k => game.sites[k].name == name) else panic("there's no such village")
 }
 
+fn place_by(game: Game, at: Vec2) -> Place {
+  List
+      .filled_by(game.places.size, place => place)
+      .min_by(place => ((game.places[place] - at).length() * 100).to_int_clamped())
+    else panic("there's always a depot")
+}
+
 fn piece_of(game: Game, stretch: Stretch) -> Piece {
   (from, to) = game.ends_of(stretch)
   current = if stretch.surface is :ice(sheet) { some(sheet.current) } else { none }
@@ -168,6 +175,16 @@ test "a trace of a road that bends back to the shore isn't laid along another" {
   }
 
   expect doubled(game).is_empty()
+}
+
+test "a line that turns aside to a road's end doesn't lay that spur out and back" {
+  var game = Game(2, day: 20)
+  draw(edit game, [vec2(588, 438), vec2(512, 382)])
+  expect tally(game).1 == 104
+  draw(edit game, [vec2(496, 439), vec2(478, 283)])
+  (fork, end) = (place_by(game, vec2(491, 394)), place_by(game, vec2(512, 382)))
+  expect game.haulage.stretches.count(stretch => stretch.joins(fork, end)) == 1
+  expect tally(game).1 == 96
 }
 
 test "a road stops where the crew's time runs out" {
