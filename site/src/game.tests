@@ -37,8 +37,8 @@ fn misjudged(game: Game) -> List<Stretch> {
   game.haulage.stretches.filter(stretch => not survey.suits(piece_of(game, stretch), game.terrain))
 }
 
-// The stretches that are laid on earlier ones: between the same places, or along them for more than
-// two roads share where they fork or cross.
+// The stretches that are laid on earlier ones: between the same places, or wholly along them, or
+// close to them for more than two roads share where they fork or cross.
 fn doubled(game: Game) -> List<Stretch> {
   stretches = game.haulage.stretches
   var found = List<Stretch>()
@@ -52,7 +52,8 @@ fn doubled(game: Game) -> List<Stretch> {
     }
 
     is_twin = stretches[..id].any(other => other.joins(stretch.from, stretch.to))
-    if is_twin or (is_covered and (to - from).length() > 30) { found.push(stretch) }
+    is_along = survey.is_doubled((from, to), stretches[..id].map(other => game.ends_of(other)))
+    if is_twin or is_along or (is_covered and (to - from).length() > 30) { found.push(stretch) }
   }
 
   found

@@ -1,3 +1,4 @@
+import random
 import ./network { is_same_spot }
 
 type Coordinate = Int where -200 <= it <= 1800
@@ -84,4 +85,35 @@ test "the survey looks at both ends of a piece, and at least every two units bet
   looks = looks_between(from, to)
   expect is_same_spot(looks[0], from) and is_same_spot(looks[looks.size - 1], to)
   for k in 1..looks.size { expect (looks[k] - looks[k - 1]).length() < 2 }
+}
+
+// Whether each part of a road has another within 2 units of it, that runs the same way to within
+// 20°. The survey is stricter, since an end can move a little to join a place.
+pub fn is_doubled(road: (Vec2, Vec2), others: [(Vec2, Vec2)]) -> Bool {
+  heading = (road.1 - road.0).normalize_or_zero()
+  every step in 1..20 {
+    others.any(((from, to)) => {
+      (along, offset) = ((to - from).normalize_or_zero(), road.0.mix(road.1, F32(step) / 20) - from)
+      0 <= offset.dot(along) <= (to - from).length()
+        and offset.dot(along.perpendicular()).abs() < 2
+        and heading.dot(along).abs() > 0.94
+    })
+  }
+}
+
+test "among crowded roads, no piece of a line lies along older ones, or along its others" (
+  seed: u16,
+) {
+  set_time_limit(5m)
+  terrain = Terrain(seed)
+  var rng = random.new(Int(seed))
+  for _ in 0..200 {
+    corner = vec2(F32(rng.below(1400)), F32(rng.below(800)))
+    spots = List.filled_by(13, _ => corner + vec2(F32(rng.below(120)), F32(rng.below(120))))
+    older = spots[3..].chunks(2).map(ends => (ends[0], ends[1]))
+    laid = survey(terrain, Network { roads: older }, spots[..3]).map(it => (it.from, it.to))
+    for k, road in laid {
+      expect not is_doubled(road, older + laid[..k] + laid[k + 1..])
+    }
+  }
 }
