@@ -200,6 +200,7 @@ pub fn Game.plowable(self, pieces: [Piece]) -> Size {
 fn Game.can_plow(self, pieces: [Piece], k: Size) -> Bool {
   require k < pieces.size
 
+  if pieces[k].is_cut { return false }
   current = pieces[k].current else return true
   @haulage.bears_plow(current, @plowed_by(pieces[..k + 1]))
 }
@@ -458,15 +459,16 @@ pub proof fn the_thaw_takes_all_the_ice(game: Game) {
 }
 
 // If the crew has the hours, a road only stops at ice that wouldn't bear 5 t until its plow is
-// across.
+// across, or where the survey found that it's cut.
 pub proof fn only_thin_ice_stops_a_road(game: Game, pieces: [Piece]) {
   spec now = game.haulage.now
   claim if game.plowable(pieces) returns stop {
     if stop < pieces.size {
       plowing = if now == 0 { 0 } else { pieces[..stop + 1].sum(piece => piece.ticks()) }
       thaw = game.haulage.weather.thaw_between(now, min(now + plowing, 40 * 144))
-      pieces[stop].current is some(current)
-        and game.haulage.lake.ice_over(current).strength < 5000 + thaw * (4 + current)
+      pieces[stop].is_cut
+        or (pieces[stop].current is some(current)
+          and game.haulage.lake.ice_over(current).strength < 5000 + thaw * (4 + current))
     }
   }
 }

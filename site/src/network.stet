@@ -8,6 +8,9 @@ import ./shapes { distance_to_segment }
 const junction_reach: F32 = 24
 const site_reach: F32 = 40
 
+// Roads whose middles are nearer than this look like one.
+const overlap_reach: F32 = 3
+
 // `sites` are the depot and the villages, and `roads` has the two ends of each stretch.
 pub data Network { sites: List<Vec2> = [], roads: List<(Vec2, Vec2)> = [] }
 
@@ -28,10 +31,10 @@ pub fn Network.place_within(self, at: Vec2, reach: F32) -> Vec2? {
   nearest_to(at, sites + ends(roads))
 }
 
-// The straight runs of new road that would join two spots. They go through each place that's in the
-// way, and leave out any road that's there already.
-pub fn Network.gaps_between(self, from: Vec2, to: Vec2) -> List<(Vec2, Vec2)> {
-  if @runs_between(from, to) { return [] }
+// The way from one spot to another, through each place that's in between. Each hop either follows
+// roads that are there already, or needs a new one.
+pub fn Network.hops_between(self, from: Vec2, to: Vec2) -> List<(Vec2, Vec2)> {
+  if @runs_between(from, to) { return [(from, to)] }
 
   // Each half is shorter than the whole, or is there already, so this comes to an end.
   span = (to - from).length()
@@ -42,13 +45,13 @@ pub fn Network.gaps_between(self, from: Vec2, to: Vec2) -> List<(Vec2, Vec2)> {
   })
 
   place = nearest_to(from, in_the_way) else return [(from, to)]
-  @gaps_between(from, place) + @gaps_between(place, to)
+  @hops_between(from, place) + @hops_between(place, to)
 }
 
 fn Network.places(self) -> List<Vec2> { copy @sites + ends(@roads) }
 
 // Whether the roads lead from one spot to the other, and keep within reach of the straight way.
-fn Network.runs_between(self, start: Vec2, goal: Vec2) -> Bool {
+pub fn Network.runs_between(self, start: Vec2, goal: Vec2) -> Bool {
   beside = @roads.filter(((from, to)) => {
     max(distance_to_segment(from, start, goal), distance_to_segment(to, start, goal))
       < junction_reach
@@ -61,6 +64,30 @@ fn Network.runs_between(self, start: Vec2, goal: Vec2) -> Bool {
   }
 
   is_among(goal, reached)
+}
+
+// Whether all of this road lies on the others.
+pub fn lies_along_others(roads: [(Vec2, Vec2)], id: Size) -> Bool {
+  (from, to) = roads[id]
+  every tenth in 0..10 {
+    at = from.mix(to, (F32(tenth) + 0.5) / 10)
+    any k, other in roads { k != id and runs_through(other, at, to - from) }
+  }
+}
+
+// Whether a road passes this spot, within 30° of this heading. One that only ends near it doesn't.
+fn runs_through(road: (Vec2, Vec2), at: Vec2, heading: Vec2) -> Bool {
+  (from, to) = road
+  distance_to_segment(at, from, to) < overlap_reach
+    and (at - from).dot(to - from) >= 0
+    and (at - to).dot(to - from) <= 0
+    and (to - from).normalize_or_zero().dot(heading.normalize_or_zero()).abs() > 0.866
+}
+
+// A quick test, which is only false for two roads that lie well apart.
+pub fn may_touch(one: (Vec2, Vec2), other: (Vec2, Vec2)) -> Bool {
+  distance_to_segment(one.0.mix(one.1, 0.5), other.0, other.1)
+    < (one.1 - one.0).length() / 2 + overlap_reach
 }
 
 fn is_among(at: Vec2, places: [Vec2]) -> Bool { places.any(place => is_same_spot(place, at)) }

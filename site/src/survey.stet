@@ -1,6 +1,6 @@
 // Turns a line that was drawn on the map into pieces of road, each all on land or all on ice.
 import shading { Vec2, vec2 }
-import ./network { Network }
+import ./network { Network, lies_along_others, may_touch }
 import ./rules/ice { Current, swiftest_current }
 import ./terrain { Terrain, map_size }
 
@@ -13,8 +13,13 @@ const piece_length: F32 = 46
 // Less land than this at the end of a piece isn't worth a piece of its own.
 const shortest_landing: F32 = 8
 
-// On the lake, `current` is the swiftest that it crosses. On land it's none.
-pub data Piece { from: Vec2, to: Vec2, current: Current? }
+// A road may bend to either side to keep off others. Its middle moves by one of these parts of its
+// length, as if that were from 4 to 20 units.
+const swings: List<F32> = [0.5, -0.5, 1, -1, 2, -2]
+
+// On the lake, `current` is the swiftest that it crosses. On land it's none. A piece that `is_cut`
+// can't be laid, so the road has to stop there.
+pub data Piece { from: Vec2, to: Vec2, current: Current?, is_cut: Bool = false }
 
 pub fn Piece.length(self) -> F32 { (@to - @from).length() }
 
@@ -24,30 +29,68 @@ pub fn Piece.ticks(self) -> Size {
   (@length() / speed).round().to_int_clamped(1, 1000)
 }
 
-// The pieces that a line adds to the roads. It joins its own earlier pieces as it does any others.
-pub fn survey(terrain: Terrain, take network: Network, line: [Vec2]) -> List<Piece> {
-  var pieces = List<Piece>(), last: Vec2? = none
-  for at in evenly_spaced(line) {
-    stop = network.place_near(at) else at
-    for (from, to) in network.gaps_between(last else stop, stop) {
-      for piece in split_at_shore(terrain, from, to) {
-        network.roads.push((piece.from, piece.to))
-        pieces.push(piece)
-      }
-    }
+fn Piece.ends(self) -> (Vec2, Vec2) { (@from, @to) }
 
+// The pieces that a line adds to the roads. It joins its own earlier pieces as it does any others.
+pub fn survey(terrain: Terrain, network: Network, line: [Vec2]) -> List<Piece> {
+  Surveyor { terrain, network }.follow(line)
+}
+
+// The network's roads gain the `pieces` as they're found.
+type Surveyor { terrain: Terrain, network: Network, pieces: List<Piece> = [] }
+
+fn Surveyor.follow(take self, line: [Vec2]) -> List<Piece> {
+  var last: Vec2? = none
+  for at in evenly_spaced(line) {
+    stop = @network.place_near(at) else at
+    for (from, to) in @network.hops_between(last else stop, stop) { @join(from, to) }
     last = stop
   }
 
-  pieces
+  @pieces
 }
+
+fn Surveyor.join(edit self, from: Vec2, to: Vec2) {
+  if @network.runs_between(from, to) { return }
+  road = @new_road(from, to) else return @cut(from, to)
+  @network.roads.append(road.map(piece => piece.ends()))
+  @pieces.append(road)
+}
+
+fn Surveyor.cut(edit self, from: Vec2, to: Vec2) {
+  @pieces.push(Piece { from, to, current: none, is_cut: true })
+}
+
+// It runs straight, unless it has to bend to keep off other roads, and is none if no bend does.
+fn Surveyor.new_road(self, from: Vec2, to: Vec2) -> List<Piece>? {
+  straight = split_at_shore(@terrain, from, to)
+  if not @would_double(straight) { return straight }
+
+  aside = (to - from).normalize_or_zero().perpendicular() * (to - from).length().clamp(4, 20)
+  bent = swings.map(swing => {
+    bend = on_map(from.mix(to, 0.5) + aside * swing)
+    split_at_shore(@terrain, from, bend) + split_at_shore(@terrain, bend, to)
+  })
+
+  bent.filter(way => not @would_double(way)).min_by(way => way.any(it => it.current is not none))
+}
+
+// Whether adding these would leave any of the line's pieces lying wholly along other roads.
+fn Surveyor.would_double(self, added: [Piece]) -> Bool {
+  roads = copy @network.roads + added.map(piece => piece.ends())
+  any id in @network.roads.size - @pieces.count(piece => not piece.is_cut)..roads.size {
+    added.any(piece => may_touch(piece.ends(), roads[id])) and lies_along_others(roads, id)
+  }
+}
+
+fn on_map(at: Vec2) -> Vec2 { at.max(vec2(0, 0)).min(map_size) }
 
 // Points along the line, from its start to its end, all of them on the map.
 fn evenly_spaced(line: [Vec2]) -> List<Vec2> {
-  on_map = line.map(at => at.max(vec2(0, 0)).min(map_size))
-  var last = on_map.first() else return []
+  drawn = line.map(on_map)
+  var last = drawn.first() else return []
   var points: List<Vec2> = [last]
-  for at in on_map {
+  for at in drawn {
     while (at - last).length() >= piece_length {
       last += (at - last).normalize_or_zero() * piece_length
       points.push(last)
@@ -55,7 +98,7 @@ fn evenly_spaced(line: [Vec2]) -> List<Vec2> {
   }
 
   // A stub at the end is added to the piece before it.
-  end = on_map[on_map.size - 1]
+  end = drawn[drawn.size - 1]
   if points.size > 1 and (end - last).length() < piece_length / 3 { _ = points.pop() }
   points + [end]
 }

@@ -5,8 +5,8 @@ type Coordinate = Int where -200 <= it <= 1800
 
 // Whether three corners, once they're on the map, turn by more than a right angle.
 fn doubles_back(corners: [Vec2]) -> Bool {
-  on_map = corners.map(at => at.max(vec2(0, 0)).min(map_size))
-  (on_map[1] - on_map[0]).dot(on_map[2] - on_map[1]) < 0
+  drawn = corners.map(at => at.max(vec2(0, 0)).min(map_size))
+  (drawn[1] - drawn[0]).dot(drawn[2] - drawn[1]) < 0
 }
 
 test "pieces follow on from each other, and those on land never cross water" (
@@ -106,14 +106,19 @@ test "among crowded roads, no piece of a line lies along older ones, or along it
 ) {
   set_time_limit(5m)
   terrain = Terrain(seed)
-  var rng = random.new(Int(seed))
+  var rng = random.new(Int(seed)), stopped = 0
   for _ in 0..200 {
     corner = vec2(F32(rng.below(1400)), F32(rng.below(800)))
     spots = List.filled_by(13, _ => corner + vec2(F32(rng.below(120)), F32(rng.below(120))))
     older = spots[3..].chunks(2).map(ends => (ends[0], ends[1]))
-    laid = survey(terrain, Network { roads: older }, spots[..3]).map(it => (it.from, it.to))
+    pieces = survey(terrain, Network { roads: older }, spots[..3])
+    laid = pieces.filter(piece => not piece.is_cut).map(piece => piece.ends())
+    if laid.size < pieces.size { stopped += 1 }
     for k, road in laid {
       expect not is_doubled(road, older + laid[..k] + laid[k + 1..])
     }
   }
+
+  // About one of these lines in 1,500 has no room to get through.
+  expect stopped <= 5
 }
