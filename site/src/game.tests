@@ -391,6 +391,39 @@ test "a plow isn't sent to ice that will have melted by the time it gets there" 
   }
 }
 
+// The places that can be reached from this one, over land and over ice that bears so much.
+fn reached_from(game: Game, start: Place, kilograms: Int) -> Set<Place> {
+  usable = game.haulage.stretches.filter(it => (it.strength() else kilograms) >= kilograms)
+  var reached = Set.of([start])
+  while usable.first_where(it => reached.has(it.from) != reached.has(it.to)) is some(stretch) {
+    reached.add(stretch.from)
+    reached.add(stretch.to)
+  }
+
+  reached
+}
+
+fn are_joined_by_land(game: Game, one: Vec2, other: Vec2) -> Bool {
+  reached_from(game, place_by(game, one), Int.max_value()).has(place_by(game, other))
+}
+
+test "nothing is laid beyond a melted stretch that the line follows" {
+  (day, laid) = each((36, 0), (20, 4))
+  var game = Game(2, day: day)
+  known = game.haulage.stretches.size
+  draw(edit game, [vec2(290, 750), vec2(530, 670)])
+  expect game.haulage.stretches.size == known + laid
+}
+
+test "a line on land goes past a melted road by land" {
+  var game = Game(24, day: 36)
+  (depot, pikes_rest) = (vec2(310, 830), vec2(390, 510))
+  expect game.obstacle(game.survey([depot, pikes_rest])) is none
+  draw(edit game, [depot, pikes_rest])
+  expect are_joined_by_land(game, depot, pikes_rest)
+  expect game.survey([depot, pikes_rest]).is_empty()
+}
+
 type Across = Int where -100 <= it <= 1700
 
 type Move =

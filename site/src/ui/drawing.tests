@@ -190,6 +190,32 @@ test "tracing a road that has melted gets no warning and no message" {
   expect says_only(tab, none)
 }
 
+const across_the_inlet = [vec2(290, 750), vec2(530, 670)]
+
+test "a line that follows a road across an inlet stops there once that road has melted" {
+  set_time_limit(12m)
+  (day, hint, message, hours) = each(
+    (36, no_ice_hint, some(ice_message), 120),
+    (20, "11 km, for 34 hours of the crew's work", none, 86),
+  )
+  tab = open_map("/?winter=2&day={day}", is_drawn: false, is_paused: true)
+  expect tab.texts(css(".crew")) == ["Crew: 120 hours"]
+  drag(tab, across_the_inlet)
+  expect tab.texts(css(".hint")) == [hint]
+  tab.pointer_up()
+  expect says_only(tab, message) and tab.texts(css(".crew")) == ["Crew: {hours} hours"]
+}
+
+test "a line on land that passes a melted road gets no warning and no message" {
+  set_time_limit(12m)
+  tab = open_map("/?winter=24&day=36", is_drawn: false, is_paused: true)
+  ends = [vec2(310, 830), vec2(390, 510)]
+  drag(tab, ends)
+  expect tab.texts(css(".hint")) == [wording.estimate(Game(24, day: 36).survey(ends))]
+  tab.pointer_up()
+  expect says_only(tab, none)
+}
+
 // A plain model of the plow, which gives the first piece that won't bear 5 t until it's across.
 fn first_thin_piece(game: Game, pieces: [Piece]) -> Size? {
   haulage = game.haulage
