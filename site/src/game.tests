@@ -1,3 +1,4 @@
+import random
 import shading { vec2 }
 import ./routes { Routes }
 
@@ -422,6 +423,75 @@ test "a line on land goes past a melted road by land" {
   draw(edit game, [depot, pikes_rest])
   expect are_joined_by_land(game, depot, pikes_rest)
   expect game.survey([depot, pikes_rest]).is_empty()
+}
+
+type ThawDay = Int where 28 <= it <= 40
+
+// Lines from one place to another that's near it, each with a bend to one side.
+fn bent_lines(game: Game, count: Int) -> List<List<Vec2>> {
+  var rng = random.new(Int(game.seed))
+  List.filled_by(count, _ => {
+    start = game.places[rng.below(game.places.size)]
+    near = game.places.filter(at => (at - start).length() < 300)
+    end = near[rng.below(near.size)]
+    bend = start.mix(end, 0.5) + vec2(F32(rng.below(200)), F32(rng.below(200))) - 100
+    [start, bend.max(vec2(0, 0)).min(terrain.map_size), end].list()
+  })
+}
+
+test "a road that's laid with no warning joins its ends, by land and by ice that bears 5 t" (
+  seed: u16,
+  day: ThawDay,
+) {
+  set_time_limit(5m)
+  before = Game(seed, day: day)
+  for line in bent_lines(before, 40) {
+    pieces = before.survey(line)
+    if pieces.is_empty() or before.obstacle(pieces) is not none { continue }
+    var game = copy before
+    game.draw_road(pieces)
+    expect reached_from(game, place_by(game, line[0]), 5000).has(place_by(game, line[2]))
+  }
+}
+
+// It has to keep a little way from the shore.
+fn is_on_land(game: Game, line: [Vec2]) -> Bool {
+  every k in 1..line.size {
+    every step in 0..=300 {
+      game.terrain.height(line[k - 1].mix(line[k], F32(step) / 300)) > 0.01
+    }
+  }
+}
+
+test "in the thaw, no ice stops a line that keeps to land, and no road is laid on a melted one" (
+  seed: u16,
+  day: ThawDay,
+) {
+  set_time_limit(5m)
+  var game = Game(seed, day: day)
+  for line in bent_lines(game, 100) {
+    if not is_on_land(game, line) { continue }
+    pieces = game.survey(line)
+    expect game.plowable(pieces) == pieces.size
+    build_rested(edit game, pieces)
+  }
+
+  expect doubled(game).is_empty()
+}
+
+// Wear can leave a road weaker than the lake beside it.
+test "a line follows a stretch that bears just 5 t, and stops at one that bears less" {
+  strength = each(4999, 5000)
+  var game = Game(1, has_foreman: false, roads: 0)
+  lake = game.survey([game.places[0], vec2(190, 600)]).filter(piece => piece.current is not none)
+  (from, to) = (game.place_at(lake[1].from), game.place_at(lake[1].to))
+  game.haulage.lay(Stretch { from, to, surface: :ice(ice.Ice { strength, current: 0 }), ticks: 8 })
+
+  pieces = game.survey([lake[0].from, lake[2].to])
+  expect game.obstacle(pieces) == (if strength < 5000 { some(Obstacle.thin_ice) } else { none })
+  game.draw_road(pieces)
+  laid = if strength < 5000 { 1 } else { 2 }
+  expect game.haulage.stretches.size == 1 + laid and game.crew_ticks == most_crew_ticks - 16 * laid
 }
 
 type Across = Int where -100 <= it <= 1700

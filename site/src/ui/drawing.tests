@@ -206,6 +206,16 @@ test "a line that follows a road across an inlet stops there once that road has 
   expect says_only(tab, message) and tab.texts(css(".crew")) == ["Crew: {hours} hours"]
 }
 
+test "a line that's held still is stopped once a road that it follows has melted" {
+  set_time_limit(12m)
+  tab = open_map("/?winter=2&day=30", is_drawn: false)
+  tab.click("Fast forward")
+  drag(tab, across_the_inlet)
+  expect tab.texts(css(".hint")) == ["11 km, for 34 hours of the crew's work"]
+  wait(27s)
+  expect tab.texts(css(".hint")) == [no_ice_hint]
+}
+
 test "a line on land that passes a melted road gets no warning and no message" {
   set_time_limit(12m)
   tab = open_map("/?winter=24&day=36", is_drawn: false, is_paused: true)
