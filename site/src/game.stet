@@ -12,7 +12,7 @@ import ./rules/ice { Current }
 import ./rules/promises
 import ./rules/roads { Place, Span, Stretch, Surface, Village }
 import ./rules/stores { first_store }
-import ./rules/trips { Leg }
+import ./rules/trips { Leg, empty_truck_kilograms }
 import ./rules/weather { Day, Tick, Weather, ticks_per_day, ticks_per_hour }
 import ./sites { Site }
 import ./survey { Piece }
@@ -177,7 +177,17 @@ pub fn Game.set_least_load(edit self, crates: Int) { @orders.least_load = crates
 pub fn cost(piece: Piece) -> Size { 2 * piece.ticks() }
 
 // The pieces of road along the whole of a line, apart from those that are there already.
-pub fn Game.survey(self, line: [Vec2]) -> List<Piece> { survey.survey(@terrain, @network(), line) }
+pub fn Game.survey(self, line: [Vec2]) -> List<Piece> {
+  pieces = survey.survey(@terrain, @network(), line)
+
+  // A line that only traces roads asks for nothing, so it doesn't matter if they've melted.
+  if pieces.all(piece => piece.is_cut) { return [] }
+
+  // It may only have met that ice by joining a road, where the line itself was on land.
+  thin = pieces.get(@plowable(pieces)) else return pieces
+  by_land = survey.survey(@terrain, @network(), line, keeps_to_land: true)
+  if by_land.get(@plowable(by_land)) == thin { pieces } else { by_land }
+}
 
 // When a plow that sets out now will have cleared these pieces. Those that are laid before the
 // winter begins are open at once.
@@ -328,7 +338,15 @@ fn Game.network(self) -> Network {
   Network {
     sites: @sites.map(site => site.at),
     roads: @haulage.stretches.map(stretch => @ends_of(stretch)),
+    weak: @weak_roads(),
   }
+}
+
+// The ends of each stretch that wouldn't bear an empty truck now.
+pub fn Game.weak_roads(self) -> List<(Vec2, Vec2)> {
+  @haulage.stretches
+    .filter(stretch => not stretch.bears(empty_truck_kilograms, 0, 0))
+    .map(stretch => @ends_of(stretch))
 }
 
 pub fn Game.ends_of(self, stretch: Stretch) -> (Vec2, Vec2) {

@@ -490,8 +490,9 @@ test "a line follows a stretch that bears just 5 t, and stops at one that bears 
   pieces = game.survey([lake[0].from, lake[2].to])
   expect game.obstacle(pieces) == (if strength < 5000 { some(Obstacle.thin_ice) } else { none })
   game.draw_road(pieces)
-  laid = if strength < 5000 { 1 } else { 2 }
-  expect game.haulage.stretches.size == 1 + laid and game.crew_ticks == most_crew_ticks - 16 * laid
+  laid: List<Piece> = if strength < 5000 { [lake[0]] } else { [lake[0], lake[2]] }
+  expect game.haulage.stretches.size == 1 + laid.size
+  expect game.crew_ticks == most_crew_ticks - laid.sum(cost)
 }
 
 type Across = Int where -100 <= it <= 1700

@@ -11,8 +11,13 @@ const site_reach: F32 = 40
 // Roads whose middles are nearer than this look like one.
 const overlap_reach: F32 = 3
 
-// `sites` are the depot and the villages, and `roads` has the two ends of each stretch.
-pub data Network { sites: List<Vec2> = [], roads: List<(Vec2, Vec2)> = [] }
+// `sites` are the depot and the villages, and `roads` has the two ends of each stretch. Those that
+// won't bear an empty truck are in `weak` too.
+pub data Network {
+  sites: List<Vec2> = [],
+  roads: List<(Vec2, Vec2)> = [],
+  weak: List<(Vec2, Vec2)> = [],
+}
 
 pub fn is_same_spot(one: Vec2, other: Vec2) -> Bool { (one - other).length_squared() < 1 }
 
@@ -52,9 +57,19 @@ fn Network.places(self) -> List<Vec2> { copy @sites + ends(@roads) }
 
 // Whether the roads lead from one spot to the other, and keep within reach of the straight way.
 pub fn Network.runs_between(self, start: Vec2, goal: Vec2) -> Bool {
+  @runs_over(start, goal, _ => true)
+}
+
+// The same, with no weak stretch on the way.
+pub fn Network.is_sound_between(self, start: Vec2, goal: Vec2) -> Bool {
+  @runs_over(start, goal, road => not @weak.has(road))
+}
+
+fn Network.runs_over(self, start: Vec2, goal: Vec2, is_usable: fn((Vec2, Vec2)) -> Bool) -> Bool {
   beside = @roads.filter(((from, to)) => {
     max(distance_to_segment(from, start, goal), distance_to_segment(to, start, goal))
       < junction_reach
+      and is_usable((from, to))
   })
 
   var reached: List<Vec2> = [start]

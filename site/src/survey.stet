@@ -18,7 +18,7 @@ const shortest_landing: F32 = 8
 const swings: List<F32> = [0.5, -0.5, 1, -1, 2, -2]
 
 // On the lake, `current` is the swiftest that it crosses. On land it's none. A piece that `is_cut`
-// can't be laid, so the road has to stop there.
+// can't be laid, as where the line follows a weak stretch, so the road has to stop there.
 pub data Piece { from: Vec2, to: Vec2, current: Current?, is_cut: Bool = false }
 
 pub fn Piece.length(self) -> F32 { (@to - @from).length() }
@@ -32,26 +32,71 @@ pub fn Piece.ticks(self) -> Size {
 fn Piece.ends(self) -> (Vec2, Vec2) { (@from, @to) }
 
 // The pieces that a line adds to the roads. It joins its own earlier pieces as it does any others.
-pub fn survey(terrain: Terrain, network: Network, line: [Vec2]) -> List<Piece> {
-  Surveyor { terrain, network }.follow(line)
+// If it `keeps_to_land`, no road draws it onto the water from where the line is on land.
+pub fn survey(
+  terrain: Terrain,
+  take network: Network,
+  line: [Vec2],
+  keeps_to_land: Bool = false,
+) -> List<Piece> {
+  Surveyor { terrain, network, keeps_to_land }.follow(line)
 }
 
 // The network's roads gain the `pieces` as they're found.
-type Surveyor { terrain: Terrain, network: Network, pieces: List<Piece> = [] }
+type Surveyor {
+  terrain: Terrain,
+  network: Network,
+  keeps_to_land: Bool = false,
+  pieces: List<Piece> = [],
+}
 
 fn Surveyor.follow(take self, line: [Vec2]) -> List<Piece> {
-  var last: Vec2? = none
-  for at in evenly_spaced(line) {
-    stop = @network.place_near(at) else at
-    for (from, to) in @network.hops_between(last else stop, stop) { @join(from, to) }
+  points = @points_along(line)
+  start = points.first() else return []
+  var last = @network.place_near(start) else start
+  for k in 1..points.size {
+    (at, next) = (points[k], points[min(k + 1, points.size - 1)])
+    place = @network.place_near(at) else at
+    (comes_by_land, leaves_by_land) = (@stays_dry(points[k - 1], at), @stays_dry(at, next))
+    leads_astray = (comes_by_land and not @can_pass(last, place))
+      or (leaves_by_land and not @stays_dry(place, next))
+    stop = if leads_astray { at } else { place }
+    if comes_by_land { @go_by_land(last, stop) } else { @go(last, stop) }
     last = stop
   }
 
   @pieces
 }
 
-fn Surveyor.join(edit self, from: Vec2, to: Vec2) {
-  if @network.runs_between(from, to) { return }
+// Whether the road is to keep to land, and can do so straight from one spot to the other.
+fn Surveyor.stays_dry(self, from: Vec2, to: Vec2) -> Bool {
+  @keeps_to_land and not looks_between(from, to).any(at => @terrain.is_lake(at))
+}
+
+fn Surveyor.can_pass(self, from: Vec2, to: Vec2) -> Bool {
+  @network.is_sound_between(from, to) or @stays_dry(from, to)
+}
+
+fn Surveyor.go(edit self, start: Vec2, stop: Vec2) {
+  for (from, to) in @network.hops_between(start, stop) {
+    if not @network.runs_between(from, to) {
+      @lay(from, to)
+    } else if not @network.is_sound_between(from, to) {
+      @cut(from, to)
+    }
+  }
+}
+
+// It only goes through the places in between if that takes no new ice and no weak road.
+fn Surveyor.go_by_land(edit self, start: Vec2, stop: Vec2) {
+  var hops = @network.hops_between(start, stop)
+  if not hops.all(((from, to)) => @can_pass(from, to)) { hops = [(start, stop)] }
+  for (from, to) in hops {
+    if not @network.is_sound_between(from, to) { @lay(from, to) }
+  }
+}
+
+fn Surveyor.lay(edit self, from: Vec2, to: Vec2) {
   road = @new_road(from, to) else return @cut(from, to)
   @network.roads.append(road.map(piece => piece.ends()))
   @pieces.append(road)
@@ -86,11 +131,17 @@ fn Surveyor.would_double(self, added: [Piece]) -> Bool {
 fn on_map(at: Vec2) -> Vec2 { at.max(vec2(0, 0)).min(map_size) }
 
 // Points along the line, from its start to its end, all of them on the map.
-fn evenly_spaced(line: [Vec2]) -> List<Vec2> {
+fn Surveyor.points_along(self, line: [Vec2]) -> List<Vec2> {
   drawn = line.map(on_map)
   var last = drawn.first() else return []
   var points: List<Vec2> = [last]
-  for at in drawn {
+  for k in 1..drawn.size {
+    (corner, at) = (drawn[k - 1], drawn[k])
+    if @rounds_water(last, corner, at) {
+      last = corner
+      points.push(last)
+    }
+
     while (at - last).length() >= piece_length {
       last += (at - last).normalize_or_zero() * piece_length
       points.push(last)
@@ -99,8 +150,14 @@ fn evenly_spaced(line: [Vec2]) -> List<Vec2> {
 
   // A stub at the end is added to the piece before it.
   end = drawn[drawn.size - 1]
-  if points.size > 1 and (end - last).length() < piece_length / 3 { _ = points.pop() }
+  is_stub = points.size > 1 and (end - last).length() < piece_length / 3
+  if is_stub and not @rounds_water(points[points.size - 2], last, end) { _ = points.pop() }
   points + [end]
+}
+
+// Whether cutting this corner would take him off the land.
+fn Surveyor.rounds_water(self, from: Vec2, corner: Vec2, to: Vec2) -> Bool {
+  @stays_dry(corner, to) and not @stays_dry(from, to) and @stays_dry(from, corner)
 }
 
 // The spots that the survey looks at, which are about a unit apart.

@@ -35,9 +35,9 @@ task forget_the_last_country {
 }
 
 // The foreman may lay a road along a line that's being held, and an undo may take away the place
-// where it began, or the one that's under the pointer.
+// where it began, or the one that's under the pointer. The thaw may cut it, or send it by land.
 task follow_the_roads {
-  restart on session.game.haulage.stretches.size
+  restart on session.game.haulage.stretches.size, session.game.weak_roads(), @meets_thin_ice
 
   if @line.first() is some(start) and place_under(start) != start { drop_draft() }
   if @junction is some(at) and place_under(at) != at { @junction = none }

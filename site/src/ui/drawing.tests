@@ -194,16 +194,16 @@ const across_the_inlet = [vec2(290, 750), vec2(530, 670)]
 
 test "a line that follows a road across an inlet stops there once that road has melted" {
   set_time_limit(12m)
-  (day, hint, message, hours) = each(
-    (36, no_ice_hint, some(ice_message), 120),
-    (20, "11 km, for 34 hours of the crew's work", none, 86),
+  (day, hint, message, had, left) = each(
+    (36, no_ice_hint, some(ice_message), 120, 120),
+    (20, "11 km, for 34 hours of the crew's work", none, 110, 76),
   )
   tab = open_map("/?winter=2&day={day}", is_drawn: false, is_paused: true)
-  expect tab.texts(css(".crew")) == ["Crew: 120 hours"]
+  expect tab.texts(css(".crew")) == ["Crew: {had} hours"]
   drag(tab, across_the_inlet)
   expect tab.texts(css(".hint")) == [hint]
   tab.pointer_up()
-  expect says_only(tab, message) and tab.texts(css(".crew")) == ["Crew: {hours} hours"]
+  expect says_only(tab, message) and tab.texts(css(".crew")) == ["Crew: {left} hours"]
 }
 
 test "a line that's held still is stopped once a road that it follows has melted" {
@@ -226,11 +226,13 @@ test "a line on land that passes a melted road gets no warning and no message" {
   expect says_only(tab, none)
 }
 
-// A plain model of the plow, which gives the first piece that won't bear 5 t until it's across.
+// A plain model of the plow, which gives the first piece that's cut, or won't bear 5 t until it's
+// across.
 fn first_thin_piece(game: Game, pieces: [Piece]) -> Size? {
   haulage = game.haulage
   var across: Int = haulage.now
   for k, piece in pieces {
+    if piece.is_cut { return k }
     across += piece.ticks()
     current = piece.current else continue
     melted = haulage.weather.thaw_between(haulage.now, Tick(min(across, last_tick))) * (4 + current)
