@@ -571,6 +571,16 @@ test "in winter 2, Kettle Bay's first hard night is day 6, whose low is just −
   expect game.haulage.store_of(bay).hard_nights == 1
 }
 
+test "in winter 1, with a road to Loon's End, Pike's Rest is sent the load that's in time" {
+  var game = Game(1)
+  rest = village_named(game, "Pike's Rest")
+  draw(edit game, [vec2(190, 830), vec2(730, 850)])
+  run(edit game, 15 * ticks_per_day - game.haulage.now)
+  before = game.haulage.store_of(rest).hard_nights
+  run(edit game, ticks_per_day)
+  expect game.haulage.store_of(rest).hard_nights == before
+}
+
 // ## Undoing
 
 const north_road = [vec2(190, 830), vec2(190, 630)]
