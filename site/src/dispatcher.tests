@@ -344,3 +344,58 @@ test "with one road, a truck leaves just when a plain reading of the rules says,
 
   expect sent == load
 }
+
+// ## Being in time
+
+fn unloads_at(plan: Plan) -> Int { plan.trip.legs[0].arrives }
+
+type Journey = Int where 1 <= it <= 600
+
+test "if either of two roads would meet a need in time, the trip that's sent isn't too late for it" (
+  today: Today,
+  had: (Had, Had),
+  by_ice: (Payload, Journey),
+  longer_by_land: Journey,
+) {
+  set_time_limit(2m)
+  loads = [Crates { fuel: had.0, flour: had.1 }]
+  both = [
+    Stretch { ..ice_for(by_ice.0), ticks: by_ice.1 },
+    land_road(1, ticks: by_ice.1 + longer_by_land),
+  ]
+  haulage = winter_at(noon(today), both, had: loads)
+  for road in both {
+    alone = propose(winter_at(noon(today), [road], had: loads), by_sixes) else continue
+    sent = propose(haulage, by_sixes) else panic("that road is still there")
+    for good in [Good.fuel, :flour] {
+      day = runs_out(good, haulage.in_store(1).count_of(good), today)
+      is_needed = day < today + 3 and alone.trip.aboard().count_of(good) > 0
+      if is_needed and unloads_at(alone) <= midnight_after(day) {
+        expect unloads_at(sent) <= midnight_after(day)
+      }
+    }
+  }
+}
+
+// Fuel would be short on day 7, whose midnight is 360 ticks away.
+test "a lighter load only goes first if it's there by that very midnight, and the fuller one isn't" {
+  (by_ice, by_land, crates) = each((300, 360, 12), (300, 361, 2), (360, 361, 2), (361, 362, 12))
+  both = [Stretch { ..ice_for(2000), ticks: by_ice }, land_road(1, ticks: by_land)]
+  expect load_of(propose(winter_at(noon(5), both), by_sixes)) == crates
+}
+
+// Fuel is short tonight, and flour would be on day 9. The ice won't take a crate of fuel.
+test "if no trip is in time for one need, one that's in time for the other goes first" {
+  both = [Stretch { ..ice_for(999), ticks: 300 }, land_road(1, ticks: 400)]
+  expect aboard(propose(winter_at(noon(7), both), by_sixes)) == Crates { flour: 1 }
+}
+
+test "a village keeps its turn, whether its trip is late, or lighter so as to be in time" {
+  late = land_road(1, ticks: 400)
+  later_need = winter_at(noon(6), [late, land_road(2)], had: [Crates {}, Crates { fuel: 1 }])
+  expect propose(later_need, by_sixes)?.village == 1
+
+  in_time = Stretch { ..ice_for(2000), ticks: 300 }
+  plan = propose(winter_at(noon(5), [late, in_time, ice_for(4000, to: 2)]), by_sixes)
+  expect plan?.village == 1 and load_of(plan) == 2
+}
