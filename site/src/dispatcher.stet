@@ -27,6 +27,12 @@ pub data Orders { wanted: List<Crates>, favorite: Village? = none, least_load: I
 // of, or else after the winter.
 pub data Plan { village: Village, trip: Trip, needed_by: Int }
 
+// When the truck gets to the village. The first half of its legs is the way out.
+fn Plan.arrives(self) -> Tick { @trip.legs[@trip.legs.size / 2 - 1].arrives }
+
+// Of two trips to one village, the one with the sooner need aboard, and then the busier truck.
+fn Plan.merit(self, now: Tick) -> (Int, F64) { (-@needed_by, crates_per_tick(@trip, now)) }
+
 fn on_their_way(haulage: Haulage, village: Village) -> Crates {
   Crates.total(
     haulage.trips.filter(trip => trip.destination() == village).map(trip => trip.aboard())
@@ -68,6 +74,51 @@ fn Shortages.needed_by(self, crates: Crates) -> Int {
   aboard.map(good => @first_day(good)).filter(day => is_near(day, @now)).min() else after_the_winter
 }
 
+// Whether the village is in need of a good, and the trip brings some by the midnight that it's
+// short.
+fn Shortages.is_met(self, good: Good, plan: Plan) -> Bool {
+  day = @first_day(good)
+  is_needed = day <= days and is_near(day, @now)
+  is_needed and plan.trip.aboard().count_of(good) > 0 and plan.arrives() <= day * ticks_per_day
+}
+
+// The day of the soonest need that a trip meets, or else after the winter.
+fn Shortages.soonest_met(self, plan: Plan) -> Int {
+  claim every good: Good {
+    if @is_met(good, plan) { result <= @first_day(good) }
+  }
+
+  claim result > days or plan.arrives() <= result * 144
+
+  var soonest = after_the_winter
+  for good in Good.all {
+    if @is_met(good, plan) { soonest = min(soonest, @first_day(good)) }
+  }
+
+  soonest
+}
+
+// The trip that's in time for the soonest need, and then for the most needs, however little it
+// carries.
+fn Shortages.most_timely(self, plans: [Plan]) -> Plan? {
+  // If any of them would bring a needed good in time, the chosen one isn't too late for that.
+  claim every other in plans {
+    every good: Good {
+      day = @first_day(good)
+      if day <= min(@now / 144 + 3, 40)
+          and other.trip.aboard().count_of(good) > 0
+          and other.arrives() <= day * 144 {
+        result is some(chosen) and chosen.arrives() <= day * 144
+      }
+    }
+  }
+
+  soonest = try plans.map(plan => @soonest_met(plan)).min()
+  plans
+    .filter(plan => @soonest_met(plan) == soonest)
+    .max_by(plan => (Good.all.count(good => @is_met(good, plan)), plan.merit(@now)))
+}
+
 // The favorite comes first, and then the soonest need. Otherwise a trip is worth more if it's
 // fuller, and far more if its village lacks much of its order.
 fn Orders.worth(self, haulage: Haulage, plan: Plan) -> (Bool, Int, Int) {
@@ -80,7 +131,7 @@ pub fn propose(haulage: Haulage, orders: Orders) -> Plan? {
   outlook = Outlook(haulage)
   networks =
     trial_kilograms.map(kilograms => outlook.routes_for(kilograms)).list() + outlook.last_resorts()
-  plans = villages.filter_map(village => {
+  found = villages.map(village => {
     lacking = orders.lacking(haulage, village)
     least = max(min(orders.least_load, lacking.count()), 1)
     shortages = Shortages(haulage, village)
@@ -92,10 +143,14 @@ pub fn propose(haulage: Haulage, orders: Orders) -> Plan? {
       .filter_map(route => outlook.fullest_trip(route, lacking, shortages, made_up_to))
       .map(trip => Plan { village, trip, needed_by: shortages.needed_by(trip.aboard()) })
       .filter(plan => plan.needed_by <= days or plan.trip.aboard().count() >= least)
-      .max_by(plan => (-plan.needed_by, crates_per_tick(plan.trip, haulage.now)))
   })
 
-  plans.max_by(plan => orders.worth(haulage, plan))
+  // A village is ranked by its best trip, and doesn't lose its turn by needing a lighter one in
+  // time.
+  next = try found
+    .filter_map(plans => plans.max_by(plan => plan.merit(haulage.now)))
+    .max_by(plan => orders.worth(haulage, plan))
+  Shortages(haulage, next.village).most_timely(found[next.village - 1])
 }
 
 fn crates_per_tick(trip: Trip, now: Tick) -> F64 {

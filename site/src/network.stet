@@ -68,7 +68,7 @@ pub fn Network.is_sound_between(self, start: Vec2, goal: Vec2) -> Bool {
 fn Network.runs_over(self, start: Vec2, goal: Vec2, is_usable: fn((Vec2, Vec2)) -> Bool) -> Bool {
   beside = @roads.filter(((from, to)) => {
     max(distance_to_segment(from, start, goal), distance_to_segment(to, start, goal))
-      < junction_reach
+        < junction_reach
       and is_usable((from, to))
   })
 
