@@ -329,6 +329,26 @@ test "an undo drops a line that began on the road, and one from elsewhere no lon
   }
 }
 
+const wick_harbor = vec2(970, 650)
+const far_from_roads = vec2(1100, 400)
+
+test "letting go of a press that began on a panel doesn't lay the keyboard's line" {
+  set_time_limit(12m)
+  tab = open_map("/", is_drawn: false, is_paused: true)
+  press_keys(tab, "enter", 1)
+  press_keys(tab, "up", 10)
+  expect tab.texts(css(".hint")) == ["10 km, for 17 hours of the crew's work"]
+  tab.hover(css(".ledger"))
+  tab.pointer_down()
+  point_at(tab, each(wick_harbor, far_from_roads))
+  tab.pointer_up()
+  expect tab.texts(css(".crew")) == ["Crew: 88 hours"]
+  expect tab.is_disabled("Undo road") and says_only(tab, none)
+
+  press_keys(tab, "enter", 1)
+  expect tab.texts(css(".crew")) == ["Crew: 71 hours"]
+}
+
 // These lie under the plow, the barrier, the stakes and the pointer's ring of a road in the woods.
 const in_the_woods = [vec2(165, 805), vec2(110, 750), vec2(70, 710), vec2(40, 680)]
 
