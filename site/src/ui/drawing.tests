@@ -349,6 +349,61 @@ test "letting go of a press that began on a panel doesn't lay the keyboard's lin
   expect tab.texts(css(".crew")) == ["Crew: 71 hours"]
 }
 
+// The number that comes before "hours" in what's shown there, or 0 if there's none.
+fn hours_in(tab: BrowserTab, target: Str) -> Int {
+  words = tab.texts(target).join(" ").words().list().map(word => "{word}")
+  after = words.find("hours") else return 0
+  words[after - 1].to_int() else panic("it's a number")
+}
+
+type Pressed = panel | bare_map | depot
+type Meanwhile = nothing | arrows | enter | enter_and_arrows | zoom
+
+// Does something, and checks that it lays just what the hint showed, or else nothing.
+fn expect_charge(tab: BrowserTab, lays: Bool, act: fn()) {
+  (had, shown) = (hours_in(tab, css(".crew")), hours_in(tab, css(".hint")))
+  act()
+  charged = had - hours_in(tab, css(".crew"))
+
+  // The hint rounds its hours up.
+  expect if lays { shown > 0 and shown - 1 <= charged <= shown } else { charged == 0 }
+}
+
+test "whatever happens during a press, it only lays a line that it began, and just as that was shown" {
+  set_time_limit(12m)
+  (pressed, meanwhile) = (each(Pressed.all), each(Meanwhile.all))
+  tab = open_map("/", is_drawn: false, is_paused: true)
+  match pressed {
+    :panel => tab.hover(css(".ledger"))
+    :bare_map => point_at(tab, far_from_roads)
+    :depot => point_at(tab, vec2(190, 830))
+  }
+
+  tab.pointer_down()
+  point_at(tab, vec2(190, 600))
+  expect_charge(tab, false, () => {
+    if meanwhile is :enter | :enter_and_arrows { press_keys(tab, "enter", 1) }
+    if meanwhile is :arrows | :enter_and_arrows { press_keys(tab, "left", 5) }
+    if meanwhile == :zoom { press_keys(tab, "+", 3) }
+  })
+
+  expect_charge(tab, pressed == :depot, () => tab.pointer_up())
+}
+
+test "a line that was let go behind the help isn't laid by a later press" {
+  set_time_limit(12m)
+  tab = open_map("/", is_drawn: false, is_paused: true)
+  drag(tab, [vec2(190, 830), vec2(190, 630)])
+  tab.press("?")
+  tab.point_at(css("dialog"), 50.0, 50.0)
+  tab.pointer_up()
+  tab.click("Back to the ice")
+  tab.hover(css(".ledger"))
+  tab.pointer_down()
+  point_at(tab, wick_harbor)
+  expect_charge(tab, false, () => tab.pointer_up())
+}
+
 // These lie under the plow, the barrier, the stakes and the pointer's ring of a road in the woods.
 const in_the_woods = [vec2(165, 805), vec2(110, 750), vec2(70, 710), vec2(40, 680)]
 
