@@ -17,6 +17,10 @@ var pointers = gestures.Pointers.new()
 var line: List<Vec2> = []
 pub var surveyed: List<Piece> = []
 
+// Only what began the line can carry it on, or lay it.
+type Hand = keyboard | pointer(id: Int)
+var holder: Hand? = none
+
 // The part of that road that a plow could clear, which changes with the ice while the line is held.
 pub live draft = @surveyed[..session.game.plowable(@surveyed)].list()
 pub live meets_thin_ice = @draft.size < @surveyed.size
@@ -58,8 +62,8 @@ fn line_to(at: Vec2) -> List<Vec2> {
   if place_under(at) is some(place) { @line + [place] } else { @line }
 }
 
-fn begin_line(at: Vec2) {
-  if place_under(at) is some(place) { @line = [place] }
+fn begin_line(at: Vec2, hand: Hand) {
+  if place_under(at) is some(place) { (@line, @holder) = ([place], hand) }
 }
 
 fn extend_line(to: Vec2) {
@@ -71,8 +75,9 @@ fn survey_line() {
   if @line.last() is some(end) { @surveyed = session.game.survey(line_to(end)) }
 }
 
-fn end_line(at: Vec2) {
-  if @line.size > 1 { session.build(line_to(at)) }
+// It lays the very pieces that the draft and the hint were made from.
+fn end_line() {
+  if @line.size > 1 { session.build(@surveyed) }
   drop_draft()
 }
 
@@ -85,17 +90,27 @@ pub fn press(event: PointerEvent) {
   @pointers.press(event)
   @cursor = none
   drop_draft()
-  if @pointers.count() == 1 and event.button == 0 { begin_line(map_point(event)) }
+  if @pointers.count() == 1 and event.button == 0 {
+    begin_line(map_point(event), :pointer(event.id))
+  }
 }
 
 pub fn move(event: PointerEvent) {
   @junction = if event.touch { none } else { place_under(map_point(event)) }
   motion = @pointers.move(event) else return
-  if @line.is_empty() { session.move_camera(motion) } else { extend_line(map_point(event)) }
+  if @holder == :pointer(event.id) {
+    extend_line(map_point(event))
+  } else {
+    session.move_camera(motion)
+  }
 }
 
 pub fn lift(event: PointerEvent) {
-  if @pointers.lift(event) { pick(map_point(event)) } else { end_line(map_point(event)) }
+  if @pointers.lift(event) {
+    pick(map_point(event))
+  } else if @holder == :pointer(event.id) {
+    end_line()
+  }
 }
 
 // Returns false for a key that has nothing to do with the cursor, which starts at the depot.
@@ -108,8 +123,10 @@ pub fn key(event: KeyEvent) -> Bool {
     "ArrowUp" => move_cursor(at + vec2(0, -cursor_step))
     "ArrowDown" => move_cursor(at + vec2(0, cursor_step))
     "Enter" => {
+      begins = @holder is none
+      if @holder == :keyboard { end_line() }
       move_cursor(at)
-      if @line.is_empty() { begin_line(at) } else { end_line(at) }
+      if begins { begin_line(at, :keyboard) }
     }
     " " => {
       move_cursor(at)
@@ -127,7 +144,7 @@ fn move_cursor(to: Vec2) {
   at = to.max(Vec2.zero()).min(map_size)
   (@cursor, @junction) = (at, place_under(at))
   session.bring_into_view(at)
-  if @line.is_empty() { return }
+  if @holder != :keyboard { return }
   @line.truncate(1)
   extend_line(at)
 }
@@ -139,7 +156,7 @@ pub fn cancel(event: PointerEvent) {
 
 pub fn leave() { @junction = none }
 
-pub fn drop_draft() { (@line, @surveyed) = ([], []) }
+pub fn drop_draft() { (@line, @surveyed, @holder) = ([], [], none) }
 
 pub fn marks() -> List<Marking> {
   var all = markings.barriers(session.game) + markings.of_draft(session.game, @draft)

@@ -8,6 +8,7 @@ import ../game { Game }
 import ../rules/roads { Village, depot, villages }
 import ../rules/warnings { next_hard_night }
 import ../rules/weather { Day }
+import ../survey { Piece }
 import ../wording
 
 pub table Pace | title: Str     | ticks_per_second: F64 {
@@ -94,8 +95,7 @@ pub fn show_depot() { bring_into_view(@game.places[depot]) }
 
 pub fn move_camera(motion: Motion) { @camera.follow(motion) }
 
-pub fn build(line: [Vec2]) {
-  pieces = @game.survey(line)
+pub fn build(pieces: [Piece]) {
   if @game.obstacle(pieces) is some(obstacle) { toasts.show(wording.stopped_by(obstacle)) }
   @game.draw_road(pieces)
   @has_built = true
