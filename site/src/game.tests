@@ -495,6 +495,14 @@ test "a line follows a stretch that bears just 5 t, and stops at one that bears 
   expect game.crew_ticks == most_crew_ticks - laid.sum(cost)
 }
 
+test "a road can be laid until the winter's last tick, and then none can" {
+  var game = Game(1, day: 40)
+  ticks_left = each(1, 0)
+  run(edit game, weather.last_tick - ticks_left - game.haulage.now)
+  draw(edit game, [vec2(190, 830), vec2(50, 625)])
+  expect tally(game) == (if ticks_left > 0 { (88, 81) } else { (83, 120) })
+}
+
 type Across = Int where -100 <= it <= 1700
 
 type Move =

@@ -404,6 +404,54 @@ test "a line that was let go behind the help isn't laid by a later press" {
   expect_charge(tab, false, () => tab.pointer_up())
 }
 
+test "once the winter is over, a drag from the depot moves the map, and nothing lays a road" {
+  set_time_limit(12m)
+  tab = open_map("/?day=40", is_drawn: false)
+  wait(11s)
+  tab.click("Look around")
+  expect tab.texts(css(".news")) == ["The winter is over."]
+
+  sign = tab.bounding_box(css(".depot"))
+  drag(tab, [vec2(190, 830), vec2(50, 625)])
+  expect tab.count(css(".hint")) == 0 and tab.count(css("canvas.can-draw")) == 0
+  tab.pointer_up()
+  expect tab.bounding_box(css(".depot")) != sign
+
+  press_keys(tab, "enter", 1)
+  press_keys(tab, "up", 10)
+  expect tab.texts(css(".hint")) == ["On a road, Space picks the stretch."]
+  press_keys(tab, "enter", 1)
+  expect tab.texts(css(".crew")) == ["Crew: 120 hours"]
+  expect tab.is_disabled("Undo road") and says_only(tab, none)
+
+  tab.click("New winter")
+  tab.click("Pause")
+  expect not tab.has_text(css(".news"), "The winter is over.")
+  press_keys(tab, "enter", 1)
+  press_keys(tab, "up", 10)
+  expect_charge(tab, true, () => press_keys(tab, "enter", 1))
+}
+
+test "a line that's held as the winter ends is dropped" {
+  set_time_limit(12m)
+  tab = open_map("/?day=40", is_drawn: false)
+  is_by_keys = each(true, false)
+  if is_by_keys {
+    press_keys(tab, "enter", 1)
+    press_keys(tab, "left", 7)
+  } else {
+    drag(tab, [vec2(190, 830), vec2(50, 625)])
+  }
+
+  expect tab.has_text(css(".hint"), "of the crew's work")
+  wait(11s)
+  expect not tab.texts(css(".hint")).any(hint => hint.contains("of the crew's work"))
+  if not is_by_keys { tab.pointer_up() }
+  tab.click("Look around")
+  press_keys(tab, "enter", 1)
+  expect tab.texts(css(".crew")) == ["Crew: 120 hours"] and says_only(tab, none)
+}
+
 // These lie under the plow, the barrier, the stakes and the pointer's ring of a road in the woods.
 const in_the_woods = [vec2(165, 805), vec2(110, 750), vec2(70, 710), vec2(40, 680)]
 
