@@ -85,6 +85,14 @@ pub type Game {
     begins_with(@places, old @places)
       and changes.roads_last(old @haulage.stretches, @haulage.stretches)
   }
+  // Once the winter is over it stays over, no road is laid, and the crew does no more work.
+  claim every method {
+    if (old @haulage).is_over() {
+      @haulage.is_over()
+        and @haulage.stretches.size <= old @haulage.stretches.size
+        and @crew_ticks >= old @crew_ticks
+    }
+  }
   // Whatever the player does, no hard night comes sooner than a sign said.
   claim every method { promises.are_kept(old @haulage, @haulage) }
 
