@@ -272,11 +272,15 @@ spec fn Game.is_at(self, place: Place, at: Vec2) -> Bool {
   place < @places.size and (identical(@places[place], at) or is_same_spot(@places[place], at))
 }
 
-// Lays as many of the pieces as the crew can manage and the ice will bear. The plow opens them one
-// after another.
+// How many of these pieces the crew can manage and the ice will bear, while the winter lasts.
+spec fn Game.layable(self, pieces: [Piece]) -> Int {
+  if @haulage.is_over() { 0 } else { min(@affordable(pieces), @plowable(pieces)) }
+}
+
+// Lays as many of the pieces as it can. The plow opens them one after another.
 pub fn Game.build(edit self, pieces: [Piece]) {
   spec laid = old @haulage.stretches.size
-  spec count = min((old self).affordable(pieces), (old self).plowable(pieces))
+  spec count = (old self).layable(pieces)
   claim @haulage.stretches.size == laid + count and @haulage.lake == old @haulage.lake
   claim every k in 0..count { @is_built_as(@haulage.stretches[laid + k], pieces[k]) }
   claim @crew_ticks == old @crew_ticks - pieces[..count].sum(cost)
@@ -288,6 +292,7 @@ pub fn Game.build(edit self, pieces: [Piece]) {
     crew_ticks: @crew_ticks,
   })
 
+  if @haulage.is_over() { return }
   for done, piece in pieces[..min(@affordable(pieces), @plowable(pieces))] {
     invariant @haulage.stretches.size == laid + done and @haulage.lake == old @haulage.lake
     invariant every k in 0..done { @is_built_as(@haulage.stretches[laid + k], pieces[k]) }
@@ -380,7 +385,7 @@ pub fn Game.stretch_within(self, at: Vec2, reach: F32) -> Size? {
 
 // Builds a road for the player, who may take it back. A line that lays nothing doesn't count.
 pub fn Game.draw_road(edit self, pieces: [Piece]) {
-  spec count = min((old self).affordable(pieces), (old self).plowable(pieces))
+  spec count = (old self).layable(pieces)
   claim only_adds_roads(old @haulage, @haulage)
   claim @haulage.stretches.size == old @haulage.stretches.size + count
   claim if count == 0 {

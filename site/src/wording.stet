@@ -76,6 +76,7 @@ pub fn hard_nights(count: Int) -> Text {
 
 // What the dispatcher is doing, and why.
 pub fn dispatch_news(game: Game) -> Text {
+  if game.haulage.is_over() { return "The winter is over." }
   if game.haulage.at_depot.count() == 0 { return "The depot is empty. Every crate has been sent." }
   if game.held_for is some(least) {
     waiting =

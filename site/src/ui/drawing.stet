@@ -39,9 +39,13 @@ task forget_the_last_country {
 }
 
 // The foreman may lay a road along a line that's being held, and an undo may take away the place
-// where it began, or the one that's under the pointer. The thaw may cut it, or send it by land.
+// where it began, or the one that's under the pointer. The thaw may cut it, or send it by land, and
+// the winter's end leaves no place to draw from.
 task follow_the_roads {
-  restart on session.game.haulage.stretches.size, session.game.weak_roads(), @meets_thin_ice
+  restart on session.game.haulage.stretches.size,
+    session.game.weak_roads(),
+    @meets_thin_ice,
+    session.game.haulage.is_over()
 
   if @line.first() is some(start) and place_under(start) != start { drop_draft() }
   if @junction is some(at) and place_under(at) != at { @junction = none }
@@ -55,7 +59,10 @@ fn map_point(event: PointerEvent) -> Vec2 {
 // How near the pointer has to be to a road. It's never less than a fingertip on the screen.
 fn reach() -> F32 { max(24 / session.camera.pixels_per_unit(), 30) }
 
-fn place_under(at: Vec2) -> Vec2? { session.game.place_within(at, reach()) }
+// Where a road would begin or end, which is nowhere once the winter is over.
+fn place_under(at: Vec2) -> Vec2? {
+  if session.game.haulage.is_over() { none } else { session.game.place_within(at, reach()) }
+}
 
 // A line that ends near a road is joined to it, so that none looks joined and isn't.
 fn line_to(at: Vec2) -> List<Vec2> {

@@ -102,6 +102,8 @@ view Crew() {
 pub view Hint() {
   if not drawing.surveyed.is_empty() {
     <p class="panel hint">{wording.draft_hint(drawing.draft, drawing.meets_thin_ice)}</p>
+  } else if drawing.cursor is not none and session.game.haulage.is_over() {
+    <p class="panel hint">"On a road, Space picks the stretch."</p>
   } else if drawing.cursor is not none {
     <p class="panel hint">"On a road, Enter begins a new one, and Space picks the stretch."</p>
   } else if not session.has_built and day_of(session.game.haulage.now) <= last_day_of_hint {
