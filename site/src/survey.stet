@@ -155,7 +155,7 @@ fn Surveyor.points_along(self, line: [Vec2]) -> List<Vec2> {
   points + [end]
 }
 
-// Whether cutting this corner would take him off the land.
+// Whether cutting this corner would take the road off the land.
 fn Surveyor.rounds_water(self, from: Vec2, corner: Vec2, to: Vec2) -> Bool {
   @stays_dry(corner, to) and not @stays_dry(from, to) and @stays_dry(from, corner)
 }
