@@ -1,5 +1,9 @@
 import random
 import shading { vec2 }
+import ./landmarks {
+  ThawDay, across_the_inlet, farther_north, first_depot, long_road, marten_cove, north_road,
+  past_a_melted_road, road_by_land,
+}
 import ./routes { Routes }
 
 fn run(edit game: Game, ticks: Int) {
@@ -412,20 +416,18 @@ test "nothing is laid beyond a melted stretch that the line follows" {
   (day, laid) = each((36, 0), (20, 4))
   var game = Game(2, day: day)
   known = game.haulage.stretches.size
-  draw(edit game, [vec2(290, 750), vec2(530, 670)])
+  draw(edit game, across_the_inlet)
   expect game.haulage.stretches.size == known + laid
 }
 
 test "a line on land goes past a melted road by land" {
   var game = Game(24, day: 36)
-  (depot, pikes_rest) = (vec2(310, 830), vec2(390, 510))
+  [depot, pikes_rest] = past_a_melted_road
   expect game.obstacle(game.survey([depot, pikes_rest])) is none
   draw(edit game, [depot, pikes_rest])
   expect are_joined_by_land(game, depot, pikes_rest)
   expect game.survey([depot, pikes_rest]).is_empty()
 }
-
-type ThawDay = Int where 28 <= it <= 40
 
 // Lines from one place to another that's near it, each with a bend to one side.
 fn bent_lines(game: Game, count: Int) -> List<List<Vec2>> {
@@ -499,7 +501,7 @@ test "a road can be laid until the winter's last tick, and then none can" {
   var game = Game(1, day: 40)
   ticks_left = each(1, 0)
   run(edit game, weather.last_tick - ticks_left - game.haulage.now)
-  draw(edit game, [vec2(190, 830), vec2(50, 625)])
+  draw(edit game, road_by_land)
   expect tally(game) == (if ticks_left > 0 { (88, 81) } else { (83, 120) })
 }
 
@@ -582,7 +584,7 @@ test "in winter 2, Kettle Bay's first hard night is day 6, whose low is just −
 test "in winter 1, with a road to Loon's End, Pike's Rest is sent the load that's in time" {
   var game = Game(1)
   rest = village_named(game, "Pike's Rest")
-  draw(edit game, [vec2(190, 830), vec2(730, 850)])
+  draw(edit game, [first_depot, vec2(730, 850)])
   run(edit game, 15 * ticks_per_day - game.haulage.now)
   before = game.haulage.store_of(rest).hard_nights
   run(edit game, ticks_per_day)
@@ -590,9 +592,6 @@ test "in winter 1, with a road to Loon's End, Pike's Rest is sent the load that'
 }
 
 // ## Undoing
-
-const north_road = [vec2(190, 830), vec2(190, 630)]
-const farther_north = [vec2(190, 630), vec2(190, 530)]
 
 fn draw(edit game: Game, line: [Vec2]) { game.draw_road(game.survey(line)) }
 
@@ -628,10 +627,9 @@ test "the hours spent flooding an undone road are lost, and so is the new ice" {
 
 test "a road that stopped short gives back just what it took, and an empty line doesn't count" {
   var game = Game(1)
-  line = [vec2(190, 830), vec2(1390, 590)]
-  expect game.survey(line).sum(cost).ceil_div(ticks_per_hour) == 108
+  expect game.survey(long_road).sum(cost).ceil_div(ticks_per_hour) == 108
   for _ in 0..2 {
-    draw(edit game, line)
+    draw(edit game, long_road)
     expect tally(game) == (43 + 21, 0)
   }
 
@@ -640,7 +638,7 @@ test "a road that stopped short gives back just what it took, and an empty line 
 
 test "undoing a line that followed the foreman's roads leaves them, and his winter, as they were" {
   var game = Game(1)
-  draw(edit game, [vec2(190, 830), vec2(690, 310)])
+  draw(edit game, [first_depot, marten_cove])
   expect tally(game) == (43 + 11, 47)
   expect undo(edit game) and game == Game(1)
   while not game.haulage.is_over() { game.tick() }

@@ -1,4 +1,4 @@
-// Helpers for the tests that open the page and look at its picture.
+// Helpers for the tests that open the page, play on it, and look at its picture.
 import shading { Vec2, vec2 }
 import test_tabs { BrowserTab, css, open_blank_tab, wait }
 import ./camera { Camera }
@@ -86,6 +86,26 @@ pub fn drag(tab: BrowserTab, line: [Vec2]) {
   for at in line[1..] { point_at(tab, at) }
 }
 
+pub fn lay(tab: BrowserTab, line: [Vec2]) {
+  drag(tab, line)
+  tab.pointer_up()
+}
+
 pub fn press_keys(tab: BrowserTab, key: Str, times: Int) {
   for _ in 0..times { tab.press_in(css("canvas"), key) }
+}
+
+// Begins a line at the keyboard's cursor, and doesn't lay it.
+pub fn hold_by_keys(tab: BrowserTab, arrow: Str, steps: Int) {
+  press_keys(tab, "enter", 1)
+  press_keys(tab, arrow, steps)
+}
+
+pub fn lay_by_keys(tab: BrowserTab, arrow: Str, steps: Int) {
+  hold_by_keys(tab, arrow, steps)
+  press_keys(tab, "enter", 1)
+}
+
+pub fn crew_has(tab: BrowserTab, hours: Int) -> Bool {
+  tab.texts(css(".crew")) == ["Crew: {hours} hours"]
 }

@@ -1,7 +1,12 @@
 import test_tabs { BrowserTab, css, open_tab, wait }
 import ../game { Game, cost }
+import ../landmarks {
+  ThawDay, across_the_inlet, far_from_roads, first_depot, north_road, past_a_melted_road,
+  road_by_land,
+}
 import ../looking {
-  Color, color_at, colors_around, drag, game_shown, open_map, point_at, press_keys, skip, tap,
+  Color, color_at, colors_around, crew_has, drag, game_shown, hold_by_keys, lay, lay_by_keys,
+  open_map, point_at, press_keys, skip, tap,
 }
 import ../rules/weather { Day, Tick, last_tick }
 import ../wording
@@ -13,17 +18,14 @@ test "a drag from the depot shows a draft, which is then plowed into a road" {
   (tab, depot) = (open_map("/"), game_shown(1).places[0])
   (middle, end) = (depot + vec2(0, -130), depot + vec2(0, -230))
   before = color_at(tab, middle)
-  point_at(tab, depot)
-  tab.pointer_down()
-  point_at(tab, middle)
-  point_at(tab, end)
+  drag(tab, [depot, middle, end])
   wait(250ms)
   expect tab.texts(css(".hint")) == ["12 km, for 20 hours of the crew's work"]
   drafted = color_at(tab, middle)
   expect drafted.r > drafted.b + 60
 
   tab.pointer_up()
-  expect tab.count(css(".hint")) == 0 and tab.texts(css(".crew")) == ["Crew: 70 hours"]
+  expect tab.count(css(".hint")) == 0 and crew_has(tab, 70)
   skip(tab, 18s)
   expect color_at(tab, middle).r < 90 and color_at(tab, middle).g < before.g - 40
 }
@@ -32,20 +34,14 @@ test "a road that's too long for the crew says so, and a drag elsewhere moves th
   set_time_limit(12m)
   (tab, depot) = (open_map("/"), game_shown(1).places[0])
   tab.set_gpu_drawing(false)
-  point_at(tab, depot)
-  tab.pointer_down()
-  for corner in [vec2(20, 800), vec2(20, 20), vec2(700, 20)] { point_at(tab, corner) }
-  tab.pointer_up()
+  lay(tab, [depot, vec2(20, 800), vec2(20, 20), vec2(700, 20)])
   expect says_only(tab, hours_message)
 
-  (spot, pull) = (vec2(1100, 400), vec2(200, 0))
+  (spot, pull) = (far_from_roads, vec2(200, 0))
   skip(tab, 0s)
   before = color_at(tab, spot)
   expect (color_at(tab, spot + pull).r - before.r).abs() > 40
-  point_at(tab, spot)
-  tab.pointer_down()
-  point_at(tab, spot + pull)
-  tab.pointer_up()
+  lay(tab, [spot, spot + pull])
   wait(250ms)
   expect (color_at(tab, spot + pull).r - before.r).abs() < 15
 }
@@ -57,16 +53,13 @@ test "a line that ends beside a road is drawn on to meet it" {
   stretch = game.haulage.stretches[8]
   (from, to) = game.ends_of(stretch)
   beside = to + (to - from).normalize_or_zero().perpendicular() * 27
-  point_at(tab, game.places[0])
-  tab.pointer_down()
-  point_at(tab, beside)
-  tab.pointer_up()
+  lay(tab, [game.places[0], beside])
 
   (joined, loose) = ([game.places[0], beside, to], [game.places[0], beside])
   hours_left =
     [joined.list(), loose.list()].map(line => (game.crew_ticks - game.survey(line).sum(cost)) / 6)
   expect hours_left[0] != hours_left[1]
-  expect tab.texts(css(".crew")) == ["Crew: {hours_left[0]} hours"]
+  expect crew_has(tab, hours_left[0])
 }
 
 test "a road can be laid, picked and rested with the keyboard alone" {
@@ -74,13 +67,12 @@ test "a road can be laid, picked and rested with the keyboard alone" {
   tab = open_tab("/")
   pieces = game.survey([game.places[0], game.places[0] + vec2(-20, -200)])
 
-  press_keys(tab, "enter", 1)
-  press_keys(tab, "up", 10)
+  hold_by_keys(tab, "up", 10)
   press_keys(tab, "left", 1)
   expect tab.texts(css(".hint")) == [wording.estimate(pieces)]
   press_keys(tab, "enter", 1)
   game.build(pieces)
-  expect pieces.size > 3 and tab.texts(css(".crew")) == ["Crew: {game.crew_ticks / 6} hours"]
+  expect pieces.size > 3 and crew_has(tab, game.crew_ticks / 6)
 
   press_keys(tab, "space", 1)
   strength = game.haulage.stretches.last()?.strength() else panic("it ends on the lake")
@@ -91,8 +83,7 @@ test "a road can be laid, picked and rested with the keyboard alone" {
 
 test "a line that the keyboard began is dropped by Escape, and by a new winter" {
   tab = open_tab("/")
-  press_keys(tab, "enter", 1)
-  press_keys(tab, "up", 10)
+  hold_by_keys(tab, "up", 10)
   expect tab.has_text(css(".hint"), "of the crew's work")
   if each(true, false) {
     press_keys(tab, "escape", 1)
@@ -121,12 +112,12 @@ fn says_only(tab: BrowserTab, message: Str?) -> Bool {
 test "a road that thin ice cuts short says so, while it's drawn and when it's laid" {
   set_time_limit(12m)
   (tab, game) = (open_map("/?winter=2&day=32", is_drawn: false), Game(2))
-  expect tab.texts(css(".crew")) == ["Crew: 120 hours"]
+  expect crew_has(tab, 120)
   drag(tab, [game.places[1], game.places[3]])
   expect tab.texts(css(".hint")) == ["22 km, for 24 hours of the crew's work{ice_warning}"]
   expect says_only(tab, none)
   tab.pointer_up()
-  expect says_only(tab, ice_message) and tab.texts(css(".crew")) == ["Crew: 96 hours"]
+  expect says_only(tab, ice_message) and crew_has(tab, 96)
 }
 
 test "in midwinter that road is laid in full, with no warning and no message" {
@@ -138,22 +129,21 @@ test "in midwinter that road is laid in full, with no warning and no message" {
   expect tab.texts(css(".hint")) == [wording.estimate(pieces)]
   tab.pointer_up()
   expect says_only(tab, none)
-  expect tab.texts(css(".crew")) == ["Crew: {(game.crew_ticks - pieces.sum(cost)) / 6} hours"]
+  expect crew_has(tab, (game.crew_ticks - pieces.sum(cost)) / 6)
 }
 
 test "a line that begins with open water says so, even if a stretch is picked, and costs nothing" {
   set_time_limit(12m)
   (tab, game) = (open_map("/?day=38", is_drawn: false), Game(1))
   if each(false, true) {
-    drag(tab, [game.places[0]])
-    tab.pointer_up()
+    tap(tab, game.places[0])
     expect tab.count(css(".stretch")) == 1
   }
 
   drag(tab, [game.places[0], game.places[2]])
   expect tab.texts(css(".hint")) == [no_ice_hint]
   tab.pointer_up()
-  expect says_only(tab, ice_message) and tab.texts(css(".crew")) == ["Crew: 120 hours"]
+  expect says_only(tab, ice_message) and crew_has(tab, 120)
 }
 
 test "a line that's held still is warned of once the ice under it has thinned" {
@@ -190,8 +180,6 @@ test "tracing a road that has melted gets no warning and no message" {
   expect says_only(tab, none)
 }
 
-const across_the_inlet = [vec2(290, 750), vec2(530, 670)]
-
 test "a line that follows a road across an inlet stops there once that road has melted" {
   set_time_limit(12m)
   (day, hint, message, had, left) = each(
@@ -199,11 +187,11 @@ test "a line that follows a road across an inlet stops there once that road has 
     (20, "11 km, for 34 hours of the crew's work", none, 110, 76),
   )
   tab = open_map("/?winter=2&day={day}", is_drawn: false, is_paused: true)
-  expect tab.texts(css(".crew")) == ["Crew: {had} hours"]
+  expect crew_has(tab, had)
   drag(tab, across_the_inlet)
   expect tab.texts(css(".hint")) == [hint]
   tab.pointer_up()
-  expect says_only(tab, message) and tab.texts(css(".crew")) == ["Crew: {left} hours"]
+  expect says_only(tab, message) and crew_has(tab, left)
 }
 
 test "a line that's held still is stopped once a road that it follows has melted" {
@@ -219,9 +207,8 @@ test "a line that's held still is stopped once a road that it follows has melted
 test "a line on land that passes a melted road gets no warning and no message" {
   set_time_limit(12m)
   tab = open_map("/?winter=24&day=36", is_drawn: false, is_paused: true)
-  ends = [vec2(310, 830), vec2(390, 510)]
-  drag(tab, ends)
-  expect tab.texts(css(".hint")) == [wording.estimate(Game(24, day: 36).survey(ends))]
+  drag(tab, past_a_melted_road)
+  expect tab.texts(css(".hint")) == [wording.estimate(Game(24, day: 36).survey(past_a_melted_road))]
   tab.pointer_up()
   expect says_only(tab, none)
 }
@@ -259,8 +246,7 @@ fn draw_by_keys(tab: BrowserTab, edit game: Game, right: Int, up: Int) {
   if game.place_within(end, 30) is some(place) { corners.push(place) }
   pieces = game.survey(corners)
 
-  press_keys(tab, "enter", 1)
-  press_keys(tab, "right", right)
+  hold_by_keys(tab, "right", right)
   press_keys(tab, "up", up)
   hint = tab.texts(css(".hint"))[0]
   match first_thin_piece(game, pieces) {
@@ -292,8 +278,6 @@ fn draw_lines(seed: u16, day: Day, ends: [(u8, u8)]) {
   }
 }
 
-type ThawDay = Int where 28 <= it <= 40
-
 test "whatever line is drawn in spring, the page says what stops it, and only if something does" (
   seed: u16,
   day: ThawDay,
@@ -309,20 +293,17 @@ test "the keyboard's line is warned of ice that will melt before a slow plow get
 
 test "an undo drops a line that began on the road, and one from elsewhere no longer follows it" {
   (tab, game) = (open_tab("/"), Game(1))
-  press_keys(tab, "enter", 1)
-  press_keys(tab, "up", 10)
-  press_keys(tab, "enter", 1)
+  lay_by_keys(tab, "up", 10)
   is_from_the_road = each(true, false)
   if not is_from_the_road { press_keys(tab, "down", 10) }
-  press_keys(tab, "enter", 1)
-  press_keys(tab, "up", if is_from_the_road { 5 } else { 15 })
+  hold_by_keys(tab, "up", if is_from_the_road { 5 } else { 15 })
   expect tab.has_text(css(".hint"), "of the crew's work")
 
   press_keys(tab, "u", 1)
   if is_from_the_road {
     expect not tab.has_text(css(".hint"), "of the crew's work")
     press_keys(tab, "enter", 1)
-    expect tab.texts(css(".crew")) == ["Crew: 88 hours"]
+    expect crew_has(tab, 88)
   } else {
     whole = game.survey([game.places[0], game.places[0] + vec2(0, -300)])
     expect tab.texts(css(".hint")) == [wording.estimate(whole)]
@@ -330,23 +311,21 @@ test "an undo drops a line that began on the road, and one from elsewhere no lon
 }
 
 const wick_harbor = vec2(970, 650)
-const far_from_roads = vec2(1100, 400)
 
 test "letting go of a press that began on a panel doesn't lay the keyboard's line" {
   set_time_limit(12m)
   tab = open_map("/", is_drawn: false, is_paused: true)
-  press_keys(tab, "enter", 1)
-  press_keys(tab, "up", 10)
+  hold_by_keys(tab, "up", 10)
   expect tab.texts(css(".hint")) == ["10 km, for 17 hours of the crew's work"]
   tab.hover(css(".ledger"))
   tab.pointer_down()
   point_at(tab, each(wick_harbor, far_from_roads))
   tab.pointer_up()
-  expect tab.texts(css(".crew")) == ["Crew: 88 hours"]
+  expect crew_has(tab, 88)
   expect tab.is_disabled("Undo road") and says_only(tab, none)
 
   press_keys(tab, "enter", 1)
-  expect tab.texts(css(".crew")) == ["Crew: 71 hours"]
+  expect crew_has(tab, 71)
 }
 
 // The number that comes before "hours" in what's shown there, or 0 if there's none.
@@ -376,7 +355,7 @@ test "whatever happens during a press, it only lays a line that it began, and ju
   match pressed {
     :panel => tab.hover(css(".ledger"))
     :bare_map => point_at(tab, far_from_roads)
-    :depot => point_at(tab, vec2(190, 830))
+    :depot => point_at(tab, first_depot)
   }
 
   tab.pointer_down()
@@ -393,7 +372,7 @@ test "whatever happens during a press, it only lays a line that it began, and ju
 test "a line that was let go behind the help isn't laid by a later press" {
   set_time_limit(12m)
   tab = open_map("/", is_drawn: false, is_paused: true)
-  drag(tab, [vec2(190, 830), vec2(190, 630)])
+  drag(tab, north_road)
   tab.press("?")
   tab.point_at(css("dialog"), 50.0, 50.0)
   tab.pointer_up()
@@ -412,23 +391,21 @@ test "once the winter is over, a drag from the depot moves the map, and nothing 
   expect tab.texts(css(".news")) == ["The winter is over."]
 
   sign = tab.bounding_box(css(".depot"))
-  drag(tab, [vec2(190, 830), vec2(50, 625)])
+  drag(tab, road_by_land)
   expect tab.count(css(".hint")) == 0 and tab.count(css("canvas.can-draw")) == 0
   tab.pointer_up()
   expect tab.bounding_box(css(".depot")) != sign
 
-  press_keys(tab, "enter", 1)
-  press_keys(tab, "up", 10)
+  hold_by_keys(tab, "up", 10)
   expect tab.texts(css(".hint")) == ["On a road, Space picks the stretch."]
   press_keys(tab, "enter", 1)
-  expect tab.texts(css(".crew")) == ["Crew: 120 hours"]
+  expect crew_has(tab, 120)
   expect tab.is_disabled("Undo road") and says_only(tab, none)
 
   tab.click("New winter")
   tab.click("Pause")
   expect not tab.has_text(css(".news"), "The winter is over.")
-  press_keys(tab, "enter", 1)
-  press_keys(tab, "up", 10)
+  hold_by_keys(tab, "up", 10)
   expect_charge(tab, true, () => press_keys(tab, "enter", 1))
 }
 
@@ -436,12 +413,7 @@ test "a line that's held as the winter ends is dropped" {
   set_time_limit(12m)
   tab = open_map("/?day=40", is_drawn: false)
   is_by_keys = each(true, false)
-  if is_by_keys {
-    press_keys(tab, "enter", 1)
-    press_keys(tab, "left", 7)
-  } else {
-    drag(tab, [vec2(190, 830), vec2(50, 625)])
-  }
+  if is_by_keys { hold_by_keys(tab, "left", 7) } else { drag(tab, road_by_land) }
 
   expect tab.has_text(css(".hint"), "of the crew's work")
   wait(11s)
@@ -449,7 +421,7 @@ test "a line that's held as the winter ends is dropped" {
   if not is_by_keys { tab.pointer_up() }
   tab.click("Look around")
   press_keys(tab, "enter", 1)
-  expect tab.texts(css(".crew")) == ["Crew: 120 hours"] and says_only(tab, none)
+  expect crew_has(tab, 120) and says_only(tab, none)
 }
 
 // These lie under the plow, the barrier, the stakes and the pointer's ring of a road in the woods.
@@ -459,8 +431,7 @@ const in_the_woods = [vec2(165, 805), vec2(110, 750), vec2(70, 710), vec2(40, 68
 fn around_an_undo(has_road: Bool) -> (List<List<Color>>, List<List<Color>>) {
   tab = open_map("/", is_drawn: false, is_paused: true)
   if has_road {
-    drag(tab, [vec2(190, 830), in_the_woods[3]])
-    tab.pointer_up()
+    lay(tab, [first_depot, in_the_woods[3]])
     tap(tab, in_the_woods[1])
     tab.click("Rest")
   }

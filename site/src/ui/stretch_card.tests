@@ -1,6 +1,7 @@
 import shading { vec2 }
 import test_tabs { css, wait }
-import ../looking { color_at, drag, game_shown, open_map, tap }
+import ../landmarks { far_from_roads, north_road }
+import ../looking { color_at, crew_has, game_shown, lay, open_map, tap }
 
 with test_tabs
 
@@ -18,14 +19,14 @@ test "a stretch that's tapped tells its strength, and can be flooded and rested"
   expect wear > 0 and tab.has_text(css(".stretch p"), "will take {wear.with_commas()} kg.")
   tab.click("Flood")
   expect tab.is_visible("This ice bears {tonnes(strength + 2000)}")
-  expect tab.texts(css(".crew")) == ["Crew: {game.crew_ticks / 6 - 10} hours"]
+  expect crew_has(tab, game.crew_ticks / 6 - 10)
 
   tab.click("Rest")
   tab.set_gpu_drawing(true)
   wait(250ms)
   barrier = color_at(tab, from.mix(to, 0.5))
   expect tab.is_visible("Reopen") and barrier.r > 200 and barrier.b < 100
-  tap(tab, vec2(1100, 400))
+  tap(tab, far_from_roads)
   expect tab.count(css(".stretch")) == 0
 
   // A new winter has other stretches, so the card goes.
@@ -41,8 +42,7 @@ test "a stretch that's tapped tells its strength, and can be flooded and rested"
 test "the card of a stretch that an undo leaves stays with that stretch" {
   set_time_limit(12m)
   tab = open_map("/?day=2", is_drawn: false, is_paused: true)
-  drag(tab, [vec2(190, 830), vec2(190, 630)])
-  tab.pointer_up()
+  lay(tab, north_road)
   tab.click("Fast forward")
   wait(6s)
   tab.click("Pause")

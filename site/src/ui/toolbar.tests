@@ -1,6 +1,7 @@
-import shading { Vec2, vec2 }
-import test_tabs { BrowserTab, becomes_true, css, open_tab, wait }
-import ../looking { drag, open_map, press_keys, tap }
+import shading { vec2 }
+import test_tabs { becomes_true, css, open_tab, wait }
+import ../landmarks { farther_north, first_depot, long_road, marten_cove, north_road }
+import ../looking { crew_has, lay, lay_by_keys, open_map, tap }
 
 with test_tabs
 
@@ -31,7 +32,7 @@ test "the least load holds trucks back, and without the foreman the crew's hours
   tab.click("Fast forward")
   wait(18s)
   expect tab.has_text(css(".news"), "No road was found that will bear 12 crates")
-  expect tab.texts(css(".crew")) == ["Crew: 120 hours"]
+  expect crew_has(tab, 120)
 }
 
 test "every control is inside the toolbar, and that's inside the window and clear of the hint" {
@@ -52,18 +53,6 @@ test "every control is inside the toolbar, and that's inside the window and clea
 }
 
 // ## Undoing
-
-const north_road = [vec2(190, 830), vec2(190, 630)]
-const farther_north = [vec2(190, 630), vec2(190, 530)]
-
-fn lay(tab: BrowserTab, line: [Vec2]) {
-  drag(tab, line)
-  tab.pointer_up()
-}
-
-fn crew_has(tab: BrowserTab, hours: Int) -> Bool {
-  tab.texts(css(".crew")) == ["Crew: {hours} hours"]
-}
 
 test "the button undoes one road at a time, and what's undone can't be tapped or built from" {
   set_time_limit(12m)
@@ -109,7 +98,7 @@ test "a line that laid nothing doesn't count" {
   set_time_limit(12m)
   tab = open_map("/", is_drawn: false, is_paused: true)
   for _ in 0..2 {
-    lay(tab, [vec2(190, 830), vec2(1390, 590)])
+    lay(tab, long_road)
     expect crew_has(tab, 0)
   }
 
@@ -120,7 +109,7 @@ test "a line that laid nothing doesn't count" {
 test "a player who undoes the only road that they drew matches the foreman" {
   set_time_limit(12m)
   tab = open_map("/", is_drawn: false, is_paused: true)
-  lay(tab, [vec2(190, 830), vec2(690, 310)])
+  lay(tab, [first_depot, marten_cove])
   expect crew_has(tab, 47)
   tab.click("Undo road")
   tab.click("Fast forward")
@@ -157,7 +146,7 @@ test "the button works while the game runs, until the tick after the 48th hour" 
 test "while a truck needs the road, the button is disabled and says why, and U does nothing" {
   set_time_limit(12m)
   tab = open_map("/", is_drawn: false, is_paused: true)
-  lay(tab, [vec2(190, 830), vec2(690, 310)])
+  lay(tab, [first_depot, marten_cove])
   expect tab.attribute("Undo road", "data-tip") == "Undo road"
   tab.click("Fast forward")
   expect becomes_true(8s, () => tab.is_disabled("Undo road"))
@@ -165,12 +154,6 @@ test "while a truck needs the road, the button is disabled and says why, and U d
   hours = tab.texts(css(".crew"))
   tab.press("u")
   expect tab.texts(css(".crew")) == hours
-}
-
-fn lay_by_keys(tab: BrowserTab, key: Str, steps: Int) {
-  press_keys(tab, "enter", 1)
-  press_keys(tab, key, steps)
-  press_keys(tab, "enter", 1)
 }
 
 test "a new winter has nothing to undo, and U works from the map" {
