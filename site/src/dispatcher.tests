@@ -1,8 +1,8 @@
 import ./rules/ice { Current, Ice }
-import ./rules/lake { Lake }
 import ./rules/roads { Stretch, village_count }
-import ./rules/supplying { bare_winter, midnight_after, noon, run_to, send }
-import ./rules/weather { Weather }
+import ./rules/supplying {
+  bare_winter, ice_road, land_road, midnight_after, noon, run_to, send, steady_winter,
+}
 
 const order = Crates { fuel: 30 }
 const orders = Orders { wanted: List.filled(village_count, order) }
@@ -10,42 +10,33 @@ const orders = Orders { wanted: List.filled(village_count, order) }
 // A village that begins with this much is never in need, in any winter.
 const plenty = Crates { fuel: 80, flour: 40 }
 
-fn ice_road(from: Size, to: Size, strength: Size, ticks: Size = 10) -> Stretch {
-  Stretch { from, to, surface: :ice(Ice { strength, current: 0 }), ticks }
-}
-
-fn network(
+// A steady winter with four trucks, whose depot has all that the villages want.
+fn winter_with(
   stretches: [Stretch],
   degrees: Int = 0,
   wanted: [Crates] = orders.wanted,
   first_store: Crates = plenty,
 ) -> Haulage {
-  steady = Weather.of(List.filled(last_tick + 1, degrees))
-  first_stores = List.filled(village_count, first_store)
-  var haulage =
-    Haulage(steady, 4, Crates.total(wanted), lake: Lake.even(30_000), first_stores: first_stores)
-  for stretch in stretches { haulage.lay(stretch) }
-  haulage
+  steady_winter(stretches, degrees, Crates.total(wanted), trucks: 4, first_store: first_store)
 }
 
 fn load_of(plan: Plan?) -> Int? { plan.map(found => found.trip.aboard().count()) }
 
 test "a load is sized for the weakest stretch" {
-  expect load_of(propose(network([ice_road(0, 9, 25_000), ice_road(9, 1, 10_312)]), orders)) == 5
-  expect load_of(propose(network([ice_road(0, 9, 10_311), ice_road(9, 1, 25_000)]), orders)) == 4
-  expect load_of(propose(network([ice_road(0, 1, 25_000)]), orders)) == crates_per_truck
+  expect load_of(propose(winter_with([ice_road(0, 9, 25_000), ice_road(9, 1, 10_312)]), orders))
+    == 5
+  expect load_of(propose(winter_with([ice_road(0, 9, 10_311), ice_road(9, 1, 25_000)]), orders))
+    == 4
+  expect load_of(propose(winter_with([ice_road(0, 1, 25_000)]), orders)) == crates_per_truck
 }
 
 // The first truck weighs 17 t on its way out, and its trip takes 784 kg. A second one of 7 t would
 // take 184 more.
 test "a load is lighter if the truck will share the ice, and land bears any number" {
-  (road, crates) = each(
-    (ice_road(0, 1, 24_968), 2),
-    (ice_road(0, 1, 24_967), 1),
-    (Stretch { from: 0, to: 1, surface: :land, ticks: 10 }, 12),
-  )
+  (road, crates) =
+    each((ice_road(0, 1, 24_968), 2), (ice_road(0, 1, 24_967), 1), (land_road(1, ticks: 10), 12))
   any_load = Orders { ..orders, least_load: 1 }
-  var haulage = network([road])
+  var haulage = winter_with([road])
   first = propose(haulage, any_load) else panic("the road is strong")
   expect load_of(first) == 12 and haulage.book(0, first.trip)
   expect load_of(propose(haulage, any_load)) == crates
@@ -53,33 +44,33 @@ test "a load is lighter if the truck will share the ice, and land bears any numb
 
 test "a longer way is taken if it carries much more, but not if it's far slower" {
   weak = ice_road(0, 1, 9000)
-  by_land = Stretch { from: 0, to: 1, surface: :land, ticks: 100 }
-  expect load_of(propose(network([weak, ice_road(0, 1, 25_000, ticks: 15)]), orders)) == 12
-  expect load_of(propose(network([weak, by_land]), orders)) == 3
+  by_land = land_road(1, ticks: 100)
+  expect load_of(propose(winter_with([weak, ice_road(0, 1, 25_000, ticks: 15)]), orders)) == 12
+  expect load_of(propose(winter_with([weak, by_land]), orders)) == 3
 }
 
 test "a truck waits for ice that will take the least load" {
-  haulage = network([ice_road(0, 1, 7500)])
+  haulage = winter_with([ice_road(0, 1, 7500)])
   expect propose(haulage, orders) is none
   expect load_of(propose(haulage, Orders { ..orders, least_load: 1 })) == 2
 }
 
 test "a truck takes lighter goods if that's the only way to make up the least load" {
   mixed = Orders { wanted: List.filled(village_count, Crates { fuel: 30, flour: 20 }) }
-  plan = propose(network([ice_road(0, 1, 7500)], wanted: mixed.wanted), mixed)
+  plan = propose(winter_with([ice_road(0, 1, 7500)], wanted: mixed.wanted), mixed)
   expect plan.map(found => found.trip.aboard()) == Crates { fuel: 1, flour: 2 }
 }
 
 test "a truck goes by land if the quicker ice wouldn't last until it was home" {
   by_ice = ice_road(0, 1, 25_000, ticks: 200)
-  by_land = Stretch { from: 0, to: 1, surface: :land, ticks: 300 }
-  expect propose(network([by_ice], degrees: 15), orders) is none
-  expect load_of(propose(network([by_ice, by_land], degrees: 15), orders)) == crates_per_truck
+  by_land = land_road(1, ticks: 300)
+  expect propose(winter_with([by_ice], degrees: 15), orders) is none
+  expect load_of(propose(winter_with([by_ice, by_land], degrees: 15), orders)) == crates_per_truck
 }
 
 test "a village's last crates are sent even if they're less than the least load, and then no more" {
   few = Orders { wanted: List.filled(village_count, Crates { flour: 2 }), least_load: 5 }
-  var haulage = network([ice_road(0, 1, 25_000)], wanted: few.wanted)
+  var haulage = winter_with([ice_road(0, 1, 25_000)], wanted: few.wanted)
   plan = propose(haulage, few) else panic("the village lacks two crates")
   expect plan.trip.aboard() == Crates { flour: 2 } and haulage.book(0, plan.trip)
   for _ in 0..40 {
@@ -91,7 +82,7 @@ test "a village's last crates are sent even if they're less than the least load,
 }
 
 test "the village that lacks most is next, unless another is the favorite" {
-  var haulage = network([ice_road(0, 1, 29_000), ice_road(0, 2, 29_000)])
+  var haulage = winter_with([ice_road(0, 1, 29_000), ice_road(0, 2, 29_000)])
   first = propose(haulage, orders) else panic("both roads are strong")
   expect first.village == 1 and haulage.book(0, first.trip)
   expect propose(haulage, orders)?.village == 2
@@ -99,15 +90,16 @@ test "the village that lacks most is next, unless another is the favorite" {
 }
 
 test "of two villages that lack as much, the one that can be sent more is next" {
-  expect propose(network([ice_road(0, 1, 10_000), ice_road(0, 2, 20_000)]), orders)?.village == 2
+  expect propose(winter_with([ice_road(0, 1, 10_000), ice_road(0, 2, 20_000)]), orders)?.village
+    == 2
 }
 
 test "nothing is sent on a road that's resting or unplowed, or that the thaw would cut" {
   road = ice_road(0, 1, 20_000, ticks: 200)
-  expect propose(network([road]), orders) is not none
-  expect propose(network([Stretch { ..road, is_resting: true }]), orders) is none
-  expect propose(network([Stretch { ..road, opens: 1 }]), orders) is none
-  expect propose(network([road], degrees: 10), orders) is none
+  expect propose(winter_with([road]), orders) is not none
+  expect propose(winter_with([Stretch { ..road, is_resting: true }]), orders) is none
+  expect propose(winter_with([Stretch { ..road, opens: 1 }]), orders) is none
+  expect propose(winter_with([road], degrees: 10), orders) is none
 }
 
 type End = Int where 0 <= it <= 3
@@ -137,7 +129,8 @@ test "each proposal can be booked, and couldn't with one more crate" (
     Stretch { from, to, surface: :ice(Ice { strength: tonnes * 1000, current }), ticks }
   })
 
-  var haulage = network(stretches, degrees: degrees, wanted: mixed.wanted, first_store: first_store)
+  var haulage =
+    winter_with(stretches, degrees: degrees, wanted: mixed.wanted, first_store: first_store)
   for _ in 0..100 {
     _ = haulage.tick()
     truck = haulage.trips.find_where(trip => trip.is_parked()) else continue
@@ -185,13 +178,11 @@ test "with a road over ice, and maybe one by land, a truck only waits if neither
   (hundredweight, current, ticks) = lake
   surface = roads.Surface.ice(Ice { strength: hundredweight * 50, current })
   var stretches: List<Stretch> = [Stretch { from: 0, to: 1, surface, ticks }]
-  if land_ticks is some(slow) {
-    stretches.push(Stretch { from: 0, to: 1, surface: :land, ticks: slow })
-  }
+  if land_ticks is some(slow) { stretches.push(land_road(1, ticks: slow)) }
 
   need = Crates { fuel: needs.0 + 1, flour: needs.1, lumber: needs.2 }
   asked = Orders { wanted: List.filled(village_count, need), least_load }
-  haulage = network(stretches, degrees: degrees, wanted: asked.wanted)
+  haulage = winter_with(stretches, degrees: degrees, wanted: asked.wanted)
   least = min(least_load, need.count())
   could_go = any id in 0..stretches.size { could_send(haulage, id, least, need) }
   expect (propose(haulage, asked) is not none) == could_go
@@ -202,10 +193,6 @@ test "with a road over ice, and maybe one by land, a truck only waits if neither
 
 const full_order = Crates { fuel: 45, flour: 35, lumber: 25 }
 const by_sixes = Orders { wanted: List.filled(village_count, full_order), least_load: 6 }
-
-fn land_road(to: Village, ticks: Size = 10) -> Stretch {
-  Stretch { from: 0, to, surface: :land, ticks }
-}
 
 // Ice that takes so many kilograms of crates, and no more.
 fn ice_for(kilograms: Int, to: Village = 1) -> Stretch {

@@ -1,15 +1,13 @@
 import ./ice { Ice }
 import ./roads { Surface }
+import ./supplying { ice_road, land_road, steady_winter }
 import ./weather { ticks_per_day }
 
 const supply = Crates { fuel: 20, flour: 5, lumber: 5 }
 
 // One stretch of ice, which takes ten ticks to cross, runs from the depot to the first village.
 fn one_lake(strength: Size, degrees: Int = 0) -> Haulage {
-  var haulage =
-    Haulage(Weather.of(List.filled(last_tick + 1, degrees)), 3, supply, lake: Lake.even(strength))
-  haulage.lay(Stretch { from: 0, to: 1, surface: :ice(Ice { strength, current: 0 }), ticks: 10 })
-  haulage
+  steady_winter([ice_road(0, 1, strength)], degrees, supply)
 }
 
 // Five crates of fuel make a truck of 10 t, which wears away 250 kg. Coming back it takes 62 more.
@@ -136,14 +134,7 @@ test "a flooded road keeps its current, and melts the faster for it" {
 }
 
 test "each crossing takes just as long as its stretch does, so a timetable can't outrun the thaw" {
-  var haulage = Haulage(Weather.of(List.filled(last_tick + 1, 10)), 1, supply)
-  haulage.lay(Stretch {
-    from: 0,
-    to: 1,
-    surface: :ice(Ice { strength: 12_000, current: 0 }),
-    ticks: 200,
-  })
-
+  haulage = steady_winter([ice_road(0, 1, 12_000, ticks: 200)], 10, supply)
   expect not haulage.can_book(0, round_trip(out: 1, back: 1))
   expect not haulage.can_book(0, round_trip(out: 200, back: 200))
 
@@ -175,14 +166,8 @@ test "trucks that arrive together each wear the ice, and unload in their own vil
 // Eight ticks of ice join the first two villages, and each is a tick from the depot by land. One
 // degree of frost is too little to thicken ice that bears over 10 t.
 fn strait(strength: Size, degrees: Int = -1) -> Haulage {
-  var haulage =
-    Haulage(Weather.of(List.filled(last_tick + 1, degrees)), 3, supply, lake: Lake.even(strength))
-  haulage.lay(Stretch { from: 1, to: 2, surface: :ice(Ice { strength, current: 0 }), ticks: 8 })
-  for to in 1..=2 {
-    haulage.lay(Stretch { from: 0, to, surface: :land, ticks: 1 })
-  }
-
-  haulage
+  by_ice = ice_road(1, 2, strength, ticks: 8)
+  steady_winter([by_ice, land_road(1, ticks: 1), land_road(2, ticks: 1)], degrees, supply)
 }
 
 // The truck stands in the first village until `out`, and then takes its flour over the strait. It

@@ -1,6 +1,8 @@
-// Helpers for the tests that send a village its crates by hand.
+// Helpers for the tests that set up a winter, and send a village its crates, by hand.
 import ./crates { Crates }
 import ./haulage { Haulage }
+import ./ice { Ice }
+import ./lake { Lake }
 import ./roads { Stretch, Village, depot, village_count }
 import ./trips { Leg, Trip }
 import ./weather { Weather, last_tick, ticks_per_day }
@@ -9,6 +11,29 @@ import ./weather { Weather, last_tick, ticks_per_day }
 pub fn bare_winter(weather: Weather = Weather(1)) -> Haulage {
   first_stores = List.filled(village_count, Crates { fuel: 8, flour: 8 })
   Haulage(weather, 8, Crates { fuel: 999, flour: 999, lumber: 999 }, first_stores: first_stores)
+}
+
+// A winter that's always the same temperature, with these roads open, on a lake that bears them.
+pub fn steady_winter(
+  stretches: [Stretch],
+  degrees: Int,
+  supply: Crates,
+  trucks: Size = 3,
+  first_store: Crates = Crates {},
+) -> Haulage {
+  steady = Weather.of(List.filled(last_tick + 1, degrees))
+  first_stores = List.filled(village_count, first_store)
+  var haulage = Haulage(steady, trucks, supply, lake: Lake.even(30_000), first_stores: first_stores)
+  for stretch in stretches { haulage.lay(stretch) }
+  haulage
+}
+
+pub fn ice_road(from: Size, to: Size, strength: Size, ticks: Size = 10) -> Stretch {
+  Stretch { from, to, surface: :ice(Ice { strength, current: 0 }), ticks }
+}
+
+pub fn land_road(to: Village, ticks: Size = 10) -> Stretch {
+  Stretch { from: depot, to, surface: :land, ticks }
 }
 
 pub fn noon(day: Int) -> Int { midnight_after(day) - ticks_per_day / 2 }
