@@ -338,6 +338,9 @@ test "the foreman's first twenty winters have no overloaded ice, 11,500 crates a
   }
 
   expect delivered >= 11_500 and hard_nights <= 400
+
+  // These move with any change to how he plays, so they show one that wasn't meant.
+  expect (hard_nights, delivered) == (295, 12_011)
 }
 
 test "flooding costs the crew ten hours, and stops when they have none" {

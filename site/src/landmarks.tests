@@ -7,6 +7,7 @@ pub type ThawDay = Int where 28 <= it <= 40
 
 pub const first_depot = vec2(190, 830)
 pub const marten_cove = vec2(690, 310)
+pub const on_a_land_road = vec2(401, 688)
 pub const far_from_roads = vec2(1100, 400)
 
 // On the first day these take 17 and 14 of the crew's 88 hours.

@@ -23,8 +23,14 @@ pub fn game_shown(seed: u16, day: Day = 1) -> Game {
 }
 
 // Opens the page, and waits until it has drawn. A test that only reads text can skip the drawing.
-pub fn open_map(address: Str, is_drawn: Bool = true, is_paused: Bool = false) -> BrowserTab {
+pub fn open_map(
+  address: Str,
+  is_drawn: Bool = true,
+  is_paused: Bool = false,
+  has_touch: Bool = false,
+) -> BrowserTab {
   tab = open_blank_tab()
+  if has_touch { tab.add_touch_screen() }
   tab.add_gpu()
   tab.resize(window.x.to_int_clamped(), window.y.to_int_clamped())
   tab.set_frame_rate(4)

@@ -26,3 +26,13 @@ test "in each of the 65,536 winters, every day's low and high fit in the chart" 
     expect forecasts(Weather(seed)).all(day => chart_top <= -day.high <= -day.low <= chart_bottom)
   }
 }
+
+test "the panel counts down to the thaw, and then says when the water is open" with test_tabs {
+  (day, season) = each(
+    (27, "1 day until the thaw"),
+    (28, "The thaw has come"),
+    (37, "The thaw has come"),
+    (38, "Open water"),
+  )
+  expect open_tab("/?winter=1&day={day}").texts(css(".season")) == [season]
+}

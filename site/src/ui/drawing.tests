@@ -5,8 +5,8 @@ import ../landmarks {
   road_by_land,
 }
 import ../looking {
-  Color, color_at, colors_around, crew_has, drag, game_shown, hold_by_keys, lay, lay_by_keys,
-  open_map, point_at, press_keys, skip, tap,
+  Color, color_at, colors_around, crew_has, drag, game_shown, hold_by_keys, in_window, lay,
+  lay_by_keys, open_map, point_at, press_keys, skip, tap,
 }
 import ../rules/weather { Day, Tick, last_tick }
 import ../wording
@@ -60,6 +60,33 @@ test "a line that ends beside a road is drawn on to meet it" {
     [joined.list(), loose.list()].map(line => (game.crew_ticks - game.survey(line).sum(cost)) / 6)
   expect hours_left[0] != hours_left[1]
   expect crew_has(tab, hours_left[0])
+}
+
+type Touch = lifted | joined_by_another | interrupted
+
+test "a finger lays its line by lifting, and drops it for a second finger or an interruption" {
+  set_time_limit(12m)
+  tab = open_map("/", is_drawn: false, is_paused: true, has_touch: true)
+  (start, end) = (in_window(north_road[0]), in_window(north_road[1]))
+  tab.finger_down(css("canvas"), start.0, start.1)
+  tab.finger_move(css("canvas"), end.0, end.1)
+  expect tab.texts(css(".hint")) == ["10 km, for 17 hours of the crew's work"]
+
+  touch = each(Touch.all)
+  match touch {
+    :lifted => tab.finger_up()
+    :joined_by_another => {
+      aside = in_window(far_from_roads)
+      tab.finger_down(css("canvas"), aside.0, aside.1, finger: 2)
+      tab.finger_up()
+      tab.finger_up(finger: 2)
+    }
+    :interrupted => tab.cancel_touch()
+  }
+
+  expect not tab.texts(css(".hint")).any(hint => hint.contains("of the crew's work"))
+  expect crew_has(tab, if touch == :lifted { 71 } else { 88 })
+  expect tab.is_disabled("Undo road") == (touch != :lifted)
 }
 
 test "a road can be laid, picked and rested with the keyboard alone" {

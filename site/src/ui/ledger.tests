@@ -111,3 +111,14 @@ test "in the first country, no warning is under a panel or outside a small windo
     }
   }
 }
+
+test "the news says when a trip is all by land" {
+  tab = open_tab("/?winter=25&day=1")
+  expect tab.texts(css(".news")) == ["Sent 12 crates to Last Lantern, all the way by land."]
+}
+
+test "the news says when the depot is empty" {
+  tab = open_tab("/?winter=22&day=28")
+  expect tab.texts(css(".news")) == ["The depot is empty. Every crate has been sent."]
+  expect tab.texts(css(".ledger dd"))[..3] == ["0", "0", "765"]
+}

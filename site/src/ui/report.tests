@@ -34,6 +34,21 @@ test "the winter ends with a report, and the next one is in a new country" {
   expect color_at(tab, spot).r < color_at(tab, spot).b - 50
 }
 
+test "Try again begins the same winter afresh, with the foreman on and the usual least load" {
+  set_time_limit(12m)
+  tab = open_map("/?winter=2&day=40", is_drawn: false, is_paused: true)
+  tab.click("Foreman")
+  tab.type("Least load", "9")
+  expect not tab.is_checked("Foreman") and tab.is_visible("Wait for 9 crates")
+  tab.click("Fast forward")
+  wait(3s)
+  tab.click("Try again")
+  expect tab.count(css(".report")) == 0 and tab.address() == "/?winter=2"
+  expect tab.texts(css(".almanac strong")) == ["Day 1"]
+  expect tab.is_checked("Foreman") and tab.is_visible("Wait for 3 crates")
+  expect tab.texts(css(".ledger dd")) == ["744", "33", "0", "0"]
+}
+
 test "in each of the first twenty reports, the villages' hard nights add up to the panel's" {
   set_time_limit(12m)
   tab = open_map("/?winter={each(1..=20)}&day=40", is_drawn: false)

@@ -1,6 +1,6 @@
 import shading { vec2 }
 import test_tabs { css, wait }
-import ../landmarks { far_from_roads, north_road }
+import ../landmarks { far_from_roads, north_road, on_a_land_road }
 import ../looking { color_at, crew_has, game_shown, lay, open_map, tap }
 
 with test_tabs
@@ -53,4 +53,22 @@ test "the card of a stretch that an undo leaves stays with that stretch" {
   tab.click("Undo road")
   expect tab.is_disabled("Undo road")
   expect tab.texts(css(".facts")) == facts and tab.is_visible("Reopen")
+}
+
+test "a card tells land, open water and ice apart, and Close shuts it" {
+  set_time_limit(12m)
+  tab = open_map("/?winter=1&day=35", is_drawn: false, is_paused: true)
+  for (at, title, facts) in [
+    (on_a_land_road, "Land road", "Slow, but it bears any load, and outlasts the thaw."),
+    (vec2(379, 755), "Open water", "The thaw has taken this stretch."),
+    (vec2(471, 761), "This ice bears 6.4 t", "Still water. Booked trips will take 0 kg."),
+    (vec2(400, 609), "This ice bears 4.6 t", "A slow current. Booked trips will take 0 kg."),
+  ] {
+    tap(tab, at)
+    expect tab.texts(css(".facts strong")) == [title] and tab.texts(css(".facts p")) == [facts]
+    expect tab.is_visible("Rest") and tab.is_visible("Flood") == (title != "Land road")
+    if title == "Open water" { expect tab.is_disabled("Flood") }
+    tab.click("Close")
+    expect tab.count(css(".stretch")) == 0
+  }
 }

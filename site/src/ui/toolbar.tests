@@ -1,6 +1,8 @@
 import shading { vec2 }
 import test_tabs { becomes_true, css, open_tab, wait }
-import ../landmarks { farther_north, first_depot, long_road, marten_cove, north_road }
+import ../landmarks {
+  farther_north, first_depot, long_road, marten_cove, north_road, on_a_land_road, road_by_land,
+}
 import ../looking { crew_has, lay, lay_by_keys, open_map, tap }
 
 with test_tabs
@@ -21,6 +23,23 @@ test "a day takes 18 seconds, or a quarter of that, and stands still for a pause
   wait(18s)
   expect tab.texts(css(".almanac strong")) == ["Day 4"]
   expect tab.attribute("Pause", "aria-pressed") == "true"
+}
+
+test "F and P each change the pace, and a second press goes back to Play" {
+  tab = open_tab("/")
+  tab.click("Play")
+  for (key, pace) in [
+    ("f", "Fast forward"), ("f", "Play"), ("f", "Fast forward"), ("p", "Pause"), ("p", "Play"),
+  ] {
+    tab.press(key)
+    expect tab.attribute(css(".segmented [aria-pressed=true]"), "aria-label") == pace
+  }
+}
+
+test "the hint to draw a road shows until the end of day 5" {
+  expect open_tab("/?day=5").texts(css(".hint"))
+    == ["Drag from the depot or from any road to lay a new one."]
+  expect open_tab("/?day=6").count(css(".hint")) == 0
 }
 
 test "the least load holds trucks back, and without the foreman the crew's hours are kept" {
@@ -179,4 +198,21 @@ test "holding U down undoes just one road" {
   tab.key_repeat("u")
   tab.key_up("u")
   expect crew_has(tab, 71)
+}
+
+test "undoing, picking and resting still work once the winter is over" {
+  set_time_limit(12m)
+  tab = open_map("/?winter=1&day=40", is_drawn: false, is_paused: true)
+  lay(tab, road_by_land)
+  expect crew_has(tab, 81)
+  tab.click("Fast forward")
+  wait(3s)
+  tab.click("Look around")
+  expect crew_has(tab, 95) and not tab.is_disabled("Undo road")
+  tab.press("u")
+  expect crew_has(tab, 120) and tab.is_disabled("Undo road")
+
+  tap(tab, on_a_land_road)
+  tab.click("Rest")
+  expect tab.is_visible("Reopen")
 }
