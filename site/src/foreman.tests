@@ -1,4 +1,4 @@
-import ./game { doubled, misjudged }
+import ./game { laid_twice, misjudged }
 
 test "trucks are on the road when the game opens" {
   expect Game(1).haulage.all_aboard().count() > 0
@@ -12,7 +12,7 @@ test "left to the foreman, every village is served, and the thaw then takes ever
   expect villages.all(village => game.haulage.delivered_to(village).count() > 0)
   expect game.haulage.all_delivered().count() > game.haulage.supply.count() / 2
   expect game.haulage.stretches.all(stretch => (stretch.strength() else 0) == 0)
-  expect misjudged(game).is_empty() and doubled(game).is_empty()
+  expect misjudged(game).is_empty() and laid_twice(game).is_empty()
 }
 
 // The stretches of ice that bear less than the trucks that are on them now.

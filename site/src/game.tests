@@ -1,5 +1,4 @@
-// The helpers that the tests in game/ and foreman.tests share, and then the tests of a whole
-// winter.
+// First the helpers that foreman.tests and the tests in game/ share, and then the clock's tests.
 import shading { vec2 }
 import ./routes { Routes }
 
@@ -61,29 +60,38 @@ pub fn misjudged(game: Game) -> List<Stretch> {
   game.haulage.stretches.filter(stretch => not survey.suits(piece_of(game, stretch), game.terrain))
 }
 
-// The stretches that are laid on earlier ones: between the same places, or wholly along them, or
-// close to them for more than two roads share where they fork or cross.
-pub fn doubled(game: Game) -> List<Stretch> {
-  stretches = game.haulage.stretches
-  var found = List<Stretch>()
-  for id, stretch in stretches {
-    (from, to) = game.ends_of(stretch)
-    is_covered = every step in 0..=10 {
-      stretches[..id].any(other => {
-        at = from.mix(to, F32(step) / 10)
-        shapes.distance_to_segment(at, game.places[other.from], game.places[other.to]) < 3
-      })
-    }
+// Whether an earlier stretch joins the same two places.
+fn has_twin(game: Game, id: Size) -> Bool {
+  stretch = game.haulage.stretches[id]
+  game.haulage.stretches[..id].any(other => other.joins(stretch.from, stretch.to))
+}
 
-    is_twin = stretches[..id].any(other => other.joins(stretch.from, stretch.to))
-    is_along = survey.is_doubled((from, to), stretches[..id].map(other => game.ends_of(other)))
-    if is_twin or is_along or (is_covered and (to - from).length() > 30) { found.push(stretch) }
+// Whether a road is close to others, whichever way they run, for more than roads share where they
+// fork or cross.
+fn is_covered(road: (Vec2, Vec2), others: [(Vec2, Vec2)]) -> Bool {
+  (road.1 - road.0).length() > 30 and every step in 0..=10 {
+    at = road.0.mix(road.1, F32(step) / 10)
+    others.any(((from, to)) => shapes.distance_to_segment(at, from, to) < 3)
+  }
+}
+
+// The stretches that are laid on earlier ones, in any of three ways.
+pub fn laid_twice(game: Game) -> List<Stretch> {
+  ends = game.haulage.stretches.map(stretch => game.ends_of(stretch))
+  var found = List<Stretch>()
+  for id, stretch in game.haulage.stretches {
+    (road, earlier) = (ends[id], ends[..id])
+    if has_twin(game, id) or survey.runs_along(road, earlier) or is_covered(road, earlier) {
+      found.push(stretch)
+    }
   }
 
   found
 }
 
 // ## Generated moves
+
+fn any_place(game: Game, choice: u8) -> Vec2 { game.places[Int(choice) % game.places.size] }
 
 type Stroke = trace(u8, i8, i8) | scribble(u8, [(i8, i8); 3])
 
@@ -94,7 +102,7 @@ fn line_of(game: Game, stroke: Stroke) -> List<Vec2> {
       tracing(game, Int(place) % game.places.size).map(at => at + vec2(F32(dx), F32(dy)) / 10)
     }
     :scribble(place, corners) => {
-      start = game.places[Int(place) % game.places.size]
+      start = any_place(game, place)
       [start] + corners.map(((x, y)) => start + vec2(F32(x), F32(y))).list()
     }
   }
@@ -102,29 +110,36 @@ fn line_of(game: Game, stroke: Stroke) -> List<Vec2> {
 
 type Across = Int where -100 <= it <= 1700
 
+// A line begins at a place, and goes to any spot, to one that's near, or to another place.
 type Move =
-  | draw(u8, Across, Across)
+  | draw_far(u8, Across, Across)
+  | draw_near(u8, i8, i8)
+  | draw_between(u8, u8)
   | flood(u8)
   | rest(u8)
   | reopen(u8)
   | least_load(u8)
   | favor(Village)
-  | wait(u8)
+  | wait_hours(u8)
+  | wait_ticks(u8)
   | undo
 
 fn play(edit game: Game, move: Move) {
   stretch_count = game.haulage.stretches.size
   match move {
-    :draw(place, x, y) => {
-      start = game.places[Int(place) % game.places.size]
-      game.draw_road(game.survey([start, vec2(F32(x), F32(y))]))
+    :draw_far(from, x, y) => draw(edit game, [any_place(game, from), vec2(F32(x), F32(y))])
+    :draw_near(from, x, y) => {
+      start = any_place(game, from)
+      draw(edit game, [start, start + vec2(F32(x), F32(y))])
     }
+    :draw_between(from, to) => draw(edit game, [any_place(game, from), any_place(game, to)])
     :flood(id) => game.flood(Int(id) % stretch_count)
     :rest(id) => game.set_resting(Int(id) % stretch_count, true)
     :reopen(id) => game.set_resting(Int(id) % stretch_count, false)
     :least_load(crates) => game.set_least_load(1 + Int(crates) % dispatcher.crates_per_truck)
     :favor(village) => game.toggle_favorite(village)
-    :wait(hours) => run(edit game, Int(hours) * ticks_per_hour)
+    :wait_hours(hours) => run(edit game, Int(hours) * ticks_per_hour)
+    :wait_ticks(ticks) => run(edit game, Int(ticks))
     :undo => _ = game.undo_road()
   }
 }
@@ -173,7 +188,7 @@ test "the news of a departure gives its load, and the weakest ice on its way" {
 
 test "whatever the player does, the trucks come home, and no village gets more than it ordered" (
   seed: u16,
-  moves: [Move; 12],
+  moves: [Move; 17],
 ) {
   set_time_limit(5m)
   var game = Game(seed)
@@ -182,5 +197,5 @@ test "whatever the player does, the trucks come home, and no village gets more t
   expect game.haulage.trips.all(trip => trip.is_parked())
   expect game.haulage.stretches.all(stretch => (stretch.strength() else 0) == 0)
   expect roads.villages.all(k => game.sites[k].order.includes(game.haulage.delivered_to(k)))
-  expect misjudged(game).is_empty() and doubled(game).is_empty()
+  expect misjudged(game).is_empty() and laid_twice(game).is_empty()
 }

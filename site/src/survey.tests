@@ -89,7 +89,7 @@ test "the survey looks at both ends of a piece, and at least every two units bet
 
 // Whether each part of a road has another within 2 units of it, that runs the same way to within
 // 20°. The survey is stricter, since an end can move a little to join a place.
-pub fn is_doubled(road: (Vec2, Vec2), others: [(Vec2, Vec2)]) -> Bool {
+pub fn runs_along(road: (Vec2, Vec2), others: [(Vec2, Vec2)]) -> Bool {
   heading = (road.1 - road.0).normalize_or_zero()
   every step in 1..20 {
     others.any(((from, to)) => {
@@ -115,7 +115,7 @@ test "among crowded roads, no piece of a line lies along older ones, or along it
     laid = pieces.filter(piece => not piece.is_cut).map(piece => piece.ends())
     if laid.size < pieces.size { stopped += 1 }
     for k, road in laid {
-      expect not is_doubled(road, older + laid[..k] + laid[k + 1..])
+      expect not runs_along(road, older + laid[..k] + laid[k + 1..])
     }
   }
 

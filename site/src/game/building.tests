@@ -130,7 +130,7 @@ test "however lines are drawn, no road is laid along another" (seed: u16, stroke
   set_time_limit(5m)
   var game = Game(seed, has_foreman: false, roads: 7)
   for stroke in strokes { build_rested(edit game, game.survey(line_of(game, stroke))) }
-  expect doubled(game).is_empty()
+  expect laid_twice(game).is_empty()
 }
 
 // A road that's just off the shore gets such slivers wherever another leaves it for the land.
@@ -152,7 +152,7 @@ test "a trace of a road that bends back to the shore isn't laid along another" {
     build_rested(edit game, game.survey(line_of(game, stroke)))
   }
 
-  expect doubled(game).is_empty()
+  expect laid_twice(game).is_empty()
 }
 
 test "a line that turns aside to a road's end doesn't lay that spur out and back" {

@@ -154,5 +154,5 @@ test "in the thaw, no ice stops a line that keeps to land, and no road is laid o
     build_rested(edit game, pieces)
   }
 
-  expect doubled(game).is_empty()
+  expect laid_twice(game).is_empty()
 }

@@ -120,7 +120,7 @@ test "a road that the foreman began from an undone one stays, and he joins it up
   expect undo(edit game) and roads_of(game) == his and tracing(game, village).is_empty()
   expect not undo(edit game)
   run(edit game, 4 * ticks_per_day)
-  expect game.haulage.delivered_to(village).count() > 0 and doubled(game).is_empty()
+  expect game.haulage.delivered_to(village).count() > 0 and laid_twice(game).is_empty()
 }
 
 test "wherever an undo cuts the foreman's road off, he goes on to reach every village" (seed: u16) {
@@ -138,7 +138,7 @@ test "wherever an undo cuts the foreman's road off, he goes on to reach every vi
 
   while not game.haulage.is_over() { game.tick() }
   expect roads.villages.all(village => not tracing(game, village).is_empty())
-  expect doubled(game).is_empty()
+  expect laid_twice(game).is_empty()
 }
 
 test "trucks on a later road of the foreman's drive on as if there had been no undo" {
@@ -161,7 +161,7 @@ test "trucks on a later road of the foreman's drive on as if there had been no u
 
 test "roads that are laid and undone in one pause leave no trace" (
   seed: u16,
-  earlier: [Move; 4],
+  earlier: [Move; 6],
   strokes: [Stroke; 3],
 ) {
   set_time_limit(5m)
@@ -190,14 +190,14 @@ test "an undo keeps whatever else the player did in the pause" {
 }
 
 // The player's roads are short, and the waits too, so that the foreman often builds in between.
-type Slip = line(u8, i8, i8) | shortcut(u8, u8) | wait(u8) | undo
+type ShortMove = Move where it is :draw_near(..) | :draw_between(..) | :wait_ticks(_) | :undo
 
 // A plain model of a road, which knows its stretches by their ends.
 data Remembered { ends: List<(Place, Place)>, cost: Int, laid_at: Int }
 
-fn draw_and_remember(edit game: Game, edit roads: List<Remembered>, line: [Vec2]) {
+fn draw_and_remember(edit game: Game, edit roads: List<Remembered>, move: Move) {
   (known, had) = (game.haulage.stretches.size, game.crew_ticks)
-  draw(edit game, line)
+  play(edit game, move)
   ends = game.haulage.stretches[known..].map(it => (it.from, it.to))
   if ends.is_empty() { return }
   roads.push(Remembered { ends, cost: had - game.crew_ticks, laid_at: game.haulage.now })
@@ -226,26 +226,18 @@ fn undo_as_remembered(edit game: Game, edit remembered: List<Remembered>) {
 
 test "undo matches a plain model, whatever the trucks and the foreman do meanwhile" (
   seed: u16,
-  slips: [Slip; 16],
+  moves: [ShortMove; 16],
 ) {
   set_time_limit(5m)
   var game = Game(seed, day: 2), remembered = List<Remembered>()
-  for slip in slips {
-    places = copy game.places
-    match slip {
-      :line(from, x, y) => {
-        start = places[Int(from) % places.size]
-        draw_and_remember(edit game, edit remembered, [start, start + vec2(F32(x), F32(y))])
-      }
-      :shortcut(from, to) => {
-        line = [places[Int(from) % places.size], places[Int(to) % places.size]]
-        draw_and_remember(edit game, edit remembered, line)
-      }
-      :wait(ticks) => run(edit game, Int(ticks))
+  for move in moves {
+    match move {
+      :wait_ticks(_) => play(edit game, move)
       :undo => undo_as_remembered(edit game, edit remembered)
+      else => draw_and_remember(edit game, edit remembered, move)
     }
   }
 
   while not game.haulage.is_over() { game.tick() }
-  expect misjudged(game).is_empty() and doubled(game).is_empty()
+  expect misjudged(game).is_empty() and laid_twice(game).is_empty()
 }
