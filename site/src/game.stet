@@ -4,7 +4,7 @@ import ./cracks { Crack }
 import ./dispatcher { Orders }
 import ./shapes
 import ./foreman
-import ./network { Network, is_same_spot }
+import ./network { Network, Road, is_same_spot }
 import ./rules/changes
 import ./rules/crates { Crates }
 import ./rules/haulage { Haulage, only_adds_roads }

@@ -11,13 +11,13 @@ const site_reach: F32 = 40
 // Roads whose middles are nearer than this look like one.
 const overlap_reach: F32 = 3
 
-// `sites` are the depot and the villages, and `roads` has the two ends of each stretch. Those that
-// won't bear an empty truck are in `weak` too.
-pub data Network {
-  sites: List<Vec2> = [],
-  roads: List<(Vec2, Vec2)> = [],
-  weak: List<(Vec2, Vec2)> = [],
-}
+// A weak road won't bear an empty truck. A drafted one is part of the line that's being surveyed.
+pub type Condition = sound | weak | drafted
+
+pub data Road { from: Vec2, to: Vec2, condition: Condition = :sound }
+
+// `sites` are the depot and the villages, and `roads` has an entry for each stretch.
+pub data Network { sites: List<Vec2> = [], roads: List<Road> = [] }
 
 pub fn is_same_spot(one: Vec2, other: Vec2) -> Bool { (one - other).length_squared() < 1 }
 
@@ -32,21 +32,21 @@ pub fn Network.place_near(self, at: Vec2) -> Vec2? {
 // The nearest place on any site or stretch that's within reach.
 pub fn Network.place_within(self, at: Vec2, reach: F32) -> Vec2? {
   sites = @sites.filter(site => (site - at).length() < reach)
-  roads = @roads.filter(((from, to)) => distance_to_segment(at, from, to) < reach)
+  roads = @roads.filter(road => distance_to_segment(at, road.from, road.to) < reach)
   nearest_to(at, sites + ends(roads))
 }
 
 // The way from one spot to another, through each place that's in between. Each hop either follows
 // roads that are there already, or needs a new one.
 pub fn Network.hops_between(self, from: Vec2, to: Vec2) -> List<(Vec2, Vec2)> {
-  if @runs_between(from, to) { return [(from, to)] }
+  if @has_any_way(from, to) { return [(from, to)] }
 
   // Each half is shorter than the whole, or is there already, so this comes to an end.
   span = (to - from).length()
   in_the_way = @places().filter(place => {
     distance_to_segment(place, from, to) < junction_reach
-      and ((place - from).length() < span or @runs_between(from, place))
-      and ((to - place).length() < span or @runs_between(place, to))
+      and ((place - from).length() < span or @has_any_way(from, place))
+      and ((to - place).length() < span or @has_any_way(place, to))
   })
 
   place = nearest_to(from, in_the_way) else return [(from, to)]
@@ -55,35 +55,50 @@ pub fn Network.hops_between(self, from: Vec2, to: Vec2) -> List<(Vec2, Vec2)> {
 
 fn Network.places(self) -> List<Vec2> { copy @sites + ends(@roads) }
 
-// Whether the roads lead from one spot to the other, and keep within reach of the straight way.
-pub fn Network.runs_between(self, start: Vec2, goal: Vec2) -> Bool {
-  @runs_over(start, goal, _ => true)
+// ## Following the roads that are there
+
+// Whether roads lead straight from one spot to the other, even if some of them are weak.
+pub fn Network.has_any_way(self, start: Vec2, goal: Vec2) -> Bool {
+  connects(@roads.filter(road => road.keeps_near(start, goal)), start, goal)
 }
 
-// The same, with no weak stretch on the way.
-pub fn Network.is_sound_between(self, start: Vec2, goal: Vec2) -> Bool {
-  @runs_over(start, goal, road => not @weak.has(road))
+// Whether they do so with no weak road on the way.
+pub fn Network.has_sound_way(self, start: Vec2, goal: Vec2) -> Bool {
+  usable = @roads.filter(road => road.condition != :weak and road.keeps_near(start, goal))
+  connects(usable, start, goal)
 }
 
-fn Network.runs_over(self, start: Vec2, goal: Vec2, is_usable: fn((Vec2, Vec2)) -> Bool) -> Bool {
-  beside = @roads.filter(((from, to)) => {
-    max(distance_to_segment(from, start, goal), distance_to_segment(to, start, goal))
-        < junction_reach
-      and is_usable((from, to))
-  })
+// Whether both its ends are within reach of the straight way from one spot to the other.
+fn Road.keeps_near(self, start: Vec2, goal: Vec2) -> Bool {
+  max(distance_to_segment(@from, start, goal), distance_to_segment(@to, start, goal))
+    < junction_reach
+}
 
+fn connects(roads: [Road], start: Vec2, goal: Vec2) -> Bool {
   var reached: List<Vec2> = [start]
-  while beside.first_where(((from, to)) => is_among(from, reached) != is_among(to, reached))
+  while roads.first_where(it => is_among(it.from, reached) != is_among(it.to, reached))
       is some(road) {
-    reached.extend([road.0, road.1])
+    reached.extend([road.from, road.to])
   }
 
   is_among(goal, reached)
 }
 
+// ## Keeping off them
+
+// Whether drafting these would leave any drafted road, old or new, lying wholly along others.
+pub fn Network.would_double(self, added: [Road]) -> Bool {
+  roads = copy @roads + added
+  any id, road in roads {
+    road.condition == :drafted
+      and added.any(new => may_touch(new, road))
+      and lies_along_others(roads, id)
+  }
+}
+
 // Whether all of this road lies on the others.
-pub fn lies_along_others(roads: [(Vec2, Vec2)], id: Size) -> Bool {
-  (from, to) = roads[id]
+fn lies_along_others(roads: [Road], id: Size) -> Bool {
+  (from, to) = (roads[id].from, roads[id].to)
   every tenth in 0..10 {
     at = from.mix(to, (F32(tenth) + 0.5) / 10)
     any k, other in roads { k != id and runs_through(other, at, to - from) }
@@ -91,8 +106,8 @@ pub fn lies_along_others(roads: [(Vec2, Vec2)], id: Size) -> Bool {
 }
 
 // Whether a road passes this spot, within 30° of this heading. One that only ends near it doesn't.
-fn runs_through(road: (Vec2, Vec2), at: Vec2, heading: Vec2) -> Bool {
-  (from, to) = road
+fn runs_through(road: Road, at: Vec2, heading: Vec2) -> Bool {
+  (from, to) = (road.from, road.to)
   distance_to_segment(at, from, to) < overlap_reach
     and (at - from).dot(to - from) >= 0
     and (at - to).dot(to - from) <= 0
@@ -100,16 +115,16 @@ fn runs_through(road: (Vec2, Vec2), at: Vec2, heading: Vec2) -> Bool {
 }
 
 // A quick test, which is only false for two roads that lie well apart.
-pub fn may_touch(one: (Vec2, Vec2), other: (Vec2, Vec2)) -> Bool {
-  distance_to_segment(one.0.mix(one.1, 0.5), other.0, other.1)
-    < (one.1 - one.0).length() / 2 + overlap_reach
+fn may_touch(one: Road, other: Road) -> Bool {
+  distance_to_segment(one.from.mix(one.to, 0.5), other.from, other.to)
+    < (one.to - one.from).length() / 2 + overlap_reach
 }
+
+// ## Spots
 
 fn is_among(at: Vec2, places: [Vec2]) -> Bool { places.any(place => is_same_spot(place, at)) }
 
-fn ends(roads: [(Vec2, Vec2)]) -> List<Vec2> {
-  roads.map(road => road.0) + roads.map(road => road.1)
-}
+fn ends(roads: [Road]) -> List<Vec2> { roads.map(road => road.from) + roads.map(road => road.to) }
 
 fn nearest_to(at: Vec2, places: [Vec2]) -> Vec2? {
   places.min_by(place => (place - at).length_squared().to_int_clamped())

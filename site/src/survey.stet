@@ -1,6 +1,6 @@
 // Turns a line that was drawn on the map into pieces of road, each all on land or all on ice.
 import shading { Vec2, vec2 }
-import ./network { Network, lies_along_others, may_touch }
+import ./network { Network, Road }
 import ./rules/ice { Current, swiftest_current }
 import ./terrain { Terrain, map_size }
 
@@ -29,7 +29,7 @@ pub fn Piece.ticks(self) -> Size {
   (@length() / speed).round().to_int_clamped(1, 1000)
 }
 
-fn Piece.ends(self) -> (Vec2, Vec2) { (@from, @to) }
+fn Piece.drafted(self) -> Road { Road { from: @from, to: @to, condition: :drafted } }
 
 // The pieces that a line adds to the roads. It joins its own earlier pieces as it does any others.
 // If it `keeps_to_land`, no road draws it onto the water from where the line is on land.
@@ -74,14 +74,14 @@ fn Surveyor.stays_dry(self, from: Vec2, to: Vec2) -> Bool {
 }
 
 fn Surveyor.can_pass(self, from: Vec2, to: Vec2) -> Bool {
-  @network.is_sound_between(from, to) or @stays_dry(from, to)
+  @network.has_sound_way(from, to) or @stays_dry(from, to)
 }
 
 fn Surveyor.go(edit self, start: Vec2, stop: Vec2) {
   for (from, to) in @network.hops_between(start, stop) {
-    if not @network.runs_between(from, to) {
+    if not @network.has_any_way(from, to) {
       @lay(from, to)
-    } else if not @network.is_sound_between(from, to) {
+    } else if not @network.has_sound_way(from, to) {
       @cut(from, to)
     }
   }
@@ -92,13 +92,13 @@ fn Surveyor.go_by_land(edit self, start: Vec2, stop: Vec2) {
   var hops = @network.hops_between(start, stop)
   if not hops.all(((from, to)) => @can_pass(from, to)) { hops = [(start, stop)] }
   for (from, to) in hops {
-    if not @network.is_sound_between(from, to) { @lay(from, to) }
+    if not @network.has_sound_way(from, to) { @lay(from, to) }
   }
 }
 
 fn Surveyor.lay(edit self, from: Vec2, to: Vec2) {
   road = @new_road(from, to) else return @cut(from, to)
-  @network.roads.append(road.map(piece => piece.ends()))
+  @network.roads.append(road.map(Piece.drafted))
   @pieces.append(road)
 }
 
@@ -120,12 +120,8 @@ fn Surveyor.new_road(self, from: Vec2, to: Vec2) -> List<Piece>? {
   bent.filter(way => not @would_double(way)).min_by(way => way.any(it => it.current is not none))
 }
 
-// Whether adding these would leave any of the line's pieces lying wholly along other roads.
-fn Surveyor.would_double(self, added: [Piece]) -> Bool {
-  roads = copy @network.roads + added.map(piece => piece.ends())
-  any id in @network.roads.size - @pieces.count(piece => not piece.is_cut)..roads.size {
-    added.any(piece => may_touch(piece.ends(), roads[id])) and lies_along_others(roads, id)
-  }
+fn Surveyor.would_double(self, pieces: [Piece]) -> Bool {
+  @network.would_double(pieces.map(Piece.drafted))
 }
 
 fn on_map(at: Vec2) -> Vec2 { at.max(vec2(0, 0)).min(map_size) }

@@ -61,7 +61,11 @@ test "in any country, ice is rated for the swiftest current that it crosses" (
 }
 
 test "a line that passes near a place goes through it" {
-  nearby = Network { sites: [vec2(100, 100)], roads: [(vec2(400, 315), vec2(446, 315))] }
+  nearby = Network {
+    sites: [vec2(100, 100)],
+    roads: [Road { from: vec2(400, 315), to: vec2(446, 315) }],
+  }
+
   pieces = survey(Terrain(1), nearby, [vec2(130, 100), vec2(400, 100), vec2(400, 500)])
   expect pieces[0].from == nearby.sites[0] and pieces.any(piece => piece.to == vec2(400, 315))
 }
@@ -111,8 +115,9 @@ test "among crowded roads, no piece of a line lies along older ones, or along it
     corner = vec2(F32(rng.below(1400)), F32(rng.below(800)))
     spots = List.filled_by(13, _ => corner + vec2(F32(rng.below(120)), F32(rng.below(120))))
     older = spots[3..].chunks(2).map(ends => (ends[0], ends[1]))
-    pieces = survey(terrain, Network { roads: older }, spots[..3])
-    laid = pieces.filter(piece => not piece.is_cut).map(piece => piece.ends())
+    crowded = Network { roads: older.map(((from, to)) => Road { from, to }) }
+    pieces = survey(terrain, crowded, spots[..3])
+    laid = pieces.filter(piece => not piece.is_cut).map(piece => (piece.from, piece.to))
     if laid.size < pieces.size { stopped += 1 }
     for k, road in laid {
       expect not runs_along(road, older + laid[..k] + laid[k + 1..])

@@ -4,16 +4,19 @@ part of game
 fn Game.network(self) -> Network {
   Network {
     sites: @sites.map(site => site.at),
-    roads: @haulage.stretches.map(stretch => @ends_of(stretch)),
-    weak: @weak_roads(),
+    roads: @haulage.stretches.map(stretch => {
+      (from, to) = @ends_of(stretch)
+      Road { from, to, condition: if is_weak(stretch) { :weak } else { :sound } }
+    }),
   }
 }
 
-// The ends of each stretch that wouldn't bear an empty truck now.
+// Whether it wouldn't bear an empty truck now.
+fn is_weak(stretch: Stretch) -> Bool { not stretch.bears(empty_truck_kilograms, 0, 0) }
+
+// The ends of each weak stretch.
 pub fn Game.weak_roads(self) -> List<(Vec2, Vec2)> {
-  @haulage.stretches
-    .filter(stretch => not stretch.bears(empty_truck_kilograms, 0, 0))
-    .map(stretch => @ends_of(stretch))
+  @haulage.stretches.filter(is_weak).map(stretch => @ends_of(stretch))
 }
 
 pub fn Game.ends_of(self, stretch: Stretch) -> (Vec2, Vec2) {
