@@ -4,6 +4,8 @@ import ./network { Network, Road }
 import ./rules/ice { Current, swiftest_current }
 import ./terrain { Terrain, map_size }
 
+part survey/by_land
+
 // These are in units for each tick.
 pub const speed_on_ice: F32 = 6
 const speed_on_land: F32 = 2
@@ -32,51 +34,30 @@ pub fn Piece.ticks(self) -> Size {
 fn Piece.drafted(self) -> Road { Road { from: @from, to: @to, condition: :drafted } }
 
 // The pieces that a line adds to the roads. It joins its own earlier pieces as it does any others.
-// If it `keeps_to_land`, no road draws it onto the water from where the line is on land.
-pub fn survey(
-  terrain: Terrain,
-  take network: Network,
-  line: [Vec2],
-  keeps_to_land: Bool = false,
-) -> List<Piece> {
-  Surveyor { terrain, network, keeps_to_land }.follow(line)
+pub fn survey(terrain: Terrain, take network: Network, line: [Vec2]) -> List<Piece> {
+  var surveyor = Surveyor { terrain, network }
+  surveyor.follow(line)
+  surveyor.pieces
 }
 
-// The network's roads gain the `pieces` as they're found.
-type Surveyor {
-  terrain: Terrain,
-  network: Network,
-  keeps_to_land: Bool = false,
-  pieces: List<Piece> = [],
-}
+// The `pieces` are drafted into the network as they're found.
+type Surveyor { terrain: Terrain, network: Network, pieces: List<Piece> = [] }
 
-fn Surveyor.follow(take self, line: [Vec2]) -> List<Piece> {
-  points = @points_along(line)
-  start = points.first() else return []
-  var last = @network.place_near(start) else start
-  for k in 1..points.size {
-    (at, next) = (points[k], points[min(k + 1, points.size - 1)])
-    place = @network.place_near(at) else at
-    (comes_by_land, leaves_by_land) = (@stays_dry(points[k - 1], at), @stays_dry(at, next))
-    leads_astray = (comes_by_land and not @can_pass(last, place))
-      or (leaves_by_land and not @stays_dry(place, next))
-    stop = if leads_astray { at } else { place }
-    if comes_by_land { @go_by_land(last, stop) } else { @go(last, stop) }
+// An ordinary road cuts every corner, and joins every place that it comes near.
+fn Surveyor.follow(edit self, line: [Vec2]) {
+  points = points_along(line, (_, _, _) => false)
+  var last = @joined(points.first() else return)
+  for at in points[1..] {
+    stop = @joined(at)
+    @go(last, stop)
     last = stop
   }
-
-  @pieces
 }
 
-// Whether the road is to keep to land, and can do so straight from one spot to the other.
-fn Surveyor.stays_dry(self, from: Vec2, to: Vec2) -> Bool {
-  @keeps_to_land and not looks_between(from, to).any(at => @terrain.is_lake(at))
-}
+// The place that a road here would join, or else the spot itself.
+fn Surveyor.joined(self, at: Vec2) -> Vec2 { @network.place_near(at) else at }
 
-fn Surveyor.can_pass(self, from: Vec2, to: Vec2) -> Bool {
-  @network.has_sound_way(from, to) or @stays_dry(from, to)
-}
-
+// Follows the roads that are there already, and lays new ones in the gaps.
 fn Surveyor.go(edit self, start: Vec2, stop: Vec2) {
   for (from, to) in @network.hops_between(start, stop) {
     if not @network.has_any_way(from, to) {
@@ -84,15 +65,6 @@ fn Surveyor.go(edit self, start: Vec2, stop: Vec2) {
     } else if not @network.has_sound_way(from, to) {
       @cut(from, to)
     }
-  }
-}
-
-// It only goes through the places in between if that takes no new ice and no weak road.
-fn Surveyor.go_by_land(edit self, start: Vec2, stop: Vec2) {
-  var hops = @network.hops_between(start, stop)
-  if not hops.all(((from, to)) => @can_pass(from, to)) { hops = [(start, stop)] }
-  for (from, to) in hops {
-    if not @network.has_sound_way(from, to) { @lay(from, to) }
   }
 }
 
@@ -126,14 +98,15 @@ fn Surveyor.would_double(self, pieces: [Piece]) -> Bool {
 
 fn on_map(at: Vec2) -> Vec2 { at.max(vec2(0, 0)).min(map_size) }
 
-// Points along the line, from its start to its end, all of them on the map.
-fn Surveyor.points_along(self, line: [Vec2]) -> List<Vec2> {
+// Points along the line, from its start to its end, all of them on the map. They cut each corner,
+// unless `keeps_corner` says otherwise, given that and the spots before and after it.
+fn points_along(line: [Vec2], keeps_corner: fn(Vec2, Vec2, Vec2) -> Bool) -> List<Vec2> {
   drawn = line.map(on_map)
   var last = drawn.first() else return []
   var points: List<Vec2> = [last]
   for k in 1..drawn.size {
     (corner, at) = (drawn[k - 1], drawn[k])
-    if @rounds_water(last, corner, at) {
+    if keeps_corner(last, corner, at) {
       last = corner
       points.push(last)
     }
@@ -147,13 +120,8 @@ fn Surveyor.points_along(self, line: [Vec2]) -> List<Vec2> {
   // A stub at the end is added to the piece before it.
   end = drawn[drawn.size - 1]
   is_stub = points.size > 1 and (end - last).length() < piece_length / 3
-  if is_stub and not @rounds_water(points[points.size - 2], last, end) { _ = points.pop() }
+  if is_stub and not keeps_corner(points[points.size - 2], last, end) { _ = points.pop() }
   points + [end]
-}
-
-// Whether cutting this corner would take the road off the land.
-fn Surveyor.rounds_water(self, from: Vec2, corner: Vec2, to: Vec2) -> Bool {
-  @stays_dry(corner, to) and not @stays_dry(from, to) and @stays_dry(from, corner)
 }
 
 // The spots that the survey looks at, which are about a unit apart.

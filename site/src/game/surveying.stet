@@ -11,9 +11,11 @@ pub fn Game.survey(self, line: [Vec2]) -> List<Piece> {
   // A line that only traces roads asks for nothing, so it doesn't matter if they've melted.
   if pieces.all(piece => piece.is_cut) { return [] }
 
-  // It may only have met that ice by joining a road, where the line itself was on land.
+  // Thin ice may be the survey's own doing, if it drew the line off the land to join a road.
+  // Keeping to land gets past any such ice. So if that stops at the very same piece, the line
+  // itself leads there, and the ordinary road is better, since it joins more of the others.
   thin = pieces.get(@plowable(pieces)) else return pieces
-  by_land = survey.survey(@terrain, @network(), line, keeps_to_land: true)
+  by_land = survey.by_land(@terrain, @network(), line)
   if by_land.get(@plowable(by_land)) == thin { pieces } else { by_land }
 }
 
