@@ -48,5 +48,5 @@ fn road_to(game: Game, village: Village) -> List<Piece> {
     starts.push(Start { at, cost: F32(ticks) * survey.speed_on_ice * old_road_cost })
   }
 
-  game.survey(scouting.scout(game.terrain, starts, game.places[village]))
+  game.survey(scouting.scout(game.terrain, starts, game.places[village])).pieces
 }

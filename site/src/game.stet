@@ -15,7 +15,7 @@ import ./rules/stores { first_store }
 import ./rules/trips { Leg, empty_truck_kilograms }
 import ./rules/weather { Day, Tick, Weather, ticks_per_day, ticks_per_hour }
 import ./sites { Site }
-import ./survey { Piece }
+import ./survey { Piece, Survey }
 import ./terrain { Terrain }
 
 part game/building, game/searching, game/surveying, game/undoing

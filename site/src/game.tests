@@ -8,7 +8,7 @@ pub fn run(edit game: Game, ticks: Int) {
   for _ in 0..ticks { game.tick() }
 }
 
-pub fn draw(edit game: Game, line: [Vec2]) { game.draw_road(game.survey(line)) }
+pub fn draw(edit game: Game, line: [Vec2]) { game.draw_road(game.survey(line).pieces) }
 
 // Builds with a crew that has all its hours.
 fn build_rested(edit game: Game, pieces: [Piece]) {

@@ -86,6 +86,8 @@ fn connects(roads: [Road], start: Vec2, goal: Vec2) -> Bool {
 
 // ## Keeping off them
 
+pub fn Network.drafted(self) -> List<Road> { @roads.filter(road => road.condition == :drafted) }
+
 // Whether drafting these would leave any drafted road, old or new, lying wholly along others.
 pub fn Network.would_double(self, added: [Road]) -> Bool {
   roads = copy @roads + added

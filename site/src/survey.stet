@@ -19,9 +19,8 @@ const shortest_landing: F32 = 8
 // length, as if that were from 4 to 20 units.
 const swings: List<F32> = [0.5, -0.5, 1, -1, 2, -2]
 
-// On the lake, `current` is the swiftest that it crosses. On land it's none. A piece that `is_cut`
-// can't be laid, as where the line follows a weak stretch, so the road has to stop there.
-pub data Piece { from: Vec2, to: Vec2, current: Current?, is_cut: Bool = false }
+// On the lake, `current` is the swiftest that it crosses. On land it's none.
+pub data Piece { from: Vec2, to: Vec2, current: Current? }
 
 pub fn Piece.length(self) -> F32 { (@to - @from).length() }
 
@@ -33,15 +32,32 @@ pub fn Piece.ticks(self) -> Size {
 
 fn Piece.drafted(self) -> Road { Road { from: @from, to: @to, condition: :drafted } }
 
-// The pieces that a line adds to the roads. It joins its own earlier pieces as it does any others.
-pub fn survey(terrain: Terrain, take network: Network, line: [Vec2]) -> List<Piece> {
+// A part of a line that a new road can't get through. Either it follows a stretch that won't bear
+// an empty truck, or it would lie along other roads however it was bent.
+pub type Cause = weak_stretch | no_room_to_bend
+pub data Cut { from: Vec2, to: Vec2, cause: Cause }
+
+// The pieces that a line adds to the roads, as far as its first cut.
+pub data Survey { pieces: List<Piece> = [], cut: Cut? = none }
+
+// Whether there's nothing to lay, and nothing to warn of.
+pub fn Survey.is_empty(self) -> Bool { @pieces.is_empty() and @cut is none }
+
+// A line joins its own earlier pieces as it does any other roads.
+pub fn survey(terrain: Terrain, take network: Network, line: [Vec2]) -> Survey {
   var surveyor = Surveyor { terrain, network }
   surveyor.follow(line)
-  surveyor.pieces
+
+  // A line that only traces roads asks for nothing, so it doesn't matter if they've melted.
+  if surveyor.network.drafted().is_empty() { Survey {} } else { surveyor.found }
 }
 
-// The `pieces` are drafted into the network as they're found.
-type Surveyor { terrain: Terrain, network: Network, pieces: List<Piece> = [] }
+// Pieces are drafted into the network for the whole of the line, even beyond a cut.
+type Surveyor { terrain: Terrain, network: Network, found: Survey = Survey {} }
+  // Nothing beyond a cut is ever offered to be laid.
+  claim every method {
+    if old @found.cut is not none { identical(@found, old @found) }
+  }
 
 // An ordinary road cuts every corner, and joins every place that it comes near.
 fn Surveyor.follow(edit self, line: [Vec2]) {
@@ -63,19 +79,19 @@ fn Surveyor.go(edit self, start: Vec2, stop: Vec2) {
     if not @network.has_any_way(from, to) {
       @lay(from, to)
     } else if not @network.has_sound_way(from, to) {
-      @cut(from, to)
+      @stop_at(Cut { from, to, cause: :weak_stretch })
     }
   }
 }
 
 fn Surveyor.lay(edit self, from: Vec2, to: Vec2) {
-  road = @new_road(from, to) else return @cut(from, to)
+  road = @new_road(from, to) else return @stop_at(Cut { from, to, cause: :no_room_to_bend })
   @network.roads.append(road.map(Piece.drafted))
-  @pieces.append(road)
+  if @found.cut is none { @found.pieces.append(road) }
 }
 
-fn Surveyor.cut(edit self, from: Vec2, to: Vec2) {
-  @pieces.push(Piece { from, to, current: none, is_cut: true })
+fn Surveyor.stop_at(edit self, cut: Cut) {
+  if @found.cut is none { @found.cut = cut }
 }
 
 // It runs straight, unless it has to bend to keep off other roads, and is none if no bend does.

@@ -14,7 +14,8 @@ test "pieces follow on from each other, and those on land never cross water" (
 ) {
   terrain = Terrain(1)
   line = corners.map(((x, y)) => vec2(F32(x), F32(y)))
-  pieces = survey(terrain, Network {}, line)
+  Survey { pieces, cut } = survey(terrain, Network {}, line)
+  expect cut is none
   for k, piece in pieces {
     if doubles_back(line) {
       // It joins its own road, so an end may move to the nearest place on that.
@@ -57,7 +58,9 @@ test "in any country, ice is rated for the swiftest current that it crosses" (
 
   // Going by the middle of the map, where there's always water, makes sure of some ice.
   line = [corners[0], (800, 500), corners[1]].map(((x, y)) => vec2(F32(x), F32(y)))
-  for piece in survey(terrain, Network {}, line) { expect suits(piece, terrain) }
+  Survey { pieces, cut } = survey(terrain, Network {}, line)
+  expect cut is none
+  for piece in pieces { expect suits(piece, terrain) }
 }
 
 test "a line that passes near a place goes through it" {
@@ -66,7 +69,7 @@ test "a line that passes near a place goes through it" {
     roads: [Road { from: vec2(400, 315), to: vec2(446, 315) }],
   }
 
-  pieces = survey(Terrain(1), nearby, [vec2(130, 100), vec2(400, 100), vec2(400, 500)])
+  pieces = survey(Terrain(1), nearby, [vec2(130, 100), vec2(400, 100), vec2(400, 500)]).pieces
   expect pieces[0].from == nearby.sites[0] and pieces.any(piece => piece.to == vec2(400, 315))
 }
 
@@ -116,9 +119,14 @@ test "among crowded roads, no piece of a line lies along older ones, or along it
     spots = List.filled_by(13, _ => corner + vec2(F32(rng.below(120)), F32(rng.below(120))))
     older = spots[3..].chunks(2).map(ends => (ends[0], ends[1]))
     crowded = Network { roads: older.map(((from, to)) => Road { from, to }) }
-    pieces = survey(terrain, crowded, spots[..3])
-    laid = pieces.filter(piece => not piece.is_cut).map(piece => (piece.from, piece.to))
-    if laid.size < pieces.size { stopped += 1 }
+    var surveyor = Surveyor { terrain, network: crowded }
+    surveyor.follow(spots[..3])
+    if surveyor.found.cut is some(cut) {
+      expect cut.cause == :no_room_to_bend
+      stopped += 1
+    }
+
+    laid = surveyor.network.drafted().map(road => (road.from, road.to))
     for k, road in laid {
       expect not runs_along(road, older + laid[..k] + laid[k + 1..])
     }

@@ -5,7 +5,7 @@ import ../landmarks { road_by_land }
 test "a road that's drawn to a village is plowed, and then trucks deliver along it" {
   var game = Game(1, has_foreman: false, roads: 0)
   village = nearest_village(game)
-  pieces = game.survey([game.places[0], game.places[village]])
+  pieces = game.survey([game.places[0], game.places[village]]).pieces
   game.build(pieces)
   expect game.crew_ticks == most_crew_ticks - pieces.sum(cost)
 
@@ -59,7 +59,7 @@ test "flooding costs the crew ten hours, and stops when they have none" {
 
 test "the crew earns an hour for each that passes, up to 120" {
   var game = Game(1, has_foreman: false, roads: 0)
-  game.build(game.survey([vec2(0, 990), vec2(1600, 990)]))
+  game.build(game.survey([vec2(0, 990), vec2(1600, 990)]).pieces)
   left = game.crew_ticks
   run(edit game, 60)
   expect game.crew_ticks == left + 60
@@ -69,7 +69,7 @@ test "the crew earns an hour for each that passes, up to 120" {
 
 test "a road stops where the crew's time runs out" {
   var game = Game(1, has_foreman: false, roads: 0)
-  pieces = game.survey([vec2(0, 990), vec2(1600, 990)])
+  pieces = game.survey([vec2(0, 990), vec2(1600, 990)]).pieces
   game.build(pieces)
   laid = game.haulage.stretches.size
   expect 0 < laid < pieces.size and game.crew_ticks < cost(pieces[laid])
@@ -77,10 +77,11 @@ test "a road stops where the crew's time runs out" {
 
 test "a road that stopped at the shore beside a village can be carried on to it" {
   var game = Game(3, has_foreman: false, roads: 0)
-  pieces = game.survey([game.places[0], game.places[3]])
+  pieces = game.survey([game.places[0], game.places[3]]).pieces
   last = pieces[pieces.size - 1]
   game.build(pieces[..pieces.size - 1])
-  expect last.length() < 40 and game.survey([last.from, game.places[3]]) == [last]
+  expect last.length() < 40
+    and game.survey([last.from, game.places[3]]) == Survey { pieces: [last] }
 }
 
 test "wherever a road stops, a line from its end to a village completes it" (
@@ -89,11 +90,14 @@ test "wherever a road stops, a line from its end to a village completes it" (
 ) {
   set_time_limit(5m)
   bare = Game(seed, has_foreman: false, roads: 0)
-  pieces = bare.survey([bare.places[0], bare.places[village]])
+  pieces = bare.survey([bare.places[0], bare.places[village]]).pieces
   for k, next in pieces {
     var game = copy bare
     for piece in pieces[..k] { build_rested(edit game, [piece]) }
-    for piece in game.survey([next.from, game.places[village]]) { build_rested(edit game, [piece]) }
+    for piece in game.survey([next.from, game.places[village]]).pieces {
+      build_rested(edit game, [piece])
+    }
+
     expect not tracing(game, village).is_empty()
   }
 }
@@ -103,16 +107,16 @@ test "wherever a road stops, a line from its end to a village completes it" (
 test "drawing over a road lays nothing twice" {
   var game = Game(1, has_foreman: false, roads: 0)
   line = [game.places[0], game.places[nearest_village(game)]]
-  game.build(game.survey(line))
+  game.build(game.survey(line).pieces)
   expect game.survey(line).is_empty()
 }
 
 test "a line that doubles back, or is drawn again from its other end, lays nothing twice" {
   var game = Game(1, has_foreman: false, roads: 0)
   (start, turn) = (vec2(10, 10), vec2(102, 10))
-  expect game.survey([start, turn]).size == 2
+  expect game.survey([start, turn]).pieces.size == 2
   expect game.survey([start, turn, start]) == game.survey([start, turn])
-  game.build(game.survey([start, turn]))
+  game.build(game.survey([start, turn]).pieces)
   expect game.survey([turn, start]).is_empty()
 }
 
@@ -129,7 +133,10 @@ test "tracing the road to a village lays no second road on its ice" {
 test "however lines are drawn, no road is laid along another" (seed: u16, strokes: [Stroke; 6]) {
   set_time_limit(5m)
   var game = Game(seed, has_foreman: false, roads: 7)
-  for stroke in strokes { build_rested(edit game, game.survey(line_of(game, stroke))) }
+  for stroke in strokes {
+    build_rested(edit game, game.survey(line_of(game, stroke)).pieces)
+  }
+
   expect laid_twice(game).is_empty()
 }
 
@@ -149,7 +156,7 @@ test "a trace of a road that bends back to the shore isn't laid along another" {
     :scribble(100, [(-46, -2), (-9, 26), (46, -2)]),
     :trace(105, 0, 0),
   ] {
-    build_rested(edit game, game.survey(line_of(game, stroke)))
+    build_rested(edit game, game.survey(line_of(game, stroke)).pieces)
   }
 
   expect laid_twice(game).is_empty()

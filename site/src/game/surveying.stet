@@ -4,19 +4,24 @@ part of game
 // The crew's ticks that a piece takes. Cutting through the bush is three times the work of plowing.
 pub fn cost(piece: Piece) -> Size { 2 * piece.ticks() }
 
-// The pieces of road along the whole of a line, apart from those that are there already.
-pub fn Game.survey(self, line: [Vec2]) -> List<Piece> {
-  pieces = survey.survey(@terrain, @network(), line)
+// The road that a line would add to those that are there already.
+pub fn Game.survey(self, line: [Vec2]) -> Survey {
+  ordinary = survey.survey(@terrain, @network(), line)
+  stop = @first_stop(ordinary) else return ordinary
 
-  // A line that only traces roads asks for nothing, so it doesn't matter if they've melted.
-  if pieces.all(piece => piece.is_cut) { return [] }
-
-  // Thin ice may be the survey's own doing, if it drew the line off the land to join a road.
-  // Keeping to land gets past any such ice. So if that stops at the very same piece, the line
-  // itself leads there, and the ordinary road is better, since it joins more of the others.
-  thin = pieces.get(@plowable(pieces)) else return pieces
+  // That may be the survey's own doing, if it drew the line off the land to join a road. Keeping to
+  // land gets past any such ice. So if that stops in the very same spot, the line itself leads
+  // there, and the ordinary road is better, since it joins more of the others.
   by_land = survey.by_land(@terrain, @network(), line)
-  if by_land.get(@plowable(by_land)) == thin { pieces } else { by_land }
+  if @first_stop(by_land) == stop { ordinary } else { by_land }
+}
+
+// Where a road has to stop, however many hours the crew has. A cut is known by its ends.
+type Stop = thin_piece(Piece) | cut(Vec2, Vec2)
+
+fn Game.first_stop(self, found: Survey) -> Stop? {
+  if found.pieces.get(@plowable(found.pieces)) is some(piece) { return :thin_piece(piece) }
+  found.cut.map(cut => Stop.cut(cut.from, cut.to))
 }
 
 // When a plow that sets out now will have cleared these pieces. Those that are laid before the
@@ -40,7 +45,6 @@ pub fn Game.plowable(self, pieces: [Piece]) -> Size {
 fn Game.can_plow(self, pieces: [Piece], k: Size) -> Bool {
   require k < pieces.size
 
-  if pieces[k].is_cut { return false }
   current = pieces[k].current else return true
   @haulage.bears_plow(current, @plowed_by(pieces[..k + 1]))
 }
@@ -61,35 +65,39 @@ pub fn Game.affordable(self, pieces: [Piece]) -> Size {
 
 pub type Obstacle = thin_ice | crew_hours
 
-// What would stop a road first, or none if all these pieces can be laid. A tie is the ice's fault.
-pub fn Game.obstacle(self, pieces: [Piece]) -> Obstacle? {
+// What would stop a road first, or none if all of it can be laid. A cut counts as thin ice, and a
+// tie is the ice's fault.
+pub fn Game.obstacle(self, found: Survey) -> Obstacle? {
+  spec pieces = found.pieces
   spec stop = min(@affordable(pieces), @plowable(pieces))
   claim match result {
-    none => stop == pieces.size
-    some(:thin_ice) => stop < pieces.size and not @can_plow(pieces, stop)
+    none => stop == pieces.size and found.cut is none
+    some(:thin_ice) => if stop < pieces.size {
+      not @can_plow(pieces, stop)
+    } else {
+      found.cut is not none
+    }
     some(:crew_hours) => {
       stop < pieces.size and @can_plow(pieces, stop) and pieces[..stop + 1].sum(cost) > @crew_ticks
     }
   }
 
-  plowable = @plowable(pieces)
-  if @affordable(pieces) < plowable { return :crew_hours }
-  if plowable < pieces.size { :thin_ice } else { none }
+  plowable = @plowable(found.pieces)
+  if @affordable(found.pieces) < plowable { return :crew_hours }
+  if plowable < found.pieces.size or found.cut is not none { :thin_ice } else { none }
 }
 
 // ## What always happens
 
-// If the crew has the hours, a road only stops at ice that wouldn't bear 5 t until its plow is
-// across, or where the survey found that it's cut.
-pub proof fn only_thin_ice_stops_a_road(game: Game, pieces: [Piece]) {
+// A plow only stops at ice that wouldn't bear 5 t until it's across.
+pub proof fn only_thin_ice_stops_a_plow(game: Game, pieces: [Piece]) {
   spec now = game.haulage.now
   claim if game.plowable(pieces) returns stop {
     if stop < pieces.size {
       plowing = if now == 0 { 0 } else { pieces[..stop + 1].sum(piece => piece.ticks()) }
       thaw = game.haulage.weather.thaw_between(now, min(now + plowing, 40 * 144))
-      pieces[stop].is_cut
-        or (pieces[stop].current is some(current)
-          and game.haulage.lake.ice_over(current).strength < 5000 + thaw * (4 + current))
+      pieces[stop].current is some(current)
+        and game.haulage.lake.ice_over(current).strength < 5000 + thaw * (4 + current)
     }
   }
 }

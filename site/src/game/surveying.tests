@@ -44,7 +44,7 @@ fn is_on_land(game: Game, line: [Vec2]) -> Bool {
 
 test "in spring a road can be built on land, but stops at the water" {
   var game = Game(1, day: 40, has_foreman: false, roads: 0)
-  game.build(game.survey([game.places[0], game.places[nearest_village(game)]]))
+  game.build(game.survey([game.places[0], game.places[nearest_village(game)]]).pieces)
   stretches = game.haulage.stretches
   expect stretches.size > 0 and stretches.all(stretch => stretch.surface is :land)
 }
@@ -60,15 +60,20 @@ test "a road is stopped by whichever comes first of the ice and the hours, and b
   ]
   ticks = each(47, 48, 63, 64, 720)
   game.crew_ticks = ticks
-  expect game.obstacle(pieces) == (if ticks < 48 { Obstacle.crew_hours } else { :thin_ice })
-  expect (game.obstacle(pieces[..1]) is none) == (ticks >= 48)
-  expect game.obstacle([]) is none
+  expect game.obstacle(Survey { pieces })
+    == (if ticks < 48 { Obstacle.crew_hours } else { :thin_ice })
+  expect (game.obstacle(Survey { pieces: pieces[..1] }) is none) == (ticks >= 48)
+  expect game.obstacle(Survey {}) is none
+
+  // A cut in place of the water counts as thin ice.
+  cut = Survey { pieces: pieces[..1], cut: survey.Cut { from: b, to: c, cause: :weak_stretch } }
+  expect game.obstacle(cut) == game.obstacle(Survey { pieces })
 }
 
 test "in the thaw a new road crosses still water, but stops where a current has thinned the ice" {
   game = Game(1, day: 35, has_foreman: false, roads: 0)
   line = [vec2(1400, 500), vec2(400, 500)]
-  whole = game.survey(line)
+  whole = game.survey(line).pieces
   strengths = whole.map(piece => piece.current.map(it => game.haulage.lake.ice_over(it).strength))
   thin =
     strengths.find_where(strength => (strength else 5000) < 5000) else panic("some ice is thin")
@@ -79,7 +84,7 @@ test "in the thaw a new road crosses still water, but stops where a current has 
 
 test "a plow isn't sent to ice that will have melted by the time it gets there" {
   var game = Game(2, day: 32, has_foreman: false)
-  pieces = game.survey([game.places[1], game.places[3]])
+  pieces = game.survey([game.places[1], game.places[3]]).pieces
   expect pieces[..game.plowable(pieces)].any(piece => piece.current is not none)
   game.build(pieces)
   while not game.haulage.is_over() {
@@ -103,13 +108,15 @@ test "nothing is laid beyond a melted stretch that the line follows" {
 test "a line follows a stretch that bears just 5 t, and stops at one that bears less" {
   strength = each(4999, 5000)
   var game = Game(1, has_foreman: false, roads: 0)
-  lake = game.survey([game.places[0], vec2(190, 600)]).filter(piece => piece.current is not none)
+  lake =
+    game.survey([game.places[0], vec2(190, 600)]).pieces.filter(piece => piece.current is not none)
   (from, to) = (game.place_at(lake[1].from), game.place_at(lake[1].to))
   game.haulage.lay(Stretch { from, to, surface: :ice(ice.Ice { strength, current: 0 }), ticks: 8 })
 
-  pieces = game.survey([lake[0].from, lake[2].to])
-  expect game.obstacle(pieces) == (if strength < 5000 { some(Obstacle.thin_ice) } else { none })
-  game.draw_road(pieces)
+  found = game.survey([lake[0].from, lake[2].to])
+  expect (found.cut?.cause == :weak_stretch) == (strength < 5000)
+  expect game.obstacle(found) == (if strength < 5000 { some(Obstacle.thin_ice) } else { none })
+  game.draw_road(found.pieces)
   laid: List<Piece> = if strength < 5000 { [lake[0]] } else { [lake[0], lake[2]] }
   expect game.haulage.stretches.size == 1 + laid.size
   expect game.crew_ticks == most_crew_ticks - laid.sum(cost)
@@ -122,10 +129,10 @@ test "a road that's laid with no warning joins its ends, by land and by ice that
   set_time_limit(5m)
   before = Game(seed, day: day)
   for line in bent_lines(before, 40) {
-    pieces = before.survey(line)
-    if pieces.is_empty() or before.obstacle(pieces) is not none { continue }
+    found = before.survey(line)
+    if found.is_empty() or before.obstacle(found) is not none { continue }
     var game = copy before
-    game.draw_road(pieces)
+    game.draw_road(found.pieces)
     expect reached_from(game, place_by(game, line[0]), 5000).has(place_by(game, line[2]))
   }
 }
@@ -149,9 +156,9 @@ test "in the thaw, no ice stops a line that keeps to land, and no road is laid o
   var game = Game(seed, day: day)
   for line in bent_lines(game, 100) {
     if not is_on_land(game, line) { continue }
-    pieces = game.survey(line)
-    expect game.plowable(pieces) == pieces.size
-    build_rested(edit game, pieces)
+    found = game.survey(line)
+    expect found.cut is none and game.plowable(found.pieces) == found.pieces.size
+    build_rested(edit game, found.pieces)
   }
 
   expect laid_twice(game).is_empty()

@@ -28,7 +28,7 @@ test "the hours spent flooding an undone road are lost, and so is the new ice" {
 
 test "a road that stopped short gives back just what it took, and an empty line doesn't count" {
   var game = Game(1)
-  expect game.survey(long_road).sum(cost).ceil_div(ticks_per_hour) == 108
+  expect game.survey(long_road).pieces.sum(cost).ceil_div(ticks_per_hour) == 108
   for _ in 0..2 {
     draw(edit game, long_road)
     expect tally(game) == (43 + 21, 0)
@@ -66,7 +66,7 @@ test "each road has its own 48 hours" {
 test "a road stays while a truck needs it, and can be undone once that's back across" {
   var game = Game(1, has_foreman: false, roads: 0)
   village = nearest_village(game)
-  pieces = game.survey([game.places[0], game.places[village]])
+  pieces = game.survey([game.places[0], game.places[village]]).pieces
   last = pieces.size - 1
   game.build(pieces[..last])
   run(edit game, 2 * ticks_per_day)
@@ -111,7 +111,7 @@ test "undoing a line that followed the foreman's roads leaves them, and his wint
 test "a road that the foreman began from an undone one stays, and he joins it up again" {
   var game = Game(1, has_foreman: false, roads: 0)
   village = nearest_village(game)
-  game.draw_road(game.survey([game.places[0], game.places[village]])[..3])
+  game.draw_road(game.survey([game.places[0], game.places[village]]).pieces[..3])
   game.has_foreman = true
   while game.haulage.stretches.size == 3 { game.tick() }
   his = roads_of(game)[3..].list()

@@ -2,10 +2,10 @@
 // the line is on land, the road keeps to land too. Elsewhere it goes as an ordinary one does.
 part of survey
 
-pub fn by_land(terrain: Terrain, take network: Network, line: [Vec2]) -> List<Piece> {
+pub fn by_land(terrain: Terrain, take network: Network, line: [Vec2]) -> Survey {
   var surveyor = Surveyor { terrain, network }
   surveyor.follow_by_land(line)
-  surveyor.pieces
+  surveyor.found
 }
 
 fn Surveyor.follow_by_land(edit self, line: [Vec2]) {

@@ -4,7 +4,7 @@ import shading { Vec2, vec2 }
 import extra/gestures
 import ../draw/markings { Marking }
 import ../rules/roads
-import ../survey { Piece }
+import ../survey { Survey }
 import ../terrain { map_size }
 import ./session
 
@@ -15,15 +15,15 @@ var pointers = gestures.Pointers.new()
 
 // The line that's being drawn, which is empty when there's none, and the road that it would make.
 var line: List<Vec2> = []
-pub var surveyed: List<Piece> = []
+pub var surveyed = Survey {}
 
 // Only what began the line can carry it on, or lay it.
 type Hand = keyboard | pointer(id: Int)
 var holder: Hand? = none
 
 // The part of that road that a plow could clear, which changes with the ice while the line is held.
-pub live draft = @surveyed[..session.game.plowable(@surveyed)].list()
-pub live meets_thin_ice = @draft.size < @surveyed.size
+pub live draft = @surveyed.pieces[..session.game.plowable(@surveyed.pieces)].list()
+pub live meets_thin_ice = @draft.size < @surveyed.pieces.size or @surveyed.cut is not none
 
 // The place under the pointer, where a road would begin or end.
 pub var junction: Vec2? = none
@@ -163,7 +163,7 @@ pub fn cancel(event: PointerEvent) {
 
 pub fn leave() { @junction = none }
 
-pub fn drop_draft() { (@line, @surveyed, @holder) = ([], [], none) }
+pub fn drop_draft() { (@line, @surveyed, @holder) = ([], Survey {}, none) }
 
 pub fn marks() -> List<Marking> {
   var all = markings.barriers(session.game) + markings.of_draft(session.game, @draft)

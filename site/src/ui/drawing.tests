@@ -56,8 +56,9 @@ test "a line that ends beside a road is drawn on to meet it" {
   lay(tab, [game.places[0], beside])
 
   (joined, loose) = ([game.places[0], beside, to], [game.places[0], beside])
-  hours_left =
-    [joined.list(), loose.list()].map(line => (game.crew_ticks - game.survey(line).sum(cost)) / 6)
+  hours_left = [joined.list(), loose.list()].map(
+    line => (game.crew_ticks - game.survey(line).pieces.sum(cost)) / 6
+  )
   expect hours_left[0] != hours_left[1]
   expect crew_has(tab, hours_left[0])
 }
@@ -92,7 +93,7 @@ test "a finger lays its line by lifting, and drops it for a second finger or an 
 test "a road can be laid, picked and rested with the keyboard alone" {
   var game = Game(1)
   tab = open_tab("/")
-  pieces = game.survey([game.places[0], game.places[0] + vec2(-20, -200)])
+  pieces = game.survey([game.places[0], game.places[0] + vec2(-20, -200)]).pieces
 
   hold_by_keys(tab, "up", 10)
   press_keys(tab, "left", 1)
@@ -151,7 +152,7 @@ test "in midwinter that road is laid in full, with no warning and no message" {
   set_time_limit(12m)
   (tab, game) = (open_map("/?winter=2&day=20", is_drawn: false), game_shown(2, day: 20))
   ends = [game.places[1], game.places[3]]
-  pieces = game.survey(ends)
+  pieces = game.survey(ends).pieces
   drag(tab, ends)
   expect tab.texts(css(".hint")) == [wording.estimate(pieces)]
   tab.pointer_up()
@@ -235,31 +236,31 @@ test "a line on land that passes a melted road gets no warning and no message" {
   set_time_limit(12m)
   tab = open_map("/?winter=24&day=36", is_drawn: false, is_paused: true)
   drag(tab, past_a_melted_road)
-  expect tab.texts(css(".hint")) == [wording.estimate(Game(24, day: 36).survey(past_a_melted_road))]
+  expect tab.texts(css(".hint"))
+    == [wording.estimate(Game(24, day: 36).survey(past_a_melted_road).pieces)]
   tab.pointer_up()
   expect says_only(tab, none)
 }
 
-// A plain model of the plow, which gives the first piece that's cut, or won't bear 5 t until it's
-// across.
-fn first_thin_piece(game: Game, pieces: [Piece]) -> Size? {
+// A plain model of the plow, which counts the pieces before the first that won't bear 5 t until
+// it's across, or else before the cut.
+fn thin_ice_after(game: Game, found: Survey) -> Size? {
   haulage = game.haulage
   var across: Int = haulage.now
-  for k, piece in pieces {
-    if piece.is_cut { return k }
+  for k, piece in found.pieces {
     across += piece.ticks()
     current = piece.current else continue
     melted = haulage.weather.thaw_between(haulage.now, Tick(min(across, last_tick))) * (4 + current)
     if haulage.lake.ice_over(current).strength - melted < 5000 { return k }
   }
 
-  none
+  if found.cut is none { none } else { found.pieces.size }
 }
 
-fn message_for(game: Game, pieces: [Piece]) -> Text? {
-  for k in 0..pieces.size {
-    if first_thin_piece(game, pieces) == k { return ice_message }
-    if pieces[..=k].sum(cost) > game.crew_ticks { return hours_message }
+fn message_for(game: Game, found: Survey) -> Text? {
+  for k in 0..=found.pieces.size {
+    if found.pieces[..k].sum(cost) > game.crew_ticks { return hours_message }
+    if thin_ice_after(game, found) == k { return ice_message }
   }
 
   none
@@ -271,12 +272,13 @@ fn draw_by_keys(tab: BrowserTab, edit game: Game, right: Int, up: Int) {
   end = start + vec2(F32(right), F32(-up)) * cursor_step
   var corners: List<Vec2> = [start, end]
   if game.place_within(end, 30) is some(place) { corners.push(place) }
-  pieces = game.survey(corners)
+  found = game.survey(corners)
+  pieces = found.pieces
 
   hold_by_keys(tab, "right", right)
   press_keys(tab, "up", up)
   hint = tab.texts(css(".hint"))[0]
-  match first_thin_piece(game, pieces) {
+  match thin_ice_after(game, found) {
     some(0) => expect hint == no_ice_hint
     some(thin) => expect hint == wording.estimate(pieces[..thin]) + ice_warning
     none if pieces.is_empty() => expect hint.starts_with("On a road, Enter begins")
@@ -284,7 +286,7 @@ fn draw_by_keys(tab: BrowserTab, edit game: Game, right: Int, up: Int) {
   }
 
   press_keys(tab, "enter", 1)
-  message = message_for(game, pieces)
+  message = message_for(game, found)
   expect says_only(tab, message)
   game.build(pieces)
   expect tab.has_text(css(".crew"), "Crew: {game.crew_ticks / 6} hour")
@@ -332,7 +334,7 @@ test "an undo drops a line that began on the road, and one from elsewhere no lon
     press_keys(tab, "enter", 1)
     expect crew_has(tab, 88)
   } else {
-    whole = game.survey([game.places[0], game.places[0] + vec2(0, -300)])
+    whole = game.survey([game.places[0], game.places[0] + vec2(0, -300)]).pieces
     expect tab.texts(css(".hint")) == [wording.estimate(whole)]
   }
 }

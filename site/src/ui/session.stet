@@ -8,7 +8,7 @@ import ../game { Game }
 import ../rules/roads { Village, depot, villages }
 import ../rules/warnings { next_hard_night }
 import ../rules/weather { Day }
-import ../survey { Piece }
+import ../survey { Survey }
 import ../wording
 
 pub table Pace | title: Str     | ticks_per_second: F64 {
@@ -95,9 +95,9 @@ pub fn show_depot() { bring_into_view(@game.places[depot]) }
 
 pub fn move_camera(motion: Motion) { @camera.follow(motion) }
 
-pub fn build(pieces: [Piece]) {
-  if @game.obstacle(pieces) is some(obstacle) { toasts.show(wording.stopped_by(obstacle)) }
-  @game.draw_road(pieces)
+pub fn build(found: Survey) {
+  if @game.obstacle(found) is some(obstacle) { toasts.show(wording.stopped_by(obstacle)) }
+  @game.draw_road(found.pieces)
   @has_built = true
 }
 
