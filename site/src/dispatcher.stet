@@ -1,19 +1,17 @@
 // The dispatcher chooses a village, a route and a load for the next truck. It only proposes a trip:
 // Haulage.book decides whether the truck may go.
+import ./dispatcher/needs { Needs, urgency }
 import ./routes { Routes }
 import ./rules/crates { Crates, Good }
 import ./rules/haulage { Haulage }
 import ./rules/ice { wear }
 import ./rules/roads { Village, depot, villages }
-import ./rules/stores { need_on }
 import ./rules/trips { Leg, Trip, empty_truck_kilograms, weight_on }
-import ./rules/warnings { is_near }
-import ./rules/weather { Tick, days, last_tick, midnights_by, ticks_per_day }
+import ./rules/weather { Day, Tick, last_tick, ticks_per_day }
 
 pub const crates_per_truck = 12
 const unloading_ticks = 10
 const unlimited = Int.max_value()
-const after_the_winter = days + 1
 const lightest_first: List<Good> = Good.all.sorted_by(good => good.kilograms)
 
 // The fastest route is often the weakest, so routes are sought for trucks of several weights.
@@ -24,75 +22,32 @@ const trial_kilograms: [Int; _] = [6000, 9000, 12_000, 15_000, 18_000]
 pub data Orders { wanted: List<Crates>, favorite: Village? = none, least_load: Int = 3 }
 
 // `needed_by` is the day of the soonest shortage among the goods aboard that the village is in need
-// of, or else after the winter.
-pub data Plan { village: Village, trip: Trip, needed_by: Int }
+// of, if any.
+pub data Plan { village: Village, trip: Trip, needed_by: Day? }
 
 // When the truck gets to the village. The first half of its legs is the way out.
 fn Plan.arrives(self) -> Tick { @trip.legs[@trip.legs.size / 2 - 1].arrives }
 
 // Of two trips to one village, the one with the sooner need aboard, and then the busier truck.
-fn Plan.merit(self, now: Tick) -> (Int, F64) { (-@needed_by, crates_per_tick(@trip, now)) }
+fn Plan.merit(self, now: Tick) -> (Int, F64) { (urgency(@needed_by), crates_per_tick(@trip, now)) }
 
-fn on_their_way(haulage: Haulage, village: Village) -> Crates {
-  Crates.total(
-    haulage.trips.filter(trip => trip.destination() == village).map(trip => trip.aboard())
-  )
+// The day by which the village needs a good, if the trip brings some by that midnight.
+fn Plan.meets(self, needs: Needs, good: Good) -> Day? {
+  day = try needs.needed_by(@trip.aboard(), good)
+  if @arrives() <= day * ticks_per_day { day } else { none }
 }
 
-// What the village will still lack when the trucks that are on their way have unloaded.
-pub fn Orders.lacking(self, haulage: Haulage, village: Village) -> Crates {
-  @wanted[village - 1].less(haulage.delivered_to(village).with_more(on_their_way(haulage, village)))
-}
-
-// For each good, `missed` has the day on which a village would miss each crate that it has yet to
-// be sent. Crates that are on their way count as in store.
-type Shortages { now: Tick, missed: List<List<Int>> }
-
-fn Shortages.new(haulage: Haulage, village: Village) -> Shortages {
-  stock = haulage.in_store(village).with_more(on_their_way(haulage, village))
-  var missed = List.filled(Good.all.size, List<Int>()), need = Crates {}
-  for day in midnights_by(haulage.now) + 1..=days {
-    need = need.with_more(need_on(haulage.weather, day))
-    for good in Good.all {
-      edit crates = missed[Int(good)]
-      while stock.count_of(good) + crates.size < need.count_of(good) { crates.push(day) }
-    }
-  }
-
-  Shortages { now: haulage.now, missed }
-}
-
-// The day on which a good would first be short, if the village were sent this load too.
-fn Shortages.first_day(self, good: Good, load: Crates = Crates {}) -> Int {
-  @missed[Int(good)].get(load.count_of(good)) else after_the_winter
-}
-
-// The soonest shortage among these crates' goods, counting just those that the village is in need
-// of.
-fn Shortages.needed_by(self, crates: Crates) -> Int {
-  aboard = Good.all.filter(good => crates.count_of(good) > 0)
-  aboard.map(good => @first_day(good)).filter(day => is_near(day, @now)).min() else after_the_winter
-}
-
-// Whether the village is in need of a good, and the trip brings some by the midnight that it's
-// short.
-fn Shortages.is_met(self, good: Good, plan: Plan) -> Bool {
-  day = @first_day(good)
-  is_needed = day <= days and is_near(day, @now)
-  is_needed and plan.trip.aboard().count_of(good) > 0 and plan.arrives() <= day * ticks_per_day
-}
-
-// The day of the soonest need that a trip meets, or else after the winter.
-fn Shortages.soonest_met(self, plan: Plan) -> Int {
+// The day of the soonest need that the trip meets, if any.
+fn Plan.soonest_met(self, needs: Needs) -> Day? {
   claim every good: Good {
-    if @is_met(good, plan) { result <= @first_day(good) }
+    if @meets(needs, good) is some(day) { result is some(soonest) and soonest <= day }
   }
 
-  claim result > days or plan.arrives() <= result * 144
+  claim if result is some(day) { @arrives() <= day * 144 }
 
-  var soonest = after_the_winter
+  var soonest: Day? = none
   for good in Good.all {
-    if @is_met(good, plan) { soonest = min(soonest, @first_day(good)) }
+    if @meets(needs, good) is some(day) { soonest = min(day, soonest else day) }
   }
 
   soonest
@@ -100,12 +55,12 @@ fn Shortages.soonest_met(self, plan: Plan) -> Int {
 
 // The trip that's in time for the soonest need, and then for the most needs, however little it
 // carries.
-fn Shortages.most_timely(self, plans: [Plan]) -> Plan? {
+fn most_timely(plans: [Plan], needs: Needs) -> Plan? {
   // If any of them would bring a needed good in time, the chosen one isn't too late for that.
   claim every other in plans {
     every good: Good {
-      day = @first_day(good)
-      if day <= min(@now / 144 + 3, 40)
+      if needs.short_on(good) is some(day)
+          and day <= min(needs.now / 144 + 3, 40)
           and other.trip.aboard().count_of(good) > 0
           and other.arrives() <= day * 144 {
         result is some(chosen) and chosen.arrives() <= day * 144
@@ -113,17 +68,23 @@ fn Shortages.most_timely(self, plans: [Plan]) -> Plan? {
     }
   }
 
-  soonest = try plans.map(plan => @soonest_met(plan)).min()
+  soonest = plans.filter_map(plan => plan.soonest_met(needs)).min()
   plans
-    .filter(plan => @soonest_met(plan) == soonest)
-    .max_by(plan => (Good.all.count(good => @is_met(good, plan)), plan.merit(@now)))
+    .filter(plan => plan.soonest_met(needs) == soonest)
+    .max_by(
+      plan => (Good.all.count(good => plan.meets(needs, good) is not none), plan.merit(needs.now))
+    )
 }
 
 // The favorite comes first, and then the soonest need. Otherwise a trip is worth more if it's
 // fuller, and far more if its village lacks much of its order.
-fn Orders.worth(self, haulage: Haulage, plan: Plan) -> (Bool, Int, Int) {
-  percent = 100 * @lacking(haulage, plan.village).count() / @wanted[plan.village - 1].count()
-  (@favorite == plan.village, -plan.needed_by, plan.trip.aboard().count() * percent * percent)
+fn Orders.worth(self, plan: Plan, needs: Needs) -> (Bool, Int, Int) {
+  percent = 100 * needs.lacking.count() / @wanted[plan.village - 1].count()
+  (
+    @favorite == plan.village,
+    urgency(plan.needed_by),
+    plan.trip.aboard().count() * percent * percent,
+  )
 }
 
 // The next trip to make, or none if no village can be sent a load that's worth the wear.
@@ -131,26 +92,26 @@ pub fn propose(haulage: Haulage, orders: Orders) -> Plan? {
   outlook = Outlook(haulage)
   networks =
     trial_kilograms.map(kilograms => outlook.routes_for(kilograms)).list() + outlook.last_resorts()
+  all_needs = villages.map(village => Needs(haulage, village, orders.wanted[village - 1]))
   found = villages.map(village => {
-    lacking = orders.lacking(haulage, village)
-    least = max(min(orders.least_load, lacking.count()), 1)
-    shortages = Shortages(haulage, village)
+    needs = all_needs[village - 1]
+    least = max(min(orders.least_load, needs.lacking.count()), 1)
 
     // Nothing that's needed is left behind to make up the least load.
-    made_up_to = if shortages.needed_by(lacking) <= days { 1 } else { least }
+    made_up_to = if needs.soonest_for(needs.lacking) is none { least } else { 1 }
     networks
       .filter_map(network => network.to(village, haulage.stretches))
-      .filter_map(route => outlook.fullest_trip(route, lacking, shortages, made_up_to))
-      .map(trip => Plan { village, trip, needed_by: shortages.needed_by(trip.aboard()) })
-      .filter(plan => plan.needed_by <= days or plan.trip.aboard().count() >= least)
+      .filter_map(route => outlook.fullest_trip(route, needs, made_up_to))
+      .map(trip => Plan { village, trip, needed_by: needs.soonest_for(trip.aboard()) })
+      .filter(plan => plan.needed_by is not none or plan.trip.aboard().count() >= least)
   })
 
   // A village is ranked by its best trip, and doesn't lose its turn by needing a lighter one in
   // time.
   next = try found
     .filter_map(plans => plans.max_by(plan => plan.merit(haulage.now)))
-    .max_by(plan => orders.worth(haulage, plan))
-  Shortages(haulage, next.village).most_timely(found[next.village - 1])
+    .max_by(plan => orders.worth(plan, all_needs[plan.village - 1]))
+  most_timely(found[next.village - 1], all_needs[next.village - 1])
 }
 
 fn crates_per_tick(trip: Trip, now: Tick) -> F64 {
@@ -233,24 +194,20 @@ fn Outlook.routes_over(self, is_usable: fn(Size) -> Bool) -> Routes {
 
 // Loads the truck a crate at a time, with whatever would be short first, or else is most lacking,
 // while the route will take that and enough light crates to make up the least load.
-fn Outlook.fullest_trip(
-  self,
-  route: [Size],
-  lacking: Crates,
-  shortages: Shortages,
-  least: Int,
-) -> Trip? {
+fn Outlook.fullest_trip(self, route: [Size], needs: Needs, least: Int) -> Trip? {
   var legs = try @timetable(route), load = Crates {}
   room = @room_for(legs)
   while load.count() < crates_per_truck {
-    left = lacking.less(load)
+    left = needs.lacking.less(load)
     good = Good.all
         .filter(good => left.count_of(good) > 0)
         .sorted_by(good => {
-          day = shortages.first_day(good, load: load)
-          (day, if day <= days { Int(good) } else { -left.count_of(good) })
+          day = needs.short_on(good, load: load)
+          (-urgency(day), if day is none { -left.count_of(good) } else { Int(good) })
         })
-        .first_where(good => room.takes(made_up(load.with_more(Crates.one(good)), lacking, least)))
+        .first_where(
+          good => room.takes(made_up(load.with_more(Crates.one(good)), needs.lacking, least))
+        )
       else break
     load = load.with_more(Crates.one(good))
   }

@@ -135,7 +135,8 @@ test "each proposal can be booked, and couldn't with one more crate" (
     _ = haulage.tick()
     truck = haulage.trips.find_where(trip => trip.is_parked()) else continue
     plan = propose(haulage, mixed) else continue
-    left = mixed.lacking(haulage, plan.village).less(plan.trip.aboard())
+    lacking = Needs(haulage, plan.village, mixed.wanted[plan.village - 1]).lacking
+    left = lacking.less(plan.trip.aboard())
     for good in Good.all {
       if left.count_of(good) == 0 or plan.trip.aboard().count() == crates_per_truck { continue }
       expect not haulage.can_book(truck, with_extra(plan.trip, good))
