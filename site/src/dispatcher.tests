@@ -1,8 +1,11 @@
+import ./dispatcher/outlook { round_trip_wear }
+import ./dispatcher/timetable { unloading_ticks }
 import ./rules/ice { Current, Ice }
 import ./rules/roads { Stretch, village_count }
 import ./rules/supplying {
   bare_winter, ice_road, land_road, midnight_after, noon, run_to, send, steady_winter,
 }
+import ./rules/trips { Leg }
 
 const order = Crates { fuel: 30 }
 const orders = Orders { wanted: List.filled(village_count, order) }
@@ -142,6 +145,7 @@ test "each proposal can be booked, and couldn't with one more crate" (
       expect not haulage.can_book(truck, with_extra(plan.trip, good))
     }
 
+    expect plan.trip.legs.first_where(leg => leg.to == plan.village)?.arrives == plan.arrives
     expect haulage.book(truck, plan.trip)
   }
 }
