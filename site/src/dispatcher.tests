@@ -1,11 +1,12 @@
 import ./dispatcher/outlook { round_trip_wear }
+import ./dispatcher/plans { crates_per_truck }
 import ./dispatcher/timetable { unloading_ticks }
 import ./rules/ice { Current, Ice }
 import ./rules/roads { Stretch, village_count }
 import ./rules/supplying {
   bare_winter, ice_road, land_road, midnight_after, noon, run_to, send, steady_winter,
 }
-import ./rules/trips { Leg }
+import ./rules/trips { Leg, Trip }
 
 const order = Crates { fuel: 30 }
 const orders = Orders { wanted: List.filled(village_count, order) }

@@ -1,5 +1,6 @@
 // First the helpers that foreman.tests and the tests in game/ share, and then the clock's tests.
 import shading { vec2 }
+import ./dispatcher/plans { crates_per_truck }
 import ./routes { Routes }
 
 // ## Playing
@@ -136,7 +137,7 @@ fn play(edit game: Game, move: Move) {
     :flood(id) => game.flood(Int(id) % stretch_count)
     :rest(id) => game.set_resting(Int(id) % stretch_count, true)
     :reopen(id) => game.set_resting(Int(id) % stretch_count, false)
-    :least_load(crates) => game.set_least_load(1 + Int(crates) % dispatcher.crates_per_truck)
+    :least_load(crates) => game.set_least_load(1 + Int(crates) % crates_per_truck)
     :favor(village) => game.toggle_favorite(village)
     :wait_hours(hours) => run(edit game, Int(hours) * ticks_per_hour)
     :wait_ticks(ticks) => run(edit game, Int(ticks))

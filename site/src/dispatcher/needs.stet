@@ -8,7 +8,12 @@ import ../rules/weather { Day, Tick, days, midnights_by }
 
 // `lacking` is what's left of its order. For each good, `missed` has the day on which the village
 // would miss each crate that it has yet to be sent. Crates on their way count as in store.
-pub type Needs { pub readonly now: Tick, pub readonly lacking: Crates, missed: List<List<Day>> }
+pub type Needs {
+  pub readonly village: Village,
+  pub readonly now: Tick,
+  pub readonly lacking: Crates,
+  missed: List<List<Day>>,
+}
 
 pub fn Needs.new(haulage: Haulage, village: Village, order: Crates) -> Needs {
   coming = on_their_way(haulage, village)
@@ -23,7 +28,7 @@ pub fn Needs.new(haulage: Haulage, village: Village, order: Crates) -> Needs {
   }
 
   lacking = order.less(haulage.delivered_to(village).with_more(coming))
-  Needs { now: haulage.now, lacking, missed }
+  Needs { village, now: haulage.now, lacking, missed }
 }
 
 fn on_their_way(haulage: Haulage, village: Village) -> Crates {

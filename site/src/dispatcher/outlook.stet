@@ -17,7 +17,7 @@ const trial_kilograms: [Int; _] = [6000, 9000, 12_000, 15_000, 18_000]
 // do. `slack` is how much more it could take without letting down trucks that are already on their
 // way.
 pub type Outlook {
-  haulage: read Haulage,
+  pub readonly haulage: read Haulage,
   crossings: List<List<Leg>>,
   booked: List<Int>,
   slack: List<Int> = [],

@@ -8,7 +8,8 @@ import ../rules/weather { Tick }
 pub const unloading_ticks = 10
 
 // The truck is empty on all these legs, until it's given a load.
-pub type Timetable { pub readonly out: List<Leg>, pub readonly home: List<Leg> } where out.size > 0
+pub type Timetable { pub readonly out: List<Leg>, pub readonly home: List<Leg> }
+  where 0 < out.size == home.size
 
 // It's none if the trip would outlast the winter.
 pub fn Timetable.along(route: [Size], haulage: Haulage) -> Timetable? {

@@ -1,7 +1,7 @@
 // The controls along the bottom of the window, and the hint above them.
 import icons { Icon }
 import widgets/dialog
-import ../dispatcher { crates_per_truck }
+import ../dispatcher/plans { crates_per_truck }
 import ../game { most_crew_ticks }
 import ../rules/weather { day_of, ticks_per_hour }
 import ../wording
