@@ -32,18 +32,18 @@ pub fn build_next_road(edit game: Game) {
 
 // The nearest village that no road leads to, even a melted one.
 fn next_village(game: Game) -> Village? {
-  network = Routes(game.haulage.stretches, _ => true)
+  routes = Routes(game.haulage.stretches, _ => true)
   villages
-    .filter(village => not network.reach(village))
+    .filter(village => not routes.reach(village))
     .min_by(village => (game.places[village] - game.places[depot]).length().to_int_clamped())
 }
 
-// A road that branches off from the network, wherever that's best.
+// A road that branches off from the others, wherever that's best.
 fn road_to(game: Game, village: Village) -> List<Piece> {
-  network = Routes(game.haulage.stretches, _ => true)
+  routes = Routes(game.haulage.stretches, _ => true)
   var starts = List<Start>()
   for place, at in game.places {
-    route = network.to(place, game.haulage.stretches) else continue
+    route = routes.to(place, game.haulage.stretches) else continue
     ticks = route.sum(id => game.haulage.stretches[id].ticks)
     starts.push(Start { at, cost: F32(ticks) * survey.speed_on_ice * old_road_cost })
   }

@@ -36,8 +36,8 @@ test "every place that can be reached has a route, and there's none faster" (
     Stretch { from, to, surface: :land, ticks, is_resting }
   })
 
-  network = Routes(stretches, id => not stretches[id].is_resting)
+  routes = Routes(stretches, id => not stretches[id].is_resting)
   for place, time in plain_times(stretches.filter(stretch => not stretch.is_resting)) {
-    expect network.to(place, stretches).map(route => route.sum(id => stretches[id].ticks)) == time
+    expect routes.to(place, stretches).map(route => route.sum(id => stretches[id].ticks)) == time
   }
 }

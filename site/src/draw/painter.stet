@@ -42,9 +42,9 @@ pub fn Painter.draw(
   scene: Scene,
 ) {
   @catch_up(game)
-  network = game.haulage.stretches.map(stretch => Roadway(game, stretch, scene.tick))
-  traffic = vehicles.of_game(game, network, scene.tick)
-  lanes = gpu.Buffer.of(network)
+  roads = game.haulage.stretches.map(stretch => Roadway(game, stretch, scene.tick))
+  traffic = vehicles.of_game(game, roads, scene.tick)
+  lanes = gpu.Buffer.of(roads)
   houses = buildings.of_game(game)
   lit = gpu.Buffer.of(buildings.lamps(houses, scene) + vehicles.lamps(traffic, scene))
 
@@ -54,7 +54,7 @@ pub fn Painter.draw(
     pass.fill(pixel => Spot(@chart, pixel.position_2d()).color(scene))
     roadways.draw(edit pass, lanes, @chart, scene)
     etching.draw(edit pass, @etchings, @chart, scene)
-    roadways.draw_washouts(edit pass, network, @chart, scene)
+    roadways.draw_washouts(edit pass, roads, @chart, scene)
     roadways.draw_pegs(edit pass, lanes, scene)
     @forest.draw(edit pass, scene)
     buildings.draw(edit pass, gpu.Buffer.of(houses), scene)
