@@ -31,7 +31,7 @@ fn obey(shortcut: Shortcut, is_repeat: Bool) {
     :hurry => session.toggle_pace(:fast)
     :undo => if not is_repeat { session.undo_road() }
     :cancel => {
-      drawing.drop_draft()
+      drawing.drop_line()
       session.pick(none)
     }
     :help => session.show_help(true)
@@ -47,7 +47,7 @@ view Page() {
     <Signs/>
     <Almanac/>
     <Ledger/>
-    if session.picked is some(id) and drawing.surveyed.is_empty() {
+    if session.picked is some(id) and drawing.draft is none {
       <StretchCard id={id}/>
     } else {
       <Hint/>

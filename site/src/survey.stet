@@ -1,8 +1,8 @@
 // Turns a line that was drawn on the map into pieces of road, each all on land or all on ice.
-import shading { Vec2, vec2 }
+import shading { Vec2 }
 import ./network { Network, Road }
 import ./rules/ice { Current, swiftest_current }
-import ./terrain { Terrain, map_size }
+import ./terrain { Terrain, on_map }
 
 part survey/by_land
 
@@ -111,8 +111,6 @@ fn Surveyor.new_road(self, from: Vec2, to: Vec2) -> List<Piece>? {
 fn Surveyor.would_double(self, pieces: [Piece]) -> Bool {
   @network.would_double(pieces.map(Piece.drafted))
 }
-
-fn on_map(at: Vec2) -> Vec2 { at.max(vec2(0, 0)).min(map_size) }
 
 // Points along the line, from its start to its end, all of them on the map. They cut each corner,
 // unless `keeps_corner` says otherwise, given that and the spots before and after it.

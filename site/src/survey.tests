@@ -1,5 +1,7 @@
 import random
+import shading { vec2 }
 import ./network { is_same_spot }
+import ./terrain { map_size }
 
 type Coordinate = Int where -200 <= it <= 1800
 

@@ -7,6 +7,9 @@ import ./rules/ice { swiftest_current }
 pub const map_size: Vec2 = vec2(1600, 1000)
 pub const units_per_kilometer = 20
 
+// The nearest spot that's on the map.
+pub fn on_map(at: Vec2) -> Vec2 { at.max(vec2(0, 0)).min(map_size) }
+
 const percent_lake = 42
 
 // Each seed looks at its own part of the same endless noise.

@@ -27,7 +27,7 @@ fn bent_lines(game: Game, count: Int) -> List<List<Vec2>> {
     near = game.places.filter(at => (at - start).length() < 300)
     end = near[rng.below(near.size)]
     bend = start.mix(end, 0.5) + vec2(F32(rng.below(200)), F32(rng.below(200))) - 100
-    [start, bend.max(vec2(0, 0)).min(terrain.map_size), end].list()
+    [start, terrain.on_map(bend), end].list()
   })
 }
 

@@ -9,6 +9,7 @@ import ../looking {
   lay_by_keys, open_map, point_at, press_keys, skip, tap,
 }
 import ../rules/weather { Day, Tick, last_tick }
+import ../terrain { map_size }
 import ../wording
 
 with test_tabs
@@ -191,9 +192,9 @@ test "a line that's held still takes account of roads that the foreman lays mean
   drag(tab, [game.places[0], game.places[3]])
   before = tab.texts(css(".hint"))
   wait(27s)
-  held = tab.texts(css(".hint"))
+  still = tab.texts(css(".hint"))
   point_at(tab, game.places[3] + vec2(2, 0))
-  expect held != before and held == tab.texts(css(".hint"))
+  expect still != before and still == tab.texts(css(".hint"))
 }
 
 test "tracing a road that has melted gets no warning and no message" {

@@ -64,7 +64,7 @@ pub view MapCanvas() {
   <canvas
     role="img"
     aria-label="A map of frozen lakes. Drag from a road to draw another, or use the arrows and Enter."
-    class.can-draw={drawing.junction is not none or not drawing.surveyed.is_empty()}
+    class.can-draw={drawing.can_draw}
     tabindex="0"
     on.keydown={steer(event)}
     on.mount={@screen = element}

@@ -100,8 +100,8 @@ view Crew() {
 }
 
 pub view Hint() {
-  if not drawing.surveyed.is_empty() {
-    <p class="panel hint">{wording.draft_hint(drawing.draft, drawing.meets_thin_ice)}</p>
+  if drawing.draft is some(draft) {
+    <p class="panel hint">{wording.draft_hint(draft.pieces, draft.meets_thin_ice)}</p>
   } else if drawing.cursor is not none and session.game.haulage.is_over() {
     <p class="panel hint">"On a road, Space picks the stretch."</p>
   } else if drawing.cursor is not none {
