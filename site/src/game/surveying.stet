@@ -9,9 +9,9 @@ pub fn Game.survey(self, line: [Vec2]) -> Survey {
   ordinary = survey.survey(@terrain, @network(), line)
   stop = @first_stop(ordinary) else return ordinary
 
-  // That may be the survey's own doing, if it drew the line off the land to join a road. Keeping to
-  // land gets past any such ice. So if that stops in the very same spot, the line itself leads
-  // there, and the ordinary road is better, since it joins more of the others.
+  // The stop may be the survey's own doing, if it drew the line off the land to join a road.
+  // Keeping to land gets past any such ice. So if it stops in the very same spot, the line itself
+  // leads there, and the ordinary road is better, since it joins more of the others.
   by_land = survey.by_land(@terrain, @network(), line)
   if @first_stop(by_land) == stop { ordinary } else { by_land }
 }

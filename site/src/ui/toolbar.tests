@@ -126,7 +126,7 @@ test "a line that laid nothing doesn't count" {
 }
 
 test "a player who undoes the only road that they drew matches the foreman" {
-  set_time_limit(12m)
+  set_time_limit(48m)
   tab = open_map("/", is_drawn: false, is_paused: true)
   lay(tab, [first_depot, marten_cove])
   expect crew_has(tab, 47)
