@@ -110,6 +110,18 @@ test "a road can be laid, picked and rested with the keyboard alone" {
   expect tab.is_visible("Reopen")
 }
 
+test "the README's first road works as it's shown" {
+  tab = open_tab("/")
+  for key in ["tab", "p", "enter"] { tab.press(key) }
+  expect tab.attribute("Pause", "aria-pressed") == "true"
+  for _ in 0..27 { tab.press("right") }
+  expect tab.texts(css(".hint")) == ["20 km, for 23 hours of the crew's work"]
+  tab.press("enter")
+  expect crew_has(tab, 88 - 23) and says_only(tab, none)
+  tab.press("p")
+  expect tab.attribute("Play", "aria-pressed") == "true"
+}
+
 test "a line that the keyboard began is dropped by Escape, and by a new winter" {
   tab = open_tab("/")
   hold_by_keys(tab, "up", 10)
